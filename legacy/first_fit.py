@@ -1,0 +1,99 @@
+"""The old label placement: propose boxes around each point, and take the first that is free.
+
+A point has x, y, marker_radius, text_width, text_height and priority. A box is a tuple of
+(left, top, right, bottom), with y growing downward. Boxes that only touch don't overlap.
+"""
+
+from collections import defaultdict
+
+GAP = 2  # between a marker and its label
+
+
+def marker_box(point):
+    radius = point.marker_radius
+    return (point.x - radius, point.y - radius, point.x + radius, point.y + radius)
+
+
+def propose(point):
+    """Returns (position, box) for each place where the label could go, best first."""
+    width, height = point.text_width, point.text_height
+    distance = point.marker_radius + GAP
+    left, center, right = point.x - distance - width, point.x - width // 2, point.x + distance
+    above, middle, below = point.y - distance - height, point.y - height // 2, point.y + distance
+    corners = [
+        ("top_right", right, above),
+        ("top_left", left, above),
+        ("bottom_right", right, below),
+        ("bottom_left", left, below),
+        ("right", right, middle),
+        ("left", left, middle),
+        ("top", center, above),
+        ("bottom", center, below),
+    ]
+    return [(position, (x, y, x + width, y + height)) for position, x, y in corners]
+
+
+def place(width, height, points):
+    """Returns the index of the proposal that each point gets, or None if none was free.
+
+    The highest priority goes first, and ties go in the order given. A label never moves again.
+    """
+    taken = Taken(points)
+    for point in points:
+        taken.add(marker_box(point))
+
+    choices = [None] * len(points)
+    for index in sorted(range(len(points)), key=lambda index: -points[index].priority):
+        for choice, (_, box) in enumerate(propose(points[index])):
+            left, top, right, bottom = box
+            if left >= 0 and top >= 0 and right <= width and bottom <= height and taken.is_free(box):
+                taken.add(box)
+                choices[index] = choice
+                break
+    return choices
+
+
+def overlaps_any(box, others):
+    left, top, right, bottom = box
+    return any(l < right and left < r and t < bottom and top < b for l, t, r, b in others)
+
+
+class Taken:
+    """The boxes on the map so far, filed in a grid whose cells are the size of a typical label."""
+
+    MAX_CELLS = 256  # A box that spans more is kept out of the grid.
+
+    def __init__(self, points):
+        self.cell_width = median([point.text_width for point in points])
+        self.cell_height = median([point.text_height for point in points])
+        self.grid = defaultdict(set)
+        self.oversized = set()
+        self.everything = set()
+
+    def add(self, box):
+        self.everything.add(box)
+        cells = self.cells(box)
+        if cells is None:
+            self.oversized.add(box)
+        else:
+            for cell in cells:
+                self.grid[cell].add(box)
+
+    def is_free(self, box):
+        cells = self.cells(box)
+        if cells is None:
+            return not overlaps_any(box, self.everything)
+        nearby = [self.oversized] + [self.grid[cell] for cell in cells if cell in self.grid]
+        return not any(overlaps_any(box, others) for others in nearby)
+
+    def cells(self, box):
+        left, top, right, bottom = box
+        columns = range(left // self.cell_width, right // self.cell_width + 1)
+        rows = range(top // self.cell_height, bottom // self.cell_height + 1)
+        if len(columns) * len(rows) > self.MAX_CELLS:
+            return None
+        return [(column, row) for column in columns for row in rows]
+
+
+def median(sizes):
+    return sorted(sizes)[len(sizes) // 2] if sizes else 1

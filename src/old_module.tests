@@ -1,0 +1,47 @@
+// These tests call the real Python.
+import ./samples { Sketch, branch, rect, sketched_map }
+import ./store_map { Point }
+
+test "eight boxes are proposed, the corners first" {
+  offers = OldModule.place(StoreMap { width: 200, height: 100, points: [branch("Soho", 100, 50)] })
+  expect offers.size == 1 and offers[0].taken == 0
+  expect offers[0].proposals == [
+    Proposal { position: :top_right, box: rect(106, 34, 146, 44) },
+    Proposal { position: :top_left, box: rect(54, 34, 94, 44) },
+    Proposal { position: :bottom_right, box: rect(106, 56, 146, 66) },
+    Proposal { position: :bottom_left, box: rect(54, 56, 94, 66) },
+    Proposal { position: :right, box: rect(106, 45, 146, 55) },
+    Proposal { position: :left, box: rect(54, 45, 94, 55) },
+    Proposal { position: :top, box: rect(80, 34, 120, 44) },
+    Proposal { position: :bottom, box: rect(80, 56, 120, 66) },
+  ]
+}
+
+// First fit with no grid.
+fn plain_first_fit(map: StoreMap, offers: [Offer]) -> List<Size?> {
+  var taken = map.points.map(point => point.marker())
+  var choices = List<Size?>.filled(map.points.size, none)
+  for point in List.filled_by(map.points.size, i => i).sorted_by(i => -map.points[i].priority) {
+    choices[point] = offers[point].proposals.find_where(proposal => {
+      map.frame().contains(proposal.box) and not taken.any(box => box.overlaps(proposal.box))
+    })
+
+    if choices[point] is some(choice) { taken.push(offers[point].proposals[choice].box) }
+  }
+
+  choices
+}
+
+test "each label takes its first free box, in order of priority" (sketches: List<Sketch>) {
+  map = sketched_map(sketches)
+  offers = OldModule.place(map)
+  expect offers.map(offer => offer.taken) == plain_first_fit(map, offers)
+}
+
+test "a label or a marker that's too large for the grid still gets in the way" {
+  banner = Point { name: "Banner", x: 0, y: 9000, text_width: 8000, text_height: 8000, priority: 2 }
+  lake = Point { ..branch("Lake", 15_000, 5000), marker_radius: 3000 }
+  points = [banner, lake, branch("Island", 15_000, 5000), branch("Below", 500, 9002)]
+  map = StoreMap { width: 20_000, height: 10_000, points }
+  expect OldModule.place(map).map(offer => offer.taken) == [0, 0, none, 2]
+}

@@ -1,0 +1,35 @@
+// Maps and rectangles for the other tests.
+import ./rect { Rect }
+import ./store_map { Point, Priority, StoreMap }
+
+pub fn rect(left: Int, top: Int, right: Int, bottom: Int) -> Rect {
+  Rect { left, top, right, bottom }
+}
+
+// A point whose label is 40 by 10, and whose marker is 8 wide.
+pub fn branch(name: Str, x: Int, y: Int, priority: Priority = 1) -> Point {
+  Point { name, x, y, text_width: 40, text_height: 10, priority }
+}
+
+type Small = Int where 0 <= it <= 15
+
+// Generated points are close together and on a coarse grid, so that they often collide, touch or
+// tie.
+pub data Sketch { column: Small, row: Small, letters: Small, priority: Small }
+
+pub fn sketched_map(sketches: [Sketch]) -> StoreMap {
+  var points = List<Point>()
+  for index, sketch in sketches {
+    points.push(Point {
+      name: "point {index}",
+      x: sketch.column * 8,
+      y: sketch.row * 4,
+      text_width: 12 + sketch.letters * 2,
+      text_height: 8,
+      priority: sketch.priority,
+      marker_radius: 2,
+    })
+  }
+
+  StoreMap { width: 112, height: 56, points }
+}

@@ -1,0 +1,31 @@
+// The map to be labeled.
+import ./rect { Rect }
+
+// These ranges are only here to keep the arithmetic exact.
+pub type Coordinate = Int where -1_000_000_000 <= it <= 1_000_000_000
+pub type Length = Int where 1 <= it <= 1_000_000_000
+pub type Priority = Int where 0 <= it <= 1_000_000_000
+
+pub data StoreMap { width: Length, height: Length, points: List<Point> }
+
+pub data Point {
+  name: Text,
+  x: Coordinate,
+  y: Coordinate,
+  text_width: Length,
+  text_height: Length,
+  priority: Priority = 1,
+  marker_radius: Length = 4,
+}
+
+pub fn StoreMap.frame(self) -> Rect { Rect { left: 0, top: 0, right: @width, bottom: @height } }
+
+// The square around the point's marker, whatever shape is drawn there.
+pub fn Point.marker(self) -> Rect {
+  Rect {
+    left: @x - @marker_radius,
+    top: @y - @marker_radius,
+    right: @x + @marker_radius,
+    bottom: @y + @marker_radius,
+  }
+}
