@@ -1,0 +1,31 @@
+import random
+import ./samples { rect }
+
+// Mostly small, with a few that are very long, on both sides of zero.
+fn random_rect(edit rng: random.Rng) -> Rect {
+  left = rng.between(-100, 100)
+  top = rng.between(-100, 100)
+  width = 1 + rng.below(if rng.chance(0.05) { 500 } else { 20 })
+  rect(left, top, left + width, top + 1 + rng.below(20))
+}
+
+test "it finds just what a look at every rectangle would" (seed: u64, count: u8) {
+  var rng = random.new(seed)
+  rects = List.filled_by(count, _ => random_rect(edit rng))
+  index = RectIndex.of(rects)
+  for _ in 0..20 {
+    area = random_rect(edit rng)
+    expected = List<Size>.filled_by(count, id => id).filter(id => rects[id].overlaps(area))
+    expect index.overlaps(area).sorted() == expected
+    expect match index.find_overlap(area) {
+      some(id) => expected.has(id)
+      none => expected.is_empty()
+    }
+  }
+}
+
+test "a rectangle can be ignored, but its twin is still found" {
+  square = rect(0, 0, 10, 10)
+  expect RectIndex.of([square]).find_overlap(square, ignored: 0) is none
+  expect RectIndex.of([square, square]).find_overlap(square, ignored: 0) == 1
+}
