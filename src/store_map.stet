@@ -1,5 +1,6 @@
 // The map to be labeled.
 import ./rect { Rect }
+import ./rect_index { RectIndex }
 
 // These ranges are only here to keep the arithmetic exact.
 pub type Coordinate = Int where -1_000_000_000 <= it <= 1_000_000_000
@@ -19,6 +20,9 @@ pub data Point {
 }
 
 pub fn StoreMap.frame(self) -> Rect { Rect { left: 0, top: 0, right: @width, bottom: @height } }
+
+// A marker's id is its point's index.
+pub fn StoreMap.markers(self) -> RectIndex { RectIndex.of(@points.map(point => point.marker())) }
 
 // The square around the point's marker, whatever shape is drawn there.
 pub fn Point.marker(self) -> Rect {

@@ -1,0 +1,124 @@
+// Where the labels go, and the check that every layout has to pass, old or new.
+import ./old_module { Position, Proposal }
+import ./rect { Rect }
+import ./rect_index { RectIndex }
+import ./store_map { Point, StoreMap }
+
+// Here and elsewhere, `point` is an index into the map's points.
+pub data Label { point: Size, name: Text, position: Position, box: Rect }
+pub data Layout { labels: List<Label>, omitted: List<Size> }
+
+// These state the rules afresh, and share no geometry with the code that checks them.
+pub spec fn are_apart(a: Rect, b: Rect) -> Bool {
+  a.right <= b.left or b.right <= a.left or a.bottom <= b.top or b.bottom <= a.top
+}
+
+pub spec fn clears_marker(box: Rect, point: Point) -> Bool {
+  box.right <= point.x - point.marker_radius
+    or box.left >= point.x + point.marker_radius
+    or box.bottom <= point.y - point.marker_radius
+    or box.top >= point.y + point.marker_radius
+}
+
+pub spec fn is_on_map(box: Rect, map: StoreMap) -> Bool {
+  box.left >= 0 and box.top >= 0 and box.right <= map.width and box.bottom <= map.height
+}
+
+pub spec fn fits_text(box: Rect, point: Point) -> Bool {
+  box.right - box.left >= point.text_width and box.bottom - box.top >= point.text_height
+}
+
+pub spec fn is_legible(labels: [Label], map: StoreMap) -> Bool {
+  every at, label in labels {
+    label.point < map.points.size
+      and fits_text(label.box, map.points[label.point])
+      and is_on_map(label.box, map)
+      and (every point in map.points { clears_marker(label.box, point) })
+      and (every other in 0..labels.size { other == at or are_apart(label.box, labels[other].box) })
+  }
+}
+
+pub table Fault | text: Str {
+  too_small     | "is too small for its text"
+  crosses_edge  | "crosses the map's edge"
+  covers_marker | "covers a marker"
+  covers_label  | "covers another label"
+}
+
+pub data BadLabel { point: Size, fault: Fault }
+
+// Makes a layout from each point's choice, and fails unless it's legible.
+pub fn Layout.checked(map: StoreMap, choices: [Proposal?]) -> Layout {
+  require choices.size == map.points.size
+  claim if succeeds {
+    is_legible(result.labels, map) and follows(result, map, choices)
+  }
+
+  layout = sort_out(map, choices)
+  check(layout.labels, map)
+  layout
+}
+
+// Each point is in one list or the other, just once, and each label is the one that was chosen.
+pub spec fn follows(layout: Layout, map: StoreMap, choices: [Proposal?]) -> Bool {
+  choices.size == map.points.size
+    and layout.labels.size + layout.omitted.size == choices.size
+    and (every point, choice in choices {
+      layout.labels.count(label => label.point == point) == (if choice is none { 0 } else { 1 })
+        and layout.omitted.count(each => each == point) == (if choice is none { 1 } else { 0 })
+    })
+    and (every point in layout.omitted { point < choices.size })
+    and (every label in layout.labels {
+      label.point < choices.size
+        and label.name == map.points[label.point].name
+        and choices[label.point] == Proposal { position: label.position, box: label.box }
+    })
+}
+
+fn sort_out(map: StoreMap, choices: [Proposal?]) -> Layout {
+  require choices.size == map.points.size
+  claim follows(result, map, choices)
+
+  var labels = List<Label>(), omitted = List<Size>()
+  for point, choice in choices {
+    invariant every other, made in choices {
+      labels.count(label => label.point == other)
+          == (if other < point and made is not none { 1 } else { 0 })
+        and omitted.count(each => each == other)
+          == (if other < point and made is none { 1 } else { 0 })
+    }
+
+    if choice is some(Proposal { position, box }) {
+      labels.push(Label { point, name: map.points[point].name, position, box })
+    } else {
+      omitted.push(point)
+    }
+  }
+
+  Layout { labels, omitted }
+}
+
+fn check(labels: [Label], map: StoreMap) {
+  require every label in labels { label.point < map.points.size }
+  claim succeeds == is_legible(labels, map)
+
+  markers = map.markers()
+  boxes = RectIndex.of(labels.map(label => label.box))
+  for at, label in labels {
+    Label { point, box, .. } = label
+    if box.right - box.left < map.points[point].text_width
+        or box.bottom - box.top < map.points[point].text_height {
+      fail BadLabel { point, fault: :too_small }
+    }
+
+    if not map.frame().contains(box) { fail BadLabel { point, fault: :crosses_edge } }
+    if markers.find_overlap(box) is not none { fail BadLabel { point, fault: :covers_marker } }
+    if boxes.find_overlap(box, ignored: at) is not none {
+      fail BadLabel { point, fault: :covers_label }
+    }
+  }
+}
+
+pub fn Layout.total_priority(self, map: StoreMap) -> Int {
+  @labels.sum(label => Int(map.points[label.point].priority))
+}

@@ -1,0 +1,58 @@
+import ./samples { branch, rect }
+
+// The markers span 46 to 54 and 146 to 154 across, and 46 to 54 down.
+fn two_branches() -> StoreMap {
+  StoreMap {
+    width: 200,
+    height: 100,
+    points: [branch("West", 50, 50, 3), branch("East", 150, 50, 4)],
+  }
+}
+
+fn at(left: Int, top: Int) -> Proposal? {
+  Proposal { position: :top, box: rect(left, top, left + 40, top + 10) }
+}
+
+test "each point is placed or omitted, and only what's placed counts" {
+  layout = Layout.checked(two_branches(), [none, at(0, 0)])
+  expect layout.labels
+    == [Label { point: 1, name: "East", position: :top, box: rect(0, 0, 40, 10) }]
+  expect layout.omitted == [0] and layout.total_priority(two_branches()) == 4
+}
+
+test "labels may touch each other, a marker and the edge" {
+  expect Layout.checked(two_branches(), [at(54, 45), at(94, 45)]) succeeds
+  expect Layout.checked(two_branches(), [at(0, 0), at(160, 90)]) succeeds
+}
+
+test "a label that's one unit over any edge is refused" {
+  choice = each(at(-1, 0), at(0, -1), at(161, 0), at(0, 91))
+  expect Layout.checked(two_branches(), [none, choice]) fails BadLabel {
+    point: 1,
+    fault: :crosses_edge,
+  }
+}
+
+test "a label can't cover its own marker, or that of an omitted label" {
+  choice = each(at(53, 45), at(107, 45))
+  expect Layout.checked(two_branches(), [choice, none]) fails BadLabel {
+    point: 0,
+    fault: :covers_marker,
+  }
+}
+
+test "a label can't cover another" {
+  choice = each(at(0, 0), at(39, 9))
+  expect Layout.checked(two_branches(), [at(0, 0), choice]) fails BadLabel {
+    point: 0,
+    fault: :covers_label,
+  }
+}
+
+test "a label can't be squeezed to make it fit" {
+  choice = Proposal { position: :top, box: each(rect(0, 0, 39, 10), rect(0, 0, 40, 9)) }
+  expect Layout.checked(two_branches(), [choice, none]) fails BadLabel {
+    point: 0,
+    fault: :too_small,
+  }
+}
