@@ -10,6 +10,9 @@ pub data Proposal { position: Position, box: Rect }
 
 // One point's proposals, best first, and the index of the one that the old module took.
 pub data Offer { proposals: List<Proposal>, taken: Size? }
+  where taken is not some(index) or index < proposals.size
+
+pub fn Offer.choice(self) -> Proposal? { @proposals[try @taken] }
 
 pub port OldModule {
   // Returns an offer for each point, in order.

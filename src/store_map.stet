@@ -1,4 +1,5 @@
 // The map to be labeled.
+import json { Json }
 import ./rect { Rect }
 import ./rect_index { RectIndex }
 
@@ -8,6 +9,7 @@ pub type Length = Int where 1 <= it <= 1_000_000_000
 pub type Priority = Int where 0 <= it <= 1_000_000_000
 
 pub data StoreMap { width: Length, height: Length, points: List<Point> }
+StoreMap is Json
 
 pub data Point {
   name: Text,
