@@ -1,0 +1,47 @@
+import ./old_module { OldModule }
+import ./samples { Sketch, branch, sketched_map }
+
+test "a proposal isn't usable if it's off the map or on a marker" {
+  points = [branch("Edge", 10, 50), branch("Neighbor", 30, 38)]
+  map = StoreMap { width: 200, height: 100, points }
+  spots = usable_spots(map, OldModule.place(map)).filter(spot => spot.point == 0)
+  expect spots.map(spot => (spot.proposal, spot.is_incumbent)) == [(2, true), (4, false)]
+}
+
+test "more labels never outweigh more priority, but they break a tie" {
+  expect worth_of(1) > worth_of(0) * 1_000_000_000
+  expect worth_of(1) * 2 > worth_of(2)
+}
+
+fn expect_exact_edges(graph: Collisions) {
+  for a, first in graph.spots {
+    for b, second in graph.spots {
+      clash = first.point == second.point or first.box.overlaps(second.box)
+      expect graph.are_rivals(a, b) == (a != b and clash)
+    }
+  }
+}
+
+test "spots are rivals just if they overlap or share a point, however the graph is cut" (
+  sketches: List<Sketch>,
+) {
+  map = sketched_map(sketches)
+  graph = Collisions.of(usable_spots(map, OldModule.place(map)))
+  expect_exact_edges(graph)
+
+  corners = graph.only(graph.spots.map(spot => spot.proposal < 4))
+  expect corners.spots == graph.spots.filter(spot => spot.proposal < 4)
+  expect_exact_edges(corners)
+
+  tangles = graph.tangles()
+  expect tangles.flat_map(tangle => tangle.spots).sorted_by(spot => (spot.point, spot.proposal))
+    == graph.spots
+  for tangle in tangles { expect_exact_edges(tangle) }
+}
+
+test "branches that are far apart are in separate tangles" {
+  points = [branch("A", 50, 50), branch("Far", 300, 50), branch("B", 120, 50)]
+  map = StoreMap { width: 400, height: 100, points }
+  tangles = Collisions.of(usable_spots(map, OldModule.place(map))).tangles()
+  expect tangles.map(tangle => Set.of(tangle.spots.map(spot => spot.point)).keys()) == [[0, 2], [1]]
+}
