@@ -68,6 +68,13 @@ pub fn Collisions.are_rivals(self, a: Size, b: Size) -> Bool {
   at < rivals.size and rivals[at] == b
 }
 
+pub fn Collisions.incumbents(self) -> List<Spot> { @spots.filter(spot => spot.is_incumbent) }
+
+// If `from` is in the layout to beat, `to` takes its place there.
+pub fn Collisions.pass_on_incumbency(edit self, from: Size, to: Size) {
+  if replace(edit @spots[from].is_incumbent, false) { @spots[to].is_incumbent = true }
+}
+
 // The graph of just the spots that are to be kept.
 pub fn Collisions.only(self, is_kept: [Bool]) -> Collisions {
   var members = List<u32>(), new_ids = List<Size?>.filled(@spots.size, none)
