@@ -68,6 +68,11 @@ pub fn Collisions.are_rivals(self, a: Size, b: Size) -> Bool {
   at < rivals.size and rivals[at] == b
 }
 
+// What a layout would be worth if it showed the label of every point here.
+pub fn Collisions.worth_of_every_label(self) -> Worth {
+  Map.of(@spots, spot => (spot.point, spot.worth)).values().sum()
+}
+
 pub fn Collisions.incumbents(self) -> List<Spot> { @spots.filter(spot => spot.is_incumbent) }
 
 // If `from` is in the layout to beat, `to` takes its place there.
