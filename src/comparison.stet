@@ -1,31 +1,54 @@
-// Asks the old module for its answer, and checks it.
+// Lays a map out both ways, and checks both answers.
 import ./layout { BadLabel, Layout }
-import ./old_module { Offer, OldModule }
+import ./old_module { Offer, OldModule, Proposal }
+import ./search
 import ./store_map { StoreMap }
 
-pub type Failure = old_module_raised(Text) | wrong_offer_count(Size) | bad_old_label(BadLabel)
+pub data Comparison { offers: List<Offer>, old_layout: Layout, new_layout: Layout }
+
+pub type Failure =
+  | old_module_raised(Text)
+  | wrong_offer_count(Size)
+  | bad_old_label(BadLabel)
+  | bad_new_label(BadLabel)
+  | worse_than_old
 
 pub Failure is Shown {
   fn text(self) -> Text {
     match self {
       :old_module_raised(message) => "the old module failed: {message}"
-      :wrong_offer_count(count) => "the old module answered for {count.with_noun("point", "points")}, which isn't what the map has"
+      :wrong_offer_count(count) =>
+        "the old module answered for the wrong number of points ({count})"
       :bad_old_label(bad) => "the old module's label for points[{bad.point}] {bad.fault.text}"
+      :bad_new_label(bad) =>
+        "a bug in the search: its label for points[{bad.point}] {bad.fault.text}"
+      :worse_than_old => "a bug in the search: it did worse than the old module"
     }
   }
 }
 
-fn ask_old_module(map: StoreMap) -> List<Offer> {
-  claim if succeeds { result.size == map.points.size }
-
+pub fn compare(map: StoreMap) -> Comparison {
   offers = OldModule.place(map) catch e { fail Failure.old_module_raised(e.message) }
   if offers.size != map.points.size { fail Failure.wrong_offer_count(offers.size) }
-  offers
-}
 
-pub fn old_layout(map: StoreMap) -> Layout {
-  offers = ask_old_module(map)
-  Layout.checked(map, offers.map(offer => offer.choice())) catch bad {
+  old_layout = Layout.checked(map, look_up(offers, offers.map(offer => offer.taken))) catch bad {
     fail Failure.bad_old_label(bad)
   }
+
+  new_layout = accept(map, offers, old_layout, search.choose(map, offers))
+  Comparison { offers, old_layout, new_layout }
+}
+
+// Makes a layout of the search's choices, if it's legible and no worse than the old one.
+fn accept(map: StoreMap, offers: [Offer], old_layout: Layout, choices: [Size?]) -> Layout {
+  new_layout = Layout.checked(map, look_up(offers, choices)) catch bad {
+    fail Failure.bad_new_label(bad)
+  }
+
+  if new_layout.total_priority(map) < old_layout.total_priority(map) { fail Failure.worse_than_old }
+  new_layout
+}
+
+fn look_up(offers: [Offer], choices: [Size?]) -> List<Proposal?> {
+  List<Proposal?>.filled_by(offers.size, point => offers[point].proposals[try choices[point]])
 }

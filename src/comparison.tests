@@ -1,4 +1,3 @@
-import ./old_module { Proposal }
 import ./samples { branch, rect }
 
 fn one_branch() -> StoreMap {
@@ -8,11 +7,23 @@ fn one_branch() -> StoreMap {
 // `answer_next` sets the operation's next result, so these tests don't run the Python.
 test "an answer that leaves out a point is refused" {
   OldModule.place.answer_next([])
-  expect old_layout(one_branch()) fails :wrong_offer_count(0)
+  expect compare(one_branch()) fails :wrong_offer_count(0)
 }
 
 test "an old label that breaks a rule is refused" {
   on_marker = Proposal { position: :right, box: rect(100, 45, 140, 55) }
   OldModule.place.answer_next([Offer { proposals: [on_marker], taken: 0 }])
-  expect old_layout(one_branch()) fails :bad_old_label(BadLabel { point: 0, fault: :covers_marker })
+  expect compare(one_branch()) fails :bad_old_label(BadLabel { point: 0, fault: :covers_marker })
+}
+
+test "a search that breaks a rule or does worse is refused" {
+  map = StoreMap { width: 200, height: 100, points: [branch("Edge", 10, 50)] }
+  Comparison { offers, old_layout, .. } = compare(map)
+  expect accept(map, offers, old_layout, [2]) succeeds
+  expect accept(map, offers, old_layout, [1]) fails :bad_new_label(BadLabel {
+    point: 0,
+    fault: :crosses_edge,
+  })
+
+  expect accept(map, offers, old_layout, [none]) fails :worse_than_old
 }

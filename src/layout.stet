@@ -1,5 +1,4 @@
 // Where the labels go, and the check that every layout has to pass, old or new.
-import json { Json }
 import ./old_module { Position, Proposal }
 import ./rect { Rect }
 import ./rect_index { RectIndex }
@@ -8,7 +7,6 @@ import ./store_map { Point, StoreMap }
 // Here and elsewhere, `point` is an index into the map's points.
 pub data Label { point: Size, name: Text, position: Position, box: Rect }
 pub data Layout { labels: List<Label>, omitted: List<Size> }
-Layout is Json
 
 // These state the rules afresh, and share no geometry with the code that checks them.
 pub spec fn are_apart(a: Rect, b: Rect) -> Bool {

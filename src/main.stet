@@ -5,10 +5,10 @@ import cli
 import io
 import json
 import system
-import ./comparison
+import ./report { Report }
 import ./store_map { StoreMap }
 
-// Fits place names on a map.
+// Fits more place names on a map than the old module does, and compares the two.
 data Options {
   file: cli.File?,  // the map, as JSON, or else standard input is read
 }
@@ -28,8 +28,8 @@ fn report_error(exit_code: u8, message: Str) -> u8 {
 fn main() -> u8 {
   options = cli.read<Options>("more-labels") catch e { return cli.report(e) }
   map = read_map(options.file) catch e { return report_error(2, "{e}") }
-  layout = comparison.old_layout(map) catch e { return report_error(1, "{e}") }
-  io.with_stdout(print => print(json.encode(layout) + "\n")) catch e {
+  report = Report.of(map) catch e { return report_error(1, "{e}") }
+  io.with_stdout(print => print(json.encode(report) + "\n")) catch e {
     return report_error(3, "the output is incomplete: {e}")
   }
 

@@ -12,8 +12,6 @@ pub data Proposal { position: Position, box: Rect }
 pub data Offer { proposals: List<Proposal>, taken: Size? }
   where taken is not some(index) or index < proposals.size
 
-pub fn Offer.choice(self) -> Proposal? { @proposals[try @taken] }
-
 pub port OldModule {
   // Returns an offer for each point, in order.
   place(map: StoreMap) readonly -> List<Offer> fails glue.LibraryError

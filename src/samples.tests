@@ -33,3 +33,13 @@ pub fn sketched_map(sketches: [Sketch]) -> StoreMap {
 
   StoreMap { width: 112, height: 56, points }
 }
+
+// A strip that only has room beside the markers. First fit puts Flagship's label on its right,
+// which is the only place for Kiosk's.
+pub fn strip() -> StoreMap {
+  StoreMap {
+    width: 130,
+    height: 10,
+    points: [branch("Flagship", 50, 5, 5), branch("Kiosk", 110, 5, 2)],
+  }
+}

@@ -1,0 +1,23 @@
+import ./samples { Sketch, branch, sketched_map, strip }
+
+test "a label steps aside for a neighbor that has no other place" {
+  report = Report.of(strip())
+  expect report.labels.map(label => label.position) == [:left, :left]
+  expect report.old_score == Score { labels_shown: 1, total_priority: 5 }
+  expect report.new_score == Score { labels_shown: 2, total_priority: 7 }
+  expect report.gained == [1] and report.lost == [] and report.omitted == []
+}
+
+test "a map may have no points" {
+  report = Report.of(StoreMap { width: 1, height: 1, points: [] })
+  expect report.labels == [] and report.new_score == Score { labels_shown: 0, total_priority: 0 }
+}
+
+test "the search passes its checks, and the comparison adds up" (sketches: List<Sketch>) {
+  map = sketched_map(sketches)
+  report = Report.of(map)
+  priority = report.gained.sum(point => Int(map.points[point].priority))
+    - report.lost.sum(point => Int(map.points[point].priority))
+  expect report.new_score.total_priority == report.old_score.total_priority + priority
+  expect report.labels.size == report.old_score.labels_shown + report.gained.size - report.lost.size
+}
