@@ -59,6 +59,8 @@ pub fn Collisions.of(take spots: List<Spot>) -> Collisions {
   Collisions { spots, graph }
 }
 
+pub fn Collisions.edge_count(self) -> Size { @graph.targets.size }
+
 // In ascending order.
 pub fn Collisions.rivals(self, id: Size) -> [u32] { @graph.successors(id) }
 

@@ -1,10 +1,15 @@
 // Lays a map out both ways, and checks both answers.
 import ./layout { BadLabel, Layout }
 import ./old_module { Offer, OldModule, Proposal }
-import ./search
+import ./search { Outcome, Progress }
 import ./store_map { StoreMap }
 
-pub data Comparison { offers: List<Offer>, old_layout: Layout, new_layout: Layout }
+pub data Comparison {
+  offers: List<Offer>,
+  old_layout: Layout,
+  new_layout: Layout,
+  progress: Progress,
+}
 
 pub type Failure =
   | old_module_raised(Text)
@@ -35,8 +40,9 @@ pub fn compare(map: StoreMap) -> Comparison {
     fail Failure.bad_old_label(bad)
   }
 
-  new_layout = accept(map, offers, old_layout, search.choose(map, offers))
-  Comparison { offers, old_layout, new_layout }
+  Outcome { choices, progress } = search.choose(map, offers)
+  new_layout = accept(map, offers, old_layout, choices)
+  Comparison { offers, old_layout, new_layout, progress }
 }
 
 // Makes a layout of the search's choices, if it's legible and no worse than the old one.

@@ -2,6 +2,7 @@
 import json { Json }
 import ./comparison { Comparison }
 import ./layout { Label, Layout }
+import ./search { Progress }
 import ./store_map { StoreMap }
 
 pub data Score { labels_shown: Size, total_priority: Int }
@@ -9,6 +10,7 @@ pub data Score { labels_shown: Size, total_priority: Int }
 pub data Report {
   old_score: Score,
   new_score: Score,
+  search: Progress,
   gained: List<Size>,  // the points whose labels only the new layout shows
   lost: List<Size>,    // and those whose labels only the old one showed
   labels: List<Label>,
@@ -21,10 +23,11 @@ Report is Json {
 }
 
 pub fn Report.of(map: StoreMap) -> Report {
-  Comparison { old_layout, new_layout, .. } = comparison.compare(map)
+  Comparison { old_layout, new_layout, progress, .. } = comparison.compare(map)
   Report {
     old_score: score(old_layout, map),
     new_score: score(new_layout, map),
+    search: progress,
     gained: shown_only_in(new_layout, old_layout),
     lost: shown_only_in(old_layout, new_layout),
     labels: new_layout.labels,

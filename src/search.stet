@@ -2,19 +2,50 @@
 // answer.
 import parallel
 import ./chains
-import ./collisions { Collisions }
+import ./collisions { Collisions, Spot }
+import ./exhaustive
 import ./old_module { Offer }
 import ./safe_choices { Settlement }
 import ./store_map { StoreMap }
 
-// Returns the index of the proposal that each point gets. The old module's layout has to be
-// legible.
-pub fn choose(map: StoreMap, offers: [Offer]) -> List<Size?> {
+pub data Progress {
+  safe_choices: Size,  // the labels that were settled with no search
+  tangles: Size,
+  solved_tangles: Size,    // those whose layout is known to be their best
+  is_best_possible: Bool,  // whether no other choice of proposals would be worth more
+}
+
+// `choices` has the index of the proposal that each point gets.
+pub data Outcome { choices: List<Size?>, progress: Progress }
+
+// The old module's layout has to be legible.
+pub fn choose(map: StoreMap, offers: [Offer]) -> Outcome {
   spots = collisions.usable_spots(map, offers)
   Settlement { settled, tangles } = safe_choices.settle(Collisions.of(spots))
-  layouts = parallel.map(tangles, tangle => chains.improve(tangle))
+  solutions = parallel.map(tangles, tangle => untangle(tangle))
 
   var choices = List<Size?>.filled(offers.size, none)
-  for spot in settled + layouts.flat_map(layout => layout) { choices[spot.point] = spot.proposal }
-  choices
+  for spot in settled + solutions.flat_map(solution => solution.layout) {
+    choices[spot.point] = spot.proposal
+  }
+
+  progress = Progress {
+    safe_choices: settled.size,
+    tangles: tangles.size,
+    solved_tangles: solutions.count(solution => solution.is_best),
+    is_best_possible: solutions.all(solution => solution.is_best),
+  }
+
+  Outcome { choices, progress }
+}
+
+data Solution { layout: List<Spot>, is_best: Bool }
+
+fn untangle(tangle: Collisions) -> Solution {
+  improved = chains.improve(tangle)
+  best = exhaustive.best_layout(tangle, improved) catch _ {
+    return Solution { layout: improved, is_best: false }
+  }
+
+  Solution { layout: best, is_best: true }
 }

@@ -1,0 +1,85 @@
+// Finds a small tangle's best layout, by trying a spot both ways and following what comes of each.
+//
+// Each decision may make other choices safe, or cut the tangle into parts that are searched
+// separately. A branch is dropped as soon as it can't beat the best layout so far.
+import ./collisions { Collisions, Spot, Worth, total_worth }
+import ./safe_choices { Settlement }
+
+// The search gives up on a tangle after this much work, which is counted in edges looked at. A
+// count gives the same answer on any machine, where a time limit wouldn't.
+const max_spots = 200
+const budget_per_spot = 2_000
+
+pub data TooTangled {}
+
+// Returns the best layout, which is `known` unless another is worth more.
+pub fn best_layout(tangle: Collisions, known: [Spot]) -> List<Spot> {
+  if total_worth(known) == ceiling(tangle) { return known }
+  if tangle.spots.size > max_spots { fail TooTangled {} }
+
+  var budget = budget_per_spot * tangle.spots.size
+  branch(tangle, total_worth(known), edit budget) else known
+}
+
+// Returns the best layout if it's worth more than `floor`, and otherwise none.
+fn branch(tangle: Collisions, floor: Worth, edit budget: Int) -> List<Spot>? {
+  budget -= tangle.edge_count()
+  if budget < 0 { fail TooTangled {} }
+
+  ids = List<Size>.filled_by(tangle.spots.size, id => id)
+  pivot = ids.max_by(id => tangle.rivals(id).size) else panic("a tangle has spots")
+  spot = tangle.spots[pivot]
+  others = tangle.only(ids.map(id => id != pivot))
+  compatible = tangle.only(ids.map(id => id != pivot and not tangle.are_rivals(pivot, id)))
+
+  without = solve(others, floor, edit budget)
+  to_beat = if without is some(layout) { total_worth(layout) } else { floor }
+  rest = solve(compatible, to_beat - spot.worth, edit budget) else return without
+  rest + [spot]
+}
+
+// The same, for a graph that may have safe choices or several tangles.
+fn solve(take graph: Collisions, floor: Worth, edit budget: Int) -> List<Spot>? {
+  Settlement { settled, tangles } = safe_choices.settle(graph)
+  ceilings = tangles.map(tangle => ceiling(tangle))
+  var layout = copy settled, best_case = total_worth(settled) + ceilings.sum()
+  if best_case <= floor { return none }
+
+  for at, tangle in tangles {
+    from_others = best_case - ceilings[at]
+    part = try branch(tangle, floor - from_others, edit budget)
+    best_case = from_others + total_worth(part)
+    layout.extend(part)
+  }
+
+  layout
+}
+
+// No layout is worth more than this.
+fn ceiling(tangle: Collisions) -> Worth {
+  min(tangle.worth_of_every_label(), cover_by_cliques(tangle))
+}
+
+// A layout has at most one spot from a clique, which is a group of mutual rivals. So if cliques are
+// given prices that cover each spot's worth, no layout is worth more than the sum of the prices.
+fn cover_by_cliques(tangle: Collisions) -> Worth {
+  var uncovered = tangle.spots.map(spot => spot.worth), total: Worth = 0
+  for id in List<Size>
+      .filled_by(tangle.spots.size, id => id)
+      .sorted_by(id => tangle.rivals(id).size) {
+    while uncovered[id] > 0 {
+      var clique: List<Size> = [id], price = uncovered[id]
+      for rival in tangle.rivals(id) {
+        if uncovered[rival] > 0 and clique.all(member => tangle.are_rivals(member, rival)) {
+          clique.push(rival)
+          price = min(price, uncovered[rival])
+        }
+      }
+
+      for member in clique { uncovered[member] -= price }
+      total += price
+    }
+  }
+
+  total
+}
