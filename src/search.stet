@@ -7,6 +7,7 @@ import ./exhaustive
 import ./old_module { Offer }
 import ./safe_choices { Settlement }
 import ./store_map { StoreMap }
+import ./tidy
 
 pub data Progress {
   safe_choices: Size,  // the labels that were settled with no search
@@ -28,6 +29,8 @@ pub fn choose(map: StoreMap, offers: [Offer]) -> Outcome {
   for spot in settled + solutions.flat_map(solution => solution.layout) {
     choices[spot.point] = spot.proposal
   }
+
+  tidy.tidy(spots, edit choices)
 
   progress = Progress {
     safe_choices: settled.size,

@@ -1,0 +1,33 @@
+import ./plain_search { can_coexist, random_spots, span }
+
+fn second(spot: Spot) -> Spot { Spot { ..spot, proposal: 1 } }
+
+test "a label's move makes room for another" {
+  var choices: List<Size?> = [none, 1]
+  tidy([span(0, 0, 10), span(1, 20, 30), second(span(1, 5, 15))], edit choices)
+  expect choices == [0, 0]
+}
+
+test "room goes to an omitted label before one that's shown, and then by priority" {
+  var choices: List<Size?> = [1, none, none]
+  tidy(
+    [span(0, 0, 10, 9), second(span(0, 20, 30, 9)), span(1, 0, 10, 1), span(2, 0, 10, 2)],
+    edit choices,
+  )
+  expect choices == [1, none, 0]
+}
+
+test "no label is lost, and none is left with a better spot free" (seed: u64) {
+  spots = random_spots(seed)
+  start = spots.filter(spot => spot.is_incumbent and spot.proposal > 0)
+  var choices = List<Size?>.filled(8, none)
+  for spot in start { choices[spot.point] = spot.proposal }
+
+  tidy(spots, edit choices)
+  layout = spots.filter(spot => choices[spot.point] == spot.proposal)
+  expect can_coexist(layout) and start.all(spot => choices[spot.point] is not none)
+  for spot in spots {
+    if choices[spot.point] is some(chosen) and chosen <= spot.proposal { continue }
+    expect not can_coexist(layout.filter(other => other.point != spot.point) + [spot])
+  }
+}
