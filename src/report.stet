@@ -2,6 +2,7 @@
 import json { Json }
 import ./comparison { Comparison }
 import ./layout { Label, Layout }
+import ./omissions { Omission }
 import ./search { Progress }
 import ./store_map { StoreMap }
 
@@ -14,7 +15,7 @@ pub data Report {
   gained: List<Size>,  // the points whose labels only the new layout shows
   lost: List<Size>,    // and those whose labels only the old one showed
   labels: List<Label>,
-  omitted: List<Size>,
+  omitted: List<Omission>,
 }
 
 Report is Json {
@@ -23,7 +24,7 @@ Report is Json {
 }
 
 pub fn Report.of(map: StoreMap) -> Report {
-  Comparison { old_layout, new_layout, progress, .. } = comparison.compare(map)
+  Comparison { offers, old_layout, new_layout, progress } = comparison.compare(map)
   Report {
     old_score: score(old_layout, map),
     new_score: score(new_layout, map),
@@ -31,7 +32,7 @@ pub fn Report.of(map: StoreMap) -> Report {
     gained: shown_only_in(new_layout, old_layout),
     lost: shown_only_in(old_layout, new_layout),
     labels: new_layout.labels,
-    omitted: new_layout.omitted,
+    omitted: omissions.explain(map, offers, new_layout),
   }
 }
 

@@ -21,3 +21,18 @@ test "the search passes its checks, and the comparison adds up" (sketches: List<
   expect report.new_score.total_priority == report.old_score.total_priority + priority
   expect report.labels.size == report.old_score.labels_shown + report.gained.size - report.lost.size
 }
+
+test "one important label takes the room of a minor one, which is told why" {
+  // The only room is between the markers.
+  map = StoreMap {
+    width: 70,
+    height: 10,
+    points: [branch("Kiosk", 5, 5, 1), branch("Flagship", 65, 5, 5)],
+  }
+
+  report = Report.of(map)
+  expect report.labels.map(label => label.name) == ["Flagship"]
+  expect json.encode(report).contains(`{"position":"bottom_left","by":{"kind":"edge"}}`)
+  expect json.encode(report)
+    .contains(`{"position":"right","by":{"kind":"label","point":1,"name":"Flagship"}}`)
+}

@@ -1,0 +1,83 @@
+// Names what crowded out each missing label.
+import json { Json }
+import ./layout { Label, Layout, are_apart, clears_marker, is_on_map }
+import ./old_module { Offer, Position }
+import ./rect { Rect }
+import ./rect_index { RectIndex }
+import ./store_map { StoreMap }
+
+pub data Owner { point: Size, name: Text }
+pub type Obstacle = edge | marker(Owner) | label(Owner)
+Obstacle is Json { tag = :member("kind") }
+
+pub data Blocked { position: Position, by: Obstacle }
+
+// `blocked` has an obstacle for each of the point's proposals, in order.
+pub data Omission { point: Size, name: Text, blocked: List<Blocked> }
+
+spec fn is_in_the_way(obstacle: Obstacle, box: Rect, map: StoreMap, labels: [Label]) -> Bool {
+  match obstacle {
+    :edge => not is_on_map(box, map)
+    :marker(owner) => owner.point < map.points.size
+      and owner.name == map.points[owner.point].name
+      and not clears_marker(box, map.points[owner.point])
+    :label(owner) => any label in labels {
+      label.point == owner.point and label.name == owner.name and not are_apart(box, label.box)
+    }
+  }
+}
+
+pub spec fn is_explained(
+  omission: Omission,
+  map: StoreMap,
+  offers: [Offer],
+  labels: [Label],
+) -> Bool {
+  omission.point < map.points.size
+    and omission.point < offers.size
+    and omission.name == map.points[omission.point].name
+    and omission.blocked.size == offers[omission.point].proposals.size
+    and every at, proposal in offers[omission.point].proposals {
+      omission.blocked[at].position == proposal.position
+        and is_in_the_way(omission.blocked[at].by, proposal.box, map, labels)
+    }
+}
+
+// Every proposal for an omitted label has to be blocked.
+pub fn explain(map: StoreMap, offers: [Offer], layout: Layout) -> List<Omission> {
+  claim result.map(omission => omission.point) == layout.omitted
+  claim every omission in result { is_explained(omission, map, offers, layout.labels) }
+
+  markers = map.markers()
+  boxes = RectIndex.of(layout.labels.map(label => label.box))
+  layout.omitted.map(point => {
+    blocked = offers[point].proposals.map(proposal => {
+      by = find_obstacle(proposal.box, map, markers, layout.labels, boxes)
+        else panic("the search leaves no label out while it has room")
+      Blocked { position: proposal.position, by }
+    })
+
+    Omission { point, name: map.points[point].name, blocked }
+  })
+}
+
+// The edge and the markers can't move, so they're blamed before a label is.
+fn find_obstacle(
+  box: Rect,
+  map: StoreMap,
+  markers: RectIndex,
+  labels: [Label],
+  boxes: RectIndex,
+) -> Obstacle? {
+  proved require markers.rects == map.points.map(point => point.marker())
+  proved require boxes.rects == labels.map(label => label.box)
+  claim if result is some(obstacle) { is_in_the_way(obstacle, box, map, labels) }
+
+  if not map.frame().contains(box) { return :edge }
+  if markers.find_overlap(box) is some(point) {
+    return :marker(Owner { point, name: map.points[point].name })
+  }
+
+  label = labels[try boxes.find_overlap(box)]
+  :label(Owner { point: label.point, name: label.name })
+}
