@@ -2,6 +2,7 @@
 // rivals: spots that overlap, or that belong to the same point. So a legible layout is a set of
 // spots with no rivals among them, and the search wants the set that's worth most.
 import graph { Graph }
+import parallel
 import ./old_module { Offer, Proposal }
 import ./rect { Rect }
 import ./rect_index { RectIndex }
@@ -37,6 +38,25 @@ pub fn usable_spots(map: StoreMap, offers: [Offer]) -> List<Spot> {
   }
 
   spots
+}
+
+// Where thousands of branches share an address or a street, nearly all their spots collide, and the
+// graph would be quadratic. Only a few of those labels can be shown. So this leaves out each spot
+// that overlaps `limit` better ones, which are worth more or else are smaller. It keeps the
+// incumbents.
+pub fn without_long_shots(spots: [Spot], limit: Size) -> List<Spot> {
+  ranked = spots.sorted_by(spot => (-spot.worth, spot.box.area()))
+  boxes = RectIndex.of(ranked.map(spot => spot.box))
+  kept = parallel.filled_by(ranked.size, rank => {
+    spot = ranked[rank]
+    if spot.is_incumbent or boxes.count_overlaps(spot.box, end: rank, limit: limit) < limit {
+      some(spot)
+    } else {
+      none
+    }
+  })
+
+  kept.filter_map(spot => spot).sorted_by(spot => (spot.point, spot.proposal))
 }
 
 // A spot's id is its index in `spots`.

@@ -1,4 +1,5 @@
 import ./old_module { OldModule }
+import ./plain_search { span }
 import ./samples { Sketch, branch, sketched_map }
 
 test "a proposal isn't usable if it's off the map or on a marker" {
@@ -44,4 +45,12 @@ test "branches that are far apart are in separate tangles" {
   map = StoreMap { width: 400, height: 100, points }
   tangles = Collisions.of(usable_spots(map, OldModule.place(map))).tangles()
   expect tangles.map(tangle => Set.of(tangle.spots.map(spot => spot.point)).keys()) == [[0, 2], [1]]
+}
+
+test "a heap keeps its best spots and its incumbent" {
+  incumbent = Spot { ..span(0, 0, 10, 1), is_incumbent: true }
+  (wide, narrow, important, apart) =
+    (span(1, 0, 20, 2), span(2, 0, 10, 2), span(3, 0, 30, 3), span(4, 50, 60, 0))
+  expect without_long_shots([incumbent, wide, narrow, important, apart], limit: 2)
+    == [incumbent, narrow, important, apart]
 }

@@ -6,6 +6,8 @@ pub type Edge = Int where -4_000_000_000 <= it <= 4_000_000_000
 // It includes its left and top edges but not the other two, so rectangles may touch.
 pub data Rect { left: Edge, top: Edge, right: Edge, bottom: Edge } where left < right, top < bottom
 
+pub fn Rect.area(self) -> i128 { i128(@right - @left) * i128(@bottom - @top) }
+
 pub fn Rect.overlaps(self, other: Rect) -> Bool {
   @left < other.right and other.left < @right and @top < other.bottom and other.top < @bottom
 }

@@ -111,6 +111,17 @@ pub fn RectIndex.find_overlap(self, area: Rect, ignored: Size? = none) -> Size? 
   none
 }
 
+// Counts the rectangles that overlap `area` and whose ids are below `end`, but stops at `limit`.
+pub fn RectIndex.count_overlaps(self, area: Rect, end: Size, limit: Size) -> Size {
+  var count = 0, at = @next_overlap(area, 0)
+  while at < @entries.size and count < limit {
+    if @entries[at].id < end { count += 1 }
+    at = @next_overlap(area, at + 1)
+  }
+
+  count
+}
+
 // Returns the ids of all the rectangles that overlap `area`, in no particular order.
 pub fn RectIndex.overlaps(self, area: Rect) -> List<Size> {
   var ids = List<Size>(), at = @next_overlap(area, 0)

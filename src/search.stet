@@ -9,6 +9,9 @@ import ./safe_choices { Settlement }
 import ./store_map { StoreMap }
 import ./tidy
 
+// Ordinary crowds stay below this, since their markers rule out most proposals.
+const max_better_rivals = 100
+
 pub data Progress {
   safe_choices: Size,  // the labels that were settled with no search
   tangles: Size,
@@ -22,7 +25,9 @@ pub data Outcome { choices: List<Size?>, progress: Progress }
 // The old module's layout has to be legible.
 pub fn choose(map: StoreMap, offers: [Offer]) -> Outcome {
   spots = collisions.usable_spots(map, offers)
-  Settlement { settled, tangles } = safe_choices.settle(Collisions.of(spots))
+  contenders = collisions.without_long_shots(spots, max_better_rivals)
+  is_complete = contenders.size == spots.size
+  Settlement { settled, tangles } = safe_choices.settle(Collisions.of(contenders))
   solutions = parallel.map(tangles, tangle => untangle(tangle))
 
   var choices = List<Size?>.filled(offers.size, none)
@@ -36,7 +41,7 @@ pub fn choose(map: StoreMap, offers: [Offer]) -> Outcome {
     safe_choices: settled.size,
     tangles: tangles.size,
     solved_tangles: solutions.count(solution => solution.is_best),
-    is_best_possible: solutions.all(solution => solution.is_best),
+    is_best_possible: is_complete and solutions.all(solution => solution.is_best),
   }
 
   Outcome { choices, progress }

@@ -1,6 +1,6 @@
 import ./old_module { OldModule, Proposal }
 import ./rect { Rect }
-import ./samples { Sketch, sketched_map }
+import ./samples { Sketch, branch, sketched_map }
 
 // Tries every choice for every point, and returns the best (total priority, labels shown).
 fn best_score(map: StoreMap, offers: [Offer], point: Size, taken: [Rect]) -> (Int, Int) {
@@ -31,4 +31,21 @@ test "a small map gets the best layout that there is" (sketches: FewSketches) {
 
   expect progress.is_best_possible
   expect (priority, count) == best_score(map, offers, 0, map.points.map(point => point.marker()))
+}
+
+test "with hundreds of branches at one address, the most important are shown" {
+  map = StoreMap {
+    width: 200,
+    height: 100,
+    points: List.filled_by(200, point => branch("Mall", 100, 50, point)),
+  }
+
+  Outcome { choices, progress } = choose(map, OldModule.place(map))
+
+  // Three labels fit on each side.
+  expect choices[..194].all(choice => choice is none)
+    and choices[194..].all(choice => choice is not none)
+
+  // It can't be sure of that, having left spots out.
+  expect not progress.is_best_possible
 }
