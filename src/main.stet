@@ -1,4 +1,4 @@
-// more-labels [FILE]
+// more-labels [--summary] [FILE]
 //
 // Reads a map as JSON, from the named file or standard input, and prints where its labels go.
 import cli
@@ -7,10 +7,12 @@ import json
 import system
 import ./report { Report }
 import ./store_map { StoreMap }
+import ./summary
 
 // Fits more place names on a map than the old module does, and compares the two.
 data Options {
   file: cli.File?,  // the map, as JSON, or else standard input is read
+  summary: Bool,    // print the comparison and the omissions as text, in place of the JSON
 }
 
 Options is cli.Cli { file as "FILE" }
@@ -29,7 +31,8 @@ fn main() -> u8 {
   options = cli.read<Options>("more-labels") catch e { return cli.report(e) }
   map = read_map(options.file) catch e { return report_error(2, "{e}") }
   report = Report.of(map) catch e { return report_error(1, "{e}") }
-  io.with_stdout(print => print(json.encode(report) + "\n")) catch e {
+  output = if options.summary { summary.summarize(report) } else { json.encode(report) + "\n" }
+  io.with_stdout(print => print(output)) catch e {
     return report_error(3, "the output is incomplete: {e}")
   }
 

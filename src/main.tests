@@ -20,6 +20,12 @@ test "a map is read from a file or from standard input" with scenarios {
   })
 }
 
+test "--summary prints text in place of JSON" with scenarios {
+  with_tool(() => {
+    expect run_command("--summary soho.json").stdout.contains("This search  1 of 1")
+  })
+}
+
 fn refusal(message: Str) -> CommandResult {
   CommandResult { exit_code: 2, stderr: "more-labels: {message}\n" }
 }

@@ -1,0 +1,20 @@
+import ./samples { branch, strip }
+import ./store_map { StoreMap }
+
+test "both results are compared" {
+  expect summarize(Report.of(strip())) == """
+                 Labels  Priority
+    Old module   1 of 2         5
+    This search  2 of 2         7
+
+    Gained 1 label and lost 0. No choice of these positions does better.
+
+    """
+}
+
+test "each obstacle is named once, and a name can't control the terminal" {
+  points = [branch("Kiosk\n\x1b[2J", 5, 5, 1), branch("Flagship", 65, 5, 5)]
+  expect summarize(Report.of(StoreMap { width: 70, height: 10, points })).ends_with(
+    "Omitted:\n  Kiosk\u{fffd}\u{fffd}[2J: crowded out by the map's edge, the label of Flagship\n"
+  )
+}
