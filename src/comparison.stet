@@ -1,5 +1,5 @@
 // Lays a map out both ways, and checks both answers.
-import ./layout { BadLabel, Layout }
+import ./layout { BadLabel, Label, Layout, is_legible, priority_of, priority_shown }
 import ./old_module { Offer, OldModule, Proposal }
 import ./search { Outcome, Progress }
 import ./store_map { StoreMap }
@@ -32,7 +32,53 @@ pub Failure is Shown {
   }
 }
 
+// The total priority that the old module achieved, going by its own answer.
+pub spec fn priority_taken(offers: [Offer], map: StoreMap) -> Int {
+  range_list(0, offers.size).sum(point => {
+    if offers.get(point) is some(offer) and offer.taken is not none {
+      priority_of(point, map)
+    } else {
+      0
+    }
+  })
+}
+
+// The label has its point's name, and a box that was proposed for it.
+pub spec fn was_offered(label: Label, map: StoreMap, offers: [Offer]) -> Bool {
+  label.point < map.points.size
+    and label.name == map.points[label.point].name
+    and label.point < offers.size
+    and offers[label.point].proposals.has(Proposal { position: label.position, box: label.box })
+}
+
+pub spec fn lists_each_once(layout: Layout, map: StoreMap) -> Bool {
+  layout.labels.size + layout.omitted.size == map.points.size
+    and every point in 0..map.points.size {
+      layout.labels.count(label => label.point == point)
+          + layout.omitted.count(each => each == point)
+        == 1
+    }
+}
+
 pub fn compare(map: StoreMap) -> Comparison {
+  claim if succeeds {
+    any OldModule.place(asked) returned offers { asked == map and offers == result.offers }
+  }
+
+  claim if succeeds { is_legible(result.new_layout.labels, map) }
+  claim if succeeds { lists_each_once(result.new_layout, map) }
+  claim if succeeds {
+    every label in result.new_layout.labels { was_offered(label, map, result.offers) }
+  }
+
+  claim if succeeds {
+    priority_shown(result.old_layout.labels, map) == priority_taken(result.offers, map)
+  }
+
+  claim if succeeds {
+    priority_shown(result.new_layout.labels, map) >= priority_taken(result.offers, map)
+  }
+
   offers = OldModule.place(map) catch e { fail Failure.old_module_raised(e.message) }
   if offers.size != map.points.size { fail Failure.wrong_offer_count(offers.size) }
 

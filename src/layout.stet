@@ -54,6 +54,10 @@ pub fn Layout.checked(map: StoreMap, choices: [Proposal?]) -> Layout {
     is_legible(result.labels, map) and follows(result, map, choices)
   }
 
+  claim if succeeds {
+    priority_shown(result.labels, map) == priority_chosen(choices, map, choices.size)
+  }
+
   layout = sort_out(map, choices)
   check(layout.labels, map)
   layout
@@ -75,12 +79,20 @@ pub spec fn follows(layout: Layout, map: StoreMap, choices: [Proposal?]) -> Bool
     })
 }
 
+// The total priority of the first `count` points' choices.
+pub spec fn priority_chosen(choices: [Proposal?], map: StoreMap, count: Int) -> Int {
+  range_list(0, count)
+    .sum(point => if choices.get(point) is some(some(_)) { priority_of(point, map) } else { 0 })
+}
+
 fn sort_out(map: StoreMap, choices: [Proposal?]) -> Layout {
   require choices.size == map.points.size
   claim follows(result, map, choices)
+  claim priority_shown(result.labels, map) == priority_chosen(choices, map, choices.size)
 
   var labels = List<Label>(), omitted = List<Size>()
   for point, choice in choices {
+    invariant priority_shown(labels, map) == priority_chosen(choices, map, point)
     invariant every other, made in choices {
       labels.count(label => label.point == other)
           == (if other < point and made is not none { 1 } else { 0 })
@@ -119,6 +131,16 @@ fn check(labels: [Label], map: StoreMap) {
   }
 }
 
+pub spec fn priority_of(point: Int, map: StoreMap) -> Int {
+  if 0 <= point < map.points.size { map.points[point].priority } else { 0 }
+}
+
+pub spec fn priority_shown(labels: [Label], map: StoreMap) -> Int {
+  labels.sum(label => priority_of(label.point, map))
+}
+
 pub fn Layout.total_priority(self, map: StoreMap) -> Int {
+  claim result == priority_shown(@labels, map)
+
   @labels.sum(label => Int(map.points[label.point].priority))
 }

@@ -1,8 +1,9 @@
 // What the command prints.
 import json { Json }
-import ./comparison { Comparison }
-import ./layout { Label, Layout }
-import ./omissions { Omission }
+import ./comparison { Comparison, priority_taken, was_offered }
+import ./layout { Label, Layout, is_legible, priority_shown }
+import ./old_module { OldModule }
+import ./omissions { Omission, is_explained }
 import ./search { Progress }
 import ./store_map { StoreMap }
 
@@ -24,6 +25,40 @@ Report is Json {
 }
 
 pub fn Report.of(map: StoreMap) -> Report {
+  // No label covers another label, a marker or the map's edge.
+  claim if succeeds { is_legible(result.labels, map) }
+
+  // Each label is placed once or listed as omitted, and nothing else is listed.
+  claim if succeeds {
+    result.labels.size + result.omitted.size == map.points.size
+      and every point in 0..map.points.size {
+        result.labels.count(label => label.point == point)
+            + result.omitted.count(omission => omission.point == point)
+          == 1
+      }
+  }
+
+  // The total priority shown is never lower than the old module's, and both are reported truly.
+  claim if succeeds {
+    any OldModule.place(asked) returned offers {
+      asked == map
+        and result.old_score.total_priority == priority_taken(offers, map)
+        and result.new_score.total_priority == priority_shown(result.labels, map)
+        and result.new_score.total_priority >= result.old_score.total_priority
+    }
+  }
+
+  // Each label is in a proposed box, or has something in the way of every one.
+  claim if succeeds {
+    any OldModule.place(asked) returned offers {
+      asked == map
+        and (every label in result.labels { was_offered(label, map, offers) })
+        and (every omission in result.omitted {
+          is_explained(omission, map, offers, result.labels)
+        })
+    }
+  }
+
   Comparison { offers, old_layout, new_layout, progress } = comparison.compare(map)
   Report {
     old_score: score(old_layout, map),
