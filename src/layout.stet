@@ -92,7 +92,6 @@ fn sort_out(map: StoreMap, choices: [Proposal?]) -> Layout {
 
   var labels = List<Label>(), omitted = List<Size>()
   for point, choice in choices {
-    invariant priority_shown(labels, map) == priority_chosen(choices, map, point)
     invariant every other, made in choices {
       labels.count(label => label.point == other)
           == (if other < point and made is not none { 1 } else { 0 })

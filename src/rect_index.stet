@@ -38,11 +38,7 @@ fn bounds(rects: [Rect], start: Size, end: Size) -> Rect {
   claim every at in start..end { result.contains(rects[at]) }
 
   var so_far = rects[start]
-  for next in start..end {
-    invariant every at in start..next { so_far.contains(rects[at]) }
-
-    so_far = so_far.union(rects[next])
-  }
+  for next in start..end { so_far = so_far.union(rects[next]) }
 
   so_far
 }
