@@ -16,6 +16,13 @@ test "an old label that breaks a rule is refused" {
   expect compare(one_branch()) fails :bad_old_label(BadLabel { point: 0, fault: :covers_marker })
 }
 
+test "a failure says whose fault it is" {
+  bad = BadLabel { point: 3, fault: :covers_label }
+  expect "{Failure.bad_old_label(bad)}"
+    == "the old module's label for points[3] covers another label"
+  expect "{Failure.bad_new_label(bad)}".starts_with("a bug in the search")
+}
+
 test "a search that breaks a rule or does worse is refused" {
   map = StoreMap { width: 200, height: 100, points: [branch("Edge", 10, 50)] }
   Comparison { offers, old_layout, .. } = compare(map)

@@ -1,9 +1,26 @@
+import random
+import ./collisions { worth_of }
 import ./plain_search { best_worth, can_coexist, random_spots, span }
+import ./samples { rect }
 
 test "it finds the best layout, even from a poor start" {
   spots = random_spots(u64(each(0..200)))
   tangle = Collisions.of(spots)
   layout = best_layout(tangle, tangle.incumbents())
+  expect can_coexist(layout) and total_worth(layout) == best_worth(spots)
+}
+
+// With one spot each and very uneven priorities, the spot with the most rivals is often worth
+// taking.
+test "it finds the best layout where few choices are safe" {
+  var rng = random.new(u64(each(0..200)))
+  spots = List.filled_by(20, point => {
+    (left, top) = (rng.below(40), rng.below(40))
+    box = rect(left, top, left + 14, top + 14)
+    Spot { point, proposal: 0, box, worth: worth_of(rng.between(1, 9).pow(2)), is_incumbent: false }
+  })
+
+  layout = best_layout(Collisions.of(spots), [])
   expect can_coexist(layout) and total_worth(layout) == best_worth(spots)
 }
 

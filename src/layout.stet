@@ -139,6 +139,7 @@ pub spec fn priority_shown(labels: [Label], map: StoreMap) -> Int {
 }
 
 pub fn Layout.total_priority(self, map: StoreMap) -> Int {
+  require every label in @labels { label.point < map.points.size }
   claim result == priority_shown(@labels, map)
 
   @labels.sum(label => Int(map.points[label.point].priority))

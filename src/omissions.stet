@@ -45,6 +45,7 @@ pub spec fn is_explained(
 
 // Every proposal for an omitted label has to be blocked.
 pub fn explain(map: StoreMap, offers: [Offer], layout: Layout) -> List<Omission> {
+  require offers.size == map.points.size, every point in layout.omitted { point < offers.size }
   claim result.map(omission => omission.point) == layout.omitted
   claim every omission in result { is_explained(omission, map, offers, layout.labels) }
 

@@ -1,3 +1,4 @@
+import random
 import ./old_module { OldModule, Proposal }
 import ./rect { Rect }
 import ./samples { Sketch, branch, sketched_map }
@@ -48,4 +49,12 @@ test "with hundreds of branches at one address, the most important are shown" {
 
   // It can't be sure of that, having left spots out.
   expect not progress.is_best_possible
+}
+
+test "a tangle that's too large to finish isn't called the best possible" {
+  var rng = random.new(1)
+  points = List.filled_by(200, _ => branch("Branch", rng.below(500), rng.below(400), rng.below(10)))
+  map = StoreMap { width: 500, height: 400, points }
+  progress = choose(map, OldModule.place(map)).progress
+  expect progress.solved_tangles < progress.tangles and not progress.is_best_possible
 }

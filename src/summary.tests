@@ -12,6 +12,18 @@ test "both results are compared" {
     """
 }
 
+test "a marker is named, and so is a doubt about the result" {
+  var report = Report.of(StoreMap {
+    width: 70,
+    height: 10,
+    points: [branch("Kiosk", 5, 5), branch("Depot", 30, 5)],
+  })
+
+  report.search.is_best_possible = false
+  expect summarize(report).contains("too crowded to be sure")
+  expect summarize(report).contains("Kiosk: crowded out by the map's edge, the marker of Depot\n")
+}
+
 test "each obstacle is named once, and a name can't control the terminal" {
   points = [branch("Kiosk\n\x1b[2J", 5, 5, 1), branch("Flagship", 65, 5, 5)]
   expect summarize(Report.of(StoreMap { width: 70, height: 10, points })).ends_with(
