@@ -12,3 +12,13 @@
 4. Each label is placed once, in a box that the old module proposed and its text fits, or is listed as omitted.
 5. The total priority of the labels shown is never lower than the old module achieved.
 6. A label is omitted only if every box proposed for it is blocked, and what's blamed really is in the way.
+
+## Other rules
+- A marker takes up the square around it, `marker_radius` from its point on each side, even if it's drawn round.
+- A label may touch another label, a marker or the edge. For space between labels, add it to the text's size.
+- A point may be off the map. Its marker still counts, and its label is shown if a proposed box is on the map.
+- Names needn't be unique, and a label with priority 0 is shown if it costs no priority.
+- The same input always gets the same output, since the search counts its work and not its time.
+- Each blocked box names one obstacle, though it may have several: the edge, or else a marker, or else a label.
+- A box that overlaps 100 better ones, as where many branches share an address, is left out of the search, and used only if it's free at the end. `is_best_possible` is then false.
+- Labels and omissions are listed in the order of the input.
