@@ -45,7 +45,7 @@ The old module runs in a sandbox, and gives its proposals and its own layout. sr
 4. **exhaustive** finds the best layout of each tangle that's small enough.
 5. **tidy** moves each label to its most preferred free box.
 
-On generated maps of crowded towns it shows 13 to 16% more names. With four cores, 3,000 points take a quarter of a second, and 100,000 take about 12 seconds.
+On generated maps of crowded towns it shows 13 to 16% more names. With four cores, 3,000 points take a quarter of a second, and 100,000 take 10 to 20 seconds.
 
 ## What's proved
 These are proved of every report, whatever the Python or the search returns. The claims are on `Report.of`, in src/report.stet.
