@@ -20,6 +20,45 @@ test "a map is read from a file or from standard input" with scenarios {
   })
 }
 
+test "priority defaults to 1, and marker_radius to 4" with scenarios {
+  with_tool(() => {
+    spelled_out = soho.replace(`"x"`, `"priority": 1, "marker_radius": 4, "x"`)
+    expect run_command("soho.json") == run_command("", input: spelled_out)
+  })
+}
+
+test "the JSON has each field that the README lists" with scenarios {
+  // The only room is between the markers.
+  map = `
+    {"width": 70, "height": 10, "points": [
+      {"name": "Kiosk", "x": 5, "y": 5, "text_width": 40, "text_height": 10},
+      {"name": "Mall", "x": 65, "y": 5, "text_width": 40, "text_height": 10, "priority": 5}
+    ]}
+    `
+  expected = `
+    {"old": {"labels_shown": 1, "total_priority": 5},
+     "new": {"labels_shown": 1, "total_priority": 5},
+     "search": {"safe_choices": 1, "tangles": 0, "solved_tangles": 0, "is_best_possible": true},
+     "gained": [],
+     "lost": [],
+     "labels": [{"point": 1, "name": "Mall", "position": "left",
+                 "box": {"left": 19, "top": 0, "right": 59, "bottom": 10}}],
+     "omitted": [{"point": 0, "name": "Kiosk", "blocked": [
+       {"position": "top_right", "by": {"kind": "edge"}},
+       {"position": "top_left", "by": {"kind": "edge"}},
+       {"position": "bottom_right", "by": {"kind": "edge"}},
+       {"position": "bottom_left", "by": {"kind": "edge"}},
+       {"position": "right", "by": {"kind": "label", "point": 1, "name": "Mall"}},
+       {"position": "left", "by": {"kind": "edge"}},
+       {"position": "top", "by": {"kind": "edge"}},
+       {"position": "bottom", "by": {"kind": "edge"}}]}]}
+    `
+  with_tool(() => {
+    expect run_command("", input: map)
+      == CommandResult { stdout: expected.replace(" ", "").replace("\n", "") + "\n" }
+  })
+}
+
 test "--summary prints text in place of JSON" with scenarios {
   with_tool(() => {
     expect run_command("--summary soho.json").stdout.contains("This search  1 of 1")
@@ -35,6 +74,8 @@ test "bad input is refused, with where and why" with scenarios {
     expect run_command("x") == refusal(`"x": no such file or folder`)
     expect run_command("", input: soho.replace("40", "0"))
       == refusal(`"points[0].text_width": must be 1 to 1000000000`)
+    expect run_command("", input: soho.replace(`"x"`, `"priority": -1, "x"`))
+      == refusal(`"points[0].priority": must be 0 to 1000000000`)
     expect run_command("", input: soho.replace("40", "40.5"))
       == refusal(`"points[0].text_width": must be a whole number`)
     expect run_command("", input: soho.replace(`"x"`, `"priorty": 2, "x"`))
