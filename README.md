@@ -16,7 +16,7 @@ Building takes Python 3.11 or later and a C compiler. Ship all of out/, which in
     Omitted:
       Ferry Kiosk: crowded out by the map's edge, the marker of Harbor Front, the marker of University, the marker of Market Hall
 
-Without `--summary` it prints JSON, and without a file it reads standard input. It exits with 2 for bad input, 1 if the old module fails or a layout fails its check, and 3 if output was lost.
+Without `--summary` it prints JSON, and without a file it reads standard input. It exits with 2 for bad input, 1 if the old module fails or a layout fails its check, and 3 if output was lost. A closed pipe, as after `| head`, ends it quietly with 141.
 
 ## Input
     {"width": 200, "height": 100, "points": [

@@ -28,6 +28,11 @@ fn report_error(exit_code: u8, message: Str) -> u8 {
 }
 
 fn main() -> u8 {
+  // Apart from --help, it only exits with 0 once it has made a report and written its output.
+  claim if result == 0 {
+    read_map never called or (Report.of returned _ and io.with_stdout returned _)
+  }
+
   options = cli.read<Options>("more-labels") catch e { return cli.report(e) }
   map = read_map(options.file) catch e { return report_error(2, "{e}") }
   report = Report.of(map) catch e { return report_error(1, "{e}") }

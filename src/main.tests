@@ -1,5 +1,7 @@
 // These tests run the real main on a simulated machine, with the real Python.
 import server/scenarios { CommandResult, run_command }
+import ./old_module { Offer, OldModule, Proposal }
+import ./samples { rect }
 
 const soho = `
   {"width": 200, "height": 100, "points": [
@@ -80,5 +82,16 @@ test "bad input is refused, with where and why" with scenarios {
       == refusal(`"points[0].text_width": must be a whole number`)
     expect run_command("", input: soho.replace(`"x"`, `"priorty": 2, "x"`))
       == refusal(`"points[0]": line 2: priorty isn't allowed here. Did you mean priority?`)
+  })
+}
+
+test "if the old module's layout fails its check, none is printed" with scenarios {
+  on_marker = Proposal { position: :right, box: rect(100, 45, 140, 55) }
+  OldModule.place.answer_next([Offer { proposals: [on_marker], taken: 0 }])
+  with_tool(() => {
+    expect run_command(each("soho.json", "--summary soho.json")) == CommandResult {
+      exit_code: 1,
+      stderr: "more-labels: the old module's label for points[0] covers a marker\n",
+    }
   })
 }
