@@ -1,5 +1,7 @@
 // Lays a map out both ways, and checks both answers.
-import ./layout { BadLabel, Label, Layout, is_legible, priority_of, priority_shown }
+import ./layout {
+  BadLabel, Label, Layout, is_in_order, is_legible, is_shown, priority_of, priority_shown,
+}
 import ./old_module { Offer, OldModule, Proposal }
 import ./search { Outcome, Progress }
 import ./store_map { StoreMap }
@@ -60,11 +62,26 @@ pub spec fn lists_each_once(layout: Layout, map: StoreMap) -> Bool {
     }
 }
 
+// The layout shows the labels that the old module placed, and omits the rest.
+pub spec fn is_old_layout(layout: Layout, offers: [Offer]) -> Bool {
+  layout.labels.size == offers.count(offer => offer.taken is not none)
+    and (every label in layout.labels { label.point < offers.size })
+    and every point, offer in offers {
+      is_shown(point, layout.labels) == (offer.taken is not none)
+        and layout.omitted.has(point) == (offer.taken is none)
+    }
+}
+
 pub fn compare(map: StoreMap) -> Comparison {
   claim if succeeds {
     any OldModule.place(asked) returned offers { asked == map and offers == result.offers }
   }
 
+  claim if succeeds {
+    is_in_order(result.old_layout) and is_in_order(result.new_layout)
+  }
+
+  claim if succeeds { is_old_layout(result.old_layout, result.offers) }
   claim if succeeds { is_legible(result.new_layout.labels, map) }
   claim if succeeds { lists_each_once(result.new_layout, map) }
   claim if succeeds {

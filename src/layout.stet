@@ -51,7 +51,11 @@ pub data BadLabel { point: Size, fault: Fault }
 pub fn Layout.checked(map: StoreMap, choices: [Proposal?]) -> Layout {
   require choices.size == map.points.size
   claim if succeeds {
-    is_legible(result.labels, map) and follows(result, map, choices)
+    is_legible(result.labels, map) and follows(result, map, choices) and is_in_order(result)
+  }
+
+  claim if succeeds {
+    result.labels.size == choices.count(choice => choice is not none)
   }
 
   claim if succeeds {
@@ -61,6 +65,20 @@ pub fn Layout.checked(map: StoreMap, choices: [Proposal?]) -> Layout {
   layout = sort_out(map, choices)
   check(layout.labels, map)
   layout
+}
+
+pub spec fn is_ascending(points: [Size]) -> Bool {
+  every later in 0..points.size {
+    every earlier in 0..later { points[earlier] < points[later] }
+  }
+}
+
+pub spec fn is_shown(point: Int, labels: [Label]) -> Bool {
+  any label in labels { label.point == point }
+}
+
+pub spec fn is_in_order(layout: Layout) -> Bool {
+  is_ascending(layout.labels.map(label => label.point)) and is_ascending(layout.omitted)
 }
 
 // Each point is in one list or the other, just once, and each label is the one that was chosen.
@@ -87,7 +105,8 @@ pub spec fn priority_chosen(choices: [Proposal?], map: StoreMap, count: Int) -> 
 
 fn sort_out(map: StoreMap, choices: [Proposal?]) -> Layout {
   require choices.size == map.points.size
-  claim follows(result, map, choices)
+  claim follows(result, map, choices) and is_in_order(result)
+  claim result.labels.size == choices.count(choice => choice is not none)
   claim priority_shown(result.labels, map) == priority_chosen(choices, map, choices.size)
 
   var labels = List<Label>(), omitted = List<Size>()

@@ -1,7 +1,7 @@
 // What the command prints.
 import json { Json }
 import ./comparison { Comparison, priority_taken, was_offered }
-import ./layout { Label, Layout, is_legible, priority_shown }
+import ./layout { Label, Layout, is_ascending, is_legible, is_shown, priority_shown }
 import ./old_module { OldModule }
 import ./omissions { Omission, is_explained }
 import ./search { Progress }
@@ -48,6 +48,29 @@ pub fn Report.of(map: StoreMap) -> Report {
     }
   }
 
+  // Both counts are true, and `gained` and `lost` hold just the points that one result shows alone.
+  claim if succeeds {
+    any OldModule.place(asked) returned offers {
+      asked == map
+        and result.old_score.labels_shown == offers.count(offer => offer.taken is not none)
+        and result.new_score.labels_shown == result.labels.size
+        and (every point in result.gained + result.lost { point < offers.size })
+        and every point, offer in offers {
+          result.gained.has(point) == (is_shown(point, result.labels) and offer.taken is none)
+            and result.lost.has(point)
+              == (not is_shown(point, result.labels) and offer.taken is not none)
+        }
+    }
+  }
+
+  // Every list is in the order of the input, with no repeats.
+  claim if succeeds {
+    is_ascending(result.labels.map(label => label.point))
+      and is_ascending(result.omitted.map(omission => omission.point))
+      and is_ascending(result.gained)
+      and is_ascending(result.lost)
+  }
+
   // Each label is in a proposed box, or has something in the way of every one.
   claim if succeeds {
     any OldModule.place(asked) returned offers {
@@ -76,6 +99,13 @@ fn score(layout: Layout, map: StoreMap) -> Score {
 }
 
 fn shown_only_in(layout: Layout, other: Layout) -> List<Size> {
+  claim every point in result { is_shown(point, layout.labels) and other.omitted.has(point) }
+  claim every label in layout.labels {
+    if other.omitted.has(label.point) { result.has(label.point) }
+  }
+
+  claim if is_ascending(layout.labels.map(label => label.point)) { is_ascending(result) }
+
   missing = Set.of(other.omitted)
   layout.labels.map(label => label.point).filter(point => missing.has(point))
 }

@@ -1,4 +1,6 @@
-import ./samples { Sketch, branch, sketched_map, strip }
+import ./old_module { Offer, Proposal }
+import ./samples { Sketch, branch, rect, sketched_map, strip }
+import ./store_map { Point }
 
 test "a label steps aside for a neighbor that has no other place" {
   report = Report.of(strip())
@@ -6,6 +8,28 @@ test "a label steps aside for a neighbor that has no other place" {
   expect report.old_score == Score { labels_shown: 1, total_priority: 5 }
   expect report.new_score == Score { labels_shown: 2, total_priority: 7 }
   expect report.gained == [1] and report.lost == [] and report.omitted == []
+}
+
+test "gained and lost are listed in the order of the input" {
+  // In each of two rows, the old module gives the room between the markers to a wide label, but
+  // two narrow ones are worth more together.
+  points = [5, 105].flat_map(y => [
+    Point { ..branch("Narrow", 4, y, 2), text_width: 20 },
+    Point { ..branch("Wide", 4, y, 3), text_width: 60 },
+    Point { ..branch("Narrow", 76, y, 2), text_width: 20 },
+  ])
+
+  OldModule.place.answer_next(points.map(point => {
+    left = if point.x == 4 { 10 } else { 50 }
+    box = rect(left, point.y - 5, left + point.text_width, point.y + 5)
+    taken: Size? = if point.name == "Wide" { 0 } else { none }
+    Offer { proposals: [Proposal { position: :right, box }], taken }
+  }))
+
+  report = Report.of(StoreMap { width: 80, height: 110, points })
+  expect report.gained == [0, 2, 3, 5] and report.lost == [1, 4]
+  expect report.old_score == Score { labels_shown: 2, total_priority: 6 }
+  expect report.new_score == Score { labels_shown: 4, total_priority: 8 }
 }
 
 test "a map may have no points" {
