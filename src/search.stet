@@ -24,6 +24,10 @@ pub data Outcome { choices: List<Size?>, progress: Progress }
 
 // The old module's layout has to be legible.
 pub fn choose(map: StoreMap, offers: [Offer]) -> Outcome {
+  claim if result.progress.is_best_possible {
+    result.progress.solved_tangles == result.progress.tangles
+  }
+
   spots = collisions.usable_spots(map, offers)
   contenders = collisions.without_long_shots(spots, max_better_rivals)
   is_complete = contenders.size == spots.size

@@ -58,3 +58,19 @@ test "a tangle that's too large to finish isn't called the best possible" {
   progress = choose(map, OldModule.place(map)).progress
   expect progress.solved_tangles < progress.tangles and not progress.is_best_possible
 }
+
+test "one unsolved tangle is enough for doubt, however many others are solved" {
+  var rng = random.new(1)
+  city = List.filled_by(200, _ => branch("City", rng.below(500), rng.below(400), rng.below(10)))
+  villages = List.filled_by(60, at => {
+    branch("Village", 700 + at / 6 * 200 + rng.below(60), 100 + rng.below(30), rng.below(10))
+  })
+
+  map = StoreMap { width: 2800, height: 400, points: city + villages }
+  offers = OldModule.place(map)
+  spots = collisions.usable_spots(map, offers)
+  expect collisions.without_long_shots(spots, max_better_rivals) == spots
+
+  progress = choose(map, offers).progress
+  expect 0 < progress.solved_tangles < progress.tangles and not progress.is_best_possible
+}
