@@ -1,3 +1,4 @@
+import random
 import ./old_module { Offer, Proposal }
 import ./samples { Sketch, branch, rect, sketched_map, strip }
 import ./store_map { Point }
@@ -59,4 +60,31 @@ test "one important label takes the room of a minor one, which is told why" {
   expect json.encode(report).contains(`{"position":"bottom_left","by":{"kind":"edge"}}`)
   expect json.encode(report)
     .contains(`{"position":"right","by":{"kind":"label","point":1,"name":"Flagship"}}`)
+}
+
+// Whether the box is on the map, and covers no marker and no other point's label.
+fn is_free_for(point: Size, proposal: Proposal, map: StoreMap, labels: [Label]) -> Bool {
+  box = proposal.box
+  map.frame().contains(box)
+    and not map.points.any(other => other.marker().overlaps(box))
+    and not labels.any(label => label.point != point and label.box.overlaps(box))
+}
+
+fn expect_first_free_boxes(map: StoreMap) {
+  labels = Report.of(map).labels
+  for point, offer in OldModule.place(map) {
+    first_free = offer.proposals.first_where(proposal => is_free_for(point, proposal, map, labels))
+    expect labels.first_where(label => label.point == point)?.position == first_free?.position
+  }
+}
+
+test "each label has its most preferred free box" (sketches: List<Sketch>) {
+  expect_first_free_boxes(sketched_map(sketches))
+}
+
+test "each label has its most preferred free box in a town, and where boxes are left out" {
+  var rng = random.new(1)
+  town = List.filled_by(60, _ => branch("Town", rng.below(400), rng.below(200), rng.below(10)))
+  mall = List.filled_by(each(0, 200), priority => branch("Mall", 200, 100, priority))
+  expect_first_free_boxes(StoreMap { width: 400, height: 200, points: town + mall })
 }
