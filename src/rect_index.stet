@@ -13,6 +13,7 @@ pub type RectIndex { pub readonly rects: List<Rect>, entries: List<Entry> }
   claim every id in 0..@rects.size {
     any entry in @entries { entry.id == id }
   }
+  claim @entries.all_distinct(entry => entry.id)
   claim every at, entry in @entries {
     at < entry.run_end <= @entries.size
       and every later in at..entry.run_end { entry.run_bounds.contains(@entries[later].rect) }
@@ -120,8 +121,23 @@ pub fn RectIndex.count_overlaps(self, area: Rect, end: Size, limit: Size) -> Siz
 
 // Returns the ids of all the rectangles that overlap `area`, in no particular order.
 pub fn RectIndex.overlaps(self, area: Rect) -> List<Size> {
+  claim every id in result { id < @rects.size and @rects[id].overlaps(area) }
+  claim every id, rect in @rects {
+    if rect.overlaps(area) { result.has(id) }
+  }
+
+  claim result.all_distinct(id => id)
+
   var ids = List<Size>(), at = @next_overlap(area, 0)
   while at < @entries.size {
+    invariant every id in ids {
+      any done in 0..at { @entries[done].id == id }
+    }
+
+    invariant every done in 0..at {
+      if @entries[done].rect.overlaps(area) { ids.has(@entries[done].id) }
+    }
+
     ids.push(@entries[at].id)
     at = @next_overlap(area, at + 1)
   }
