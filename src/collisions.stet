@@ -1,8 +1,8 @@
 // The graph of collisions. Its nodes are the spots where a label could go, and an edge joins two
 // rivals: spots that overlap, or that belong to the same point. So a legible layout is a set of
 // spots with no rivals among them, and the search wants the set that's worth most.
-import graph { Graph }
 import parallel
+import ./layout { are_apart }
 import ./old_module { Offer, Proposal }
 import ./rect { Rect }
 import ./rect_index { RectIndex }
@@ -59,35 +59,98 @@ pub fn without_long_shots(spots: [Spot], limit: Size) -> List<Spot> {
   kept.filter_map(spot => spot).sorted_by(spot => (spot.point, spot.proposal))
 }
 
+// Whether the two can't both be in a layout.
+pub spec fn clash(a: Spot, b: Spot) -> Bool { a.point == b.point or not are_apart(a.box, b.box) }
+
 // A spot's id is its index in `spots`.
-pub type Collisions { pub readonly spots: List<Spot>, graph: Graph }
+pub type Collisions { pub readonly spots: List<Spot>, rival_lists: List<List<u32>> }
+  claim @rival_lists.size == @spots.size and @spots.size <= 1 << 32
+  claim every id, rivals in @rival_lists { are_rivals_of(id, rivals, @spots) }
 
-pub fn Collisions.of(take spots: List<Spot>) -> Collisions {
-  boxes = RectIndex.of(spots.map(spot => spot.box))
-  var ids_by_point = Map<Size, List<Size>>()
-  for id, spot in spots { ids_by_point.get_or_insert(spot.point, []).push(id) }
-
-  graph = Graph.parallel_filled_by(spots.size, (edit rivals, id) => {
-    for other in boxes.overlaps(spots[id].box) + ids_by_point[spots[id].point] {
-      if other != id { rivals.push(other) }
+// The list has every other spot that clashes with this one, and nothing else.
+pub spec fn are_rivals_of(id: Int, rivals: [u32], spots: [Spot]) -> Bool {
+  0 <= id < spots.size
+    and (every rival in rivals {
+      rival < spots.size and rival != id and clash(spots[id], spots[rival])
+    })
+    and every other, spot in spots {
+      if other != id and clash(spots[id], spot) {
+        any rival in rivals { rival == other }
+      }
     }
-
-    rivals.sort()
-    rivals.dedup()
-  })
-
-  Collisions { spots, graph }
 }
 
-pub fn Collisions.edge_count(self) -> Size { @graph.targets.size }
+pub fn Collisions.of(take spots: List<Spot>) -> Collisions {
+  require spots.size <= 1 << 32
+  claim result.spots == old spots
+
+  boxes = RectIndex.of(spots.map(spot => spot.box))
+  var ids_by_point = Map<Size, List<Size>>()
+  for id, spot in spots {
+    invariant every point, ids in ids_by_point {
+      every each in ids { each < spots.size and spots[each].point == point }
+    }
+
+    invariant every done in 0..id {
+      ids_by_point.get(spots[done].point) is some(ids) and ids.has(done)
+    }
+
+    ids_by_point.get_or_insert(spot.point, []).push(id)
+  }
+
+  rival_lists = parallel.filled_by(spots.size, id => {
+    find_rivals(id, spots, boxes, ids_by_point[spots[id].point])
+  })
+
+  Collisions { spots, rival_lists }
+}
+
+fn find_rivals(id: Size, spots: [Spot], boxes: RectIndex, siblings: [Size]) -> List<u32> {
+  require id < spots.size
+  proved require boxes.rects == spots.map(spot => spot.box)
+  proved require every other in siblings {
+    other < spots.size and spots[other].point == spots[id].point
+  }
+
+  proved require every other, spot in spots { spot.point != spots[id].point or siblings.has(other) }
+  claim are_rivals_of(id, result, spots)
+
+  candidates = boxes.overlaps(spots[id].box) + siblings
+  prove every other, spot in spots {
+    if clash(spots[id], spot) { candidates.has(other) }
+  }
+
+  sorted_without(candidates, id)
+}
+
+// The ids in ascending order, with no repeats.
+fn sorted_without(take ids: List<Size>, left_out: Size) -> List<u32> {
+  claim every id in result { id != left_out and (old ids).has(id) }
+  claim every id in old ids {
+    id == left_out or any kept in result { kept == id }
+  }
+
+  ids.retain(id => id != left_out)
+  ids.sort()
+  ids.dedup()
+  ids.map(id => u32(id))
+}
+
+pub fn Collisions.edge_count(self) -> Size { @rival_lists.sum(rivals => rivals.size) }
 
 // In ascending order.
-pub fn Collisions.rivals(self, id: Size) -> [u32] { @graph.successors(id) }
+pub fn Collisions.rivals(self, id: Size) -> [u32] {
+  require id < @spots.size
+  claim are_rivals_of(id, result, @spots)
+
+  @rival_lists[id]
+}
 
 pub fn Collisions.are_rivals(self, a: Size, b: Size) -> Bool {
-  rivals = @rivals(a)
-  at = rivals.partition_point(rival => rival < b)
-  at < rivals.size and rivals[at] == b
+  require a < @spots.size, b < @spots.size
+  claim result == (a != b and clash(@spots[a], @spots[b]))
+
+  a != b and (@spots[a].point == @spots[b].point or @spots[a].box.overlaps(@spots[b].box))
 }
 
 // What a layout would be worth if it showed the label of every point here.
@@ -104,10 +167,21 @@ pub fn Collisions.pass_on_incumbency(edit self, from: Size, to: Size) {
 
 // The graph of just the spots that are to be kept.
 pub fn Collisions.only(self, is_kept: [Bool]) -> Collisions {
-  var members = List<u32>(), new_ids = List<Size?>.filled(@spots.size, none)
+  require is_kept.size == @spots.size
+
+  var members = List<u32>(), new_ids = List<u32?>.filled(@spots.size, none)
   for id in 0..@spots.size {
+    invariant members.size <= id and new_ids.size == @spots.size
+    invariant every at, member in members {
+      member < id and new_ids[member] is some(new_id) and new_id == at
+    }
+
+    invariant every other, new_id in new_ids {
+      if new_id is some(at) { at < members.size and members[at] == other }
+    }
+
     if not is_kept[id] { continue }
-    new_ids[id] = members.size
+    new_ids[id] = u32(members.size)
     members.push(u32(id))
   }
 
@@ -116,22 +190,130 @@ pub fn Collisions.only(self, is_kept: [Bool]) -> Collisions {
 
 // Splits the graph into parts that don't affect each other.
 pub fn Collisions.tangles(self) -> List<Collisions> {
-  components = @graph.connected_components()
-  var new_ids = List<Size?>.filled(@spots.size, none)
-  for component in 0..components.count {
-    for new_id, id in components.members(component) { new_ids[id] = new_id }
+  (tangle_of, count) = @number_tangles()
+  var groups = List.filled(count, List<u32>()), new_ids = List<u32?>()
+  for id, tangle in tangle_of {
+    invariant groups.size == count and new_ids.size == id
+    invariant every number, members in groups {
+      members.size <= id and every at, member in members {
+        member < id
+          and tangle_of[member] == number
+          and new_ids[member] is some(new_id)
+          and new_id == at
+      }
+    }
+
+    invariant every other, new_id in new_ids {
+      new_id is some(at)
+        and at < groups[tangle_of[other]].size
+        and groups[tangle_of[other]][at] == other
+    }
+
+    new_ids.push(u32(groups[tangle].size))
+    groups[tangle].push(u32(id))
   }
 
-  List.filled_by(components.count, component => @subgraph(components.members(component), new_ids))
+  groups.map(members => @subgraph(members, new_ids))
+}
+
+// Returns the number of each spot's tangle, and how many there are.
+fn Collisions.number_tangles(self) -> (List<Size>, Size) {
+  claim result.0.size == @spots.size and every number in result.0 { number < result.1 }
+  claim every a in 0..@spots.size {
+    every b in 0..@spots.size {
+      if clash(@spots[a], @spots[b]) { result.0[a] == result.0[b] }
+    }
+  }
+
+  var numbers = List<Size?>.filled(@spots.size, none), count = 0, to_visit = List<Size>()
+  for first in 0..@spots.size {
+    invariant 0 <= count <= first and to_visit.is_empty() and numbers.size == @spots.size
+    invariant every id, number in numbers {
+      if number is some(n) { n < count } else { id >= first }
+    }
+
+    invariant have_spread(numbers, @spots, [])
+
+    if numbers[first] is not none { continue }
+    numbers[first] = count
+    to_visit.push(first)
+    while to_visit.pop() is some(id) {
+      invariant numbers.size == @spots.size
+      invariant every each, number in numbers {
+        if number is some(n) { n <= count } else { each > first }
+      }
+
+      invariant every each in to_visit { each < numbers.size and numbers[each] == count }
+      invariant have_spread(numbers, @spots, to_visit)
+
+      @spread(id, count, edit numbers, edit to_visit)
+    }
+
+    count += 1
+  }
+
+  (numbers.map(number => number else panic("every spot was reached")), count)
+}
+
+// Each spot that has a number has passed it on to its rivals, unless it's still to be visited.
+spec fn have_spread(numbers: [Size?], spots: [Spot], to_visit: [Size]) -> Bool {
+  numbers.size == spots.size and every a in 0..spots.size {
+    every b in 0..spots.size {
+      if numbers[a] is not none and clash(spots[a], spots[b]) {
+        numbers[b] == numbers[a] or to_visit.has(a)
+      }
+    }
+  }
+}
+
+// Gives the number to each of the spot's rivals that has none yet.
+fn Collisions.spread(
+  self,
+  id: Size,
+  number: Size,
+  edit numbers: [Size?],
+  edit to_visit: List<Size>,
+) {
+  require id < @spots.size, numbers.size == @spots.size
+  claim every other, before in old numbers {
+    if before is none and other != id and clash(@spots[id], @spots[other]) {
+      numbers[other] == number and to_visit.has(other)
+    } else {
+      numbers[other] == before
+    }
+  }
+
+  claim every other in old to_visit { to_visit.has(other) }
+  claim every other in to_visit {
+    (old to_visit).has(other) or (other < numbers.size and numbers[other] == number)
+  }
+
+  for rival in @rivals(id) {
+    if numbers[rival] is not none { continue }
+    numbers[rival] = number
+    to_visit.push(rival)
+  }
 }
 
 // The members have to be in ascending order, which keeps each list of rivals sorted.
-fn Collisions.subgraph(self, members: [u32], new_ids: [Size?]) -> Collisions {
-  graph = Graph.of(members, (edit edges, id) => {
-    for rival in @rivals(id) {
-      if new_ids[rival] is some(new_id) { edges.add(new_id) }
-    }
-  })
+fn Collisions.subgraph(self, members: [u32], new_ids: [u32?]) -> Collisions {
+  proved require new_ids.size == @spots.size and members.size <= @spots.size
+  proved require every at, id in members {
+    id < @spots.size and new_ids[id] is some(new_id) and new_id == at
+  }
 
-  Collisions { spots: members.map(id => @spots[id]), graph }
+  proved require every id in members {
+    every other, new_id in new_ids {
+      if new_id is some(at) and clash(@spots[id], @spots[other]) {
+        at < members.size and members[at] == other
+      }
+    }
+  }
+
+  claim result.spots == members.map(id => @spots[id])
+
+  Collisions {
+    spots: members.map(id => @spots[id]),
+    rival_lists: members.map(id => @rivals(id).filter_map(rival => new_ids[rival])),
+  }
 }
