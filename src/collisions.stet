@@ -2,10 +2,14 @@
 // rivals: spots that overlap, or that belong to the same point. So a legible layout is a set of
 // spots with no rivals among them, and the search wants the set that's worth most.
 import parallel
-import ./layout { are_apart }
 import ./old_module { Offer, Proposal }
 import ./rect { Rect }
 import ./rect_index { RectIndex }
+import ./search_spec {
+  are_distinct, are_parts_of, is_same, worth_to_beat_in, are_the_usable_spots, clash, cover_nothing,
+  incumbents_agree, is_genuine, is_usable, lists, old_choices, worth_of_choices, worth_of_point,
+  worth_if_incumbent, worth_to_beat,
+}
 import ./store_map { Priority, StoreMap }
 
 // Priority in the high bits and a count of labels in the low ones. So a sum compares by total
@@ -18,7 +22,7 @@ pub data Spot {
   point: Size,
   proposal: Size,  // its index among the point's proposals
   box: Rect,
-  worth: Worth,
+  worth: Worth where it > 0,
   is_incumbent: Bool,  // whether it's in the layout to beat, which starts as the old module's
 }
 
@@ -26,12 +30,49 @@ pub fn total_worth(spots: [Spot]) -> Worth { spots.sum(spot => spot.worth) }
 
 // The proposals that are on the map and clear of every marker, in order of point and then proposal.
 pub fn usable_spots(map: StoreMap, offers: [Offer]) -> List<Spot> {
+  require offers.size == map.points.size
+  proved require cover_nothing(old_choices(offers), map, offers)
+  claim are_the_usable_spots(result, map, offers)
+  claim incumbents_agree(result)
+  claim worth_to_beat(result) == worth_of_choices(old_choices(offers), map, offers.size)
+
   markers = map.markers()
   var spots = List<Spot>()
   for point, offer in offers {
+    invariant are_distinct(spots)
+    invariant every spot in spots {
+      spot.point < point
+        and is_genuine(spot, map, offers)
+        and spot.is_incumbent == (offers[spot.point].taken == spot.proposal)
+    }
+
+    invariant every done in 0..point {
+      every index, each in offers[done].proposals {
+        if is_usable(each.box, map) { lists(spots, done, index) }
+      }
+    }
+
+    invariant worth_to_beat(spots) == worth_of_choices(old_choices(offers), map, point)
+
     worth = worth_of(map.points[point].priority)
+    spec before = spots
     for proposal, Proposal { box, .. } in offer.proposals {
-      if map.frame().contains(box) and markers.find_overlap(box) is none {
+      invariant before.is_prefix_of(spots) and are_distinct(spots)
+      invariant every spot in spots {
+        (spot.point < point or (spot.point == point and spot.proposal < proposal))
+          and is_genuine(spot, map, offers)
+          and spot.is_incumbent == (offers[spot.point].taken == spot.proposal)
+      }
+
+      invariant every index in 0..proposal {
+        if is_usable(offer.proposals[index].box, map) { lists(spots, point, index) }
+      }
+
+      invariant worth_to_beat(spots)
+        == worth_to_beat(before)
+          + if offer.taken is some(taken) and taken < proposal { worth } else { 0 }
+
+      if has_room(box, map, markers) {
         spots.push(Spot { point, proposal, box, worth, is_incumbent: offer.taken == proposal })
       }
     }
@@ -40,32 +81,73 @@ pub fn usable_spots(map: StoreMap, offers: [Offer]) -> List<Spot> {
   spots
 }
 
+fn has_room(box: Rect, map: StoreMap, markers: RectIndex) -> Bool {
+  proved require markers.rects == map.points.map(point => point.marker())
+  claim result == is_usable(box, map)
+
+  map.frame().contains(box) and markers.find_overlap(box) is none
+}
+
 // Where thousands of branches share an address or a street, nearly all their spots collide, and the
 // graph would be quadratic. Only a few of those labels can be shown. So this leaves out each spot
 // that overlaps `limit` better ones, which are worth more or else are smaller. It keeps the
 // incumbents.
 pub fn without_long_shots(spots: [Spot], limit: Size) -> List<Spot> {
+  claim every spot in result { spots.has(spot) }
+  claim if incumbents_agree(spots) { incumbents_agree(result) }
+  claim worth_to_beat(result) == worth_to_beat(spots)
+
   ranked = spots.sorted_by(spot => (-spot.worth, spot.box.area()))
   boxes = RectIndex.of(ranked.map(spot => spot.box))
-  kept = parallel.filled_by(ranked.size, rank => {
+  is_kept = parallel.filled_by(ranked.size, rank => {
     spot = ranked[rank]
-    if spot.is_incumbent or boxes.count_overlaps(spot.box, end: rank, limit: limit) < limit {
-      some(spot)
-    } else {
-      none
-    }
+    spot.is_incumbent or boxes.count_overlaps(spot.box, end: rank, limit: limit) < limit
   })
 
-  kept.filter_map(spot => spot).sorted_by(spot => (spot.point, spot.proposal))
+  kept = select(ranked, is_kept)
+  spec unsorted = kept
+  contenders = kept.sorted_by(spot => (spot.point, spot.proposal))
+  proof order_is_immaterial(ranked, spots)
+  proof order_is_immaterial(contenders, unsorted)
+  contenders
 }
 
-// Whether the two can't both be in a layout.
-pub spec fn clash(a: Spot, b: Spot) -> Bool { a.point == b.point or not are_apart(a.box, b.box) }
+fn select(spots: [Spot], is_kept: [Bool]) -> List<Spot> {
+  require is_kept.size == spots.size
+  claim every spot in result { spots.has(spot) }
+  claim if incumbents_agree(spots) { incumbents_agree(result) }
+  claim if every id, spot in spots { is_kept[id] or not spot.is_incumbent } {
+    worth_to_beat(result) == worth_to_beat(spots)
+  }
+
+  var kept = List<Spot>()
+  for id, spot in spots {
+    invariant every each in kept {
+      any done in 0..id { spots[done] == each }
+    }
+
+    invariant if incumbents_agree(spots) { incumbents_agree(kept) }
+    invariant if every at, each in spots { is_kept[at] or not each.is_incumbent } {
+      worth_to_beat(kept) == worth_to_beat(spots[..id])
+    }
+
+    if is_kept[id] { kept.push(spot) }
+  }
+
+  kept
+}
+
+proof fn order_is_immaterial(a: [Spot], b: [Spot]) {
+  require is_permutation(a, b)
+  claim incumbents_agree(a) == incumbents_agree(b)
+  claim worth_to_beat(a) == worth_to_beat(b)
+}
 
 // A spot's id is its index in `spots`.
 pub type Collisions { pub readonly spots: List<Spot>, rival_lists: List<List<u32>> }
   claim @rival_lists.size == @spots.size and @spots.size <= 1 << 32
   claim every id, rivals in @rival_lists { are_rivals_of(id, rivals, @spots) }
+  claim incumbents_agree(@spots)
 
 // The list has every other spot that clashes with this one, and nothing else.
 pub spec fn are_rivals_of(id: Int, rivals: [u32], spots: [Spot]) -> Bool {
@@ -82,6 +164,7 @@ pub spec fn are_rivals_of(id: Int, rivals: [u32], spots: [Spot]) -> Bool {
 
 pub fn Collisions.of(take spots: List<Spot>) -> Collisions {
   require spots.size <= 1 << 32
+  proved require incumbents_agree(spots)
   claim result.spots == old spots
 
   boxes = RectIndex.of(spots.map(spot => spot.box))
@@ -162,12 +245,36 @@ pub fn Collisions.incumbents(self) -> List<Spot> { @spots.filter(spot => spot.is
 
 // If `from` is in the layout to beat, `to` takes its place there.
 pub fn Collisions.pass_on_incumbency(edit self, from: Size, to: Size) {
+  require from < @spots.size, to < @spots.size
+  proved require from != to
+    and clash(@spots[from], @spots[to])
+    and @spots[to].worth >= @spots[from].worth
+  proved require every id, spot in @spots {
+    if @spots[from].is_incumbent and spot.is_incumbent and id != from {
+      not clash(spot, @spots[to])
+    }
+  }
+
+  claim @spots.size == old @spots.size and not @spots[from].is_incumbent
+  claim every id, spot in @spots {
+    is_same(spot, (old @spots)[id]) and (id == from or id == to or spot == (old @spots)[id])
+  }
+
+  claim worth_to_beat(@spots) >= worth_to_beat(old @spots)
+
   if replace(edit @spots[from].is_incumbent, false) { @spots[to].is_incumbent = true }
 }
 
 // The graph of just the spots that are to be kept.
 pub fn Collisions.only(self, is_kept: [Bool]) -> Collisions {
   require is_kept.size == @spots.size
+  claim every spot in result.spots {
+    any id, each in @spots { is_kept[id] and each == spot }
+  }
+
+  claim if every id, spot in @spots { is_kept[id] or not spot.is_incumbent } {
+    worth_to_beat(result.spots) == worth_to_beat(@spots)
+  }
 
   var members = List<u32>(), new_ids = List<u32?>.filled(@spots.size, none)
   for id in 0..@spots.size {
@@ -180,6 +287,11 @@ pub fn Collisions.only(self, is_kept: [Bool]) -> Collisions {
       if new_id is some(at) { at < members.size and members[at] == other }
     }
 
+    invariant every member in members { is_kept[member] }
+    invariant if every at, spot in @spots { is_kept[at] or not spot.is_incumbent } {
+      worth_to_beat_among(members, @spots) == worth_to_beat(@spots[..id])
+    }
+
     if not is_kept[id] { continue }
     new_ids[id] = u32(members.size)
     members.push(u32(id))
@@ -188,8 +300,15 @@ pub fn Collisions.only(self, is_kept: [Bool]) -> Collisions {
   @subgraph(members, new_ids)
 }
 
+spec fn worth_to_beat_among(members: [u32], spots: [Spot]) -> Int {
+  members.sum(id => if id < spots.size { worth_if_incumbent(spots[id]) } else { 0 })
+}
+
 // Splits the graph into parts that don't affect each other.
 pub fn Collisions.tangles(self) -> List<Collisions> {
+  claim are_parts_of(result, @spots)
+  claim worth_to_beat_in(result) == worth_to_beat(@spots)
+
   (tangle_of, count) = @number_tangles()
   var groups = List.filled(count, List<u32>()), new_ids = List<u32?>()
   for id, tangle in tangle_of {
@@ -208,6 +327,9 @@ pub fn Collisions.tangles(self) -> List<Collisions> {
         and at < groups[tangle_of[other]].size
         and groups[tangle_of[other]][at] == other
     }
+
+    invariant groups.sum(members => worth_to_beat_among(members, @spots))
+      == worth_to_beat(@spots[..id])
 
     new_ids.push(u32(groups[tangle].size))
     groups[tangle].push(u32(id))
@@ -311,6 +433,7 @@ fn Collisions.subgraph(self, members: [u32], new_ids: [u32?]) -> Collisions {
   }
 
   claim result.spots == members.map(id => @spots[id])
+  claim worth_to_beat(result.spots) == worth_to_beat_among(members, @spots)
 
   Collisions {
     spots: members.map(id => @spots[id]),

@@ -63,7 +63,7 @@ fn ceiling(tangle: Collisions) -> Worth {
 // A layout has at most one spot from a clique, which is a group of mutual rivals. So if cliques are
 // given prices that cover each spot's worth, no layout is worth more than the sum of the prices.
 fn cover_by_cliques(tangle: Collisions) -> Worth {
-  var uncovered = tangle.spots.map(spot => spot.worth), total: Worth = 0
+  var uncovered: List<Worth> = tangle.spots.map(spot => spot.worth), total: Worth = 0
   for id in List<Size>
       .filled_by(tangle.spots.size, id => id)
       .sorted_by(id => tangle.rivals(id).size) {

@@ -6,6 +6,7 @@ import ./collisions { Collisions, Spot }
 import ./exhaustive
 import ./old_module { Offer }
 import ./safe_choices { Settlement }
+import ./search_spec { cover_nothing, old_choices }
 import ./store_map { StoreMap }
 import ./tidy
 
@@ -22,8 +23,9 @@ pub data Progress {
 // `choices` has the index of the proposal that each point gets.
 pub data Outcome { choices: List<Size?>, progress: Progress }
 
-// The old module's layout has to be legible.
 pub fn choose(map: StoreMap, offers: [Offer]) -> Outcome {
+  require offers.size == map.points.size
+  proved require cover_nothing(old_choices(offers), map, offers)
   claim if result.progress.is_best_possible {
     result.progress.solved_tangles == result.progress.tangles
   }

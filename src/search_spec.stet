@@ -1,0 +1,138 @@
+// The terms that the search's claims are stated in. None of this is built.
+import ./collisions { Collisions, Spot }
+import ./layout { are_apart, clears_marker, is_on_map, priority_of }
+import ./old_module { Offer }
+import ./rect { Rect }
+import ./store_map { StoreMap }
+
+// Choices. These have the index of the proposal that each point gets, or none if it's omitted.
+
+pub spec fn old_choices(offers: [Offer]) -> [Size?] { offers.map(offer => offer.taken) }
+
+pub spec fn is_usable(box: Rect, map: StoreMap) -> Bool {
+  is_on_map(box, map) and every point in map.points { clears_marker(box, point) }
+}
+
+pub spec fn chosen_box(point: Int, choices: [Size?], offers: [Offer]) -> Rect? {
+  some(choice) = (try choices.get(point)) else return none
+  (try offers.get(point)).proposals.get(choice)?.box
+}
+
+// The box covers no label but, perhaps, this point's own.
+pub spec fn is_free_for(point: Int, box: Rect, choices: [Size?], offers: [Offer]) -> Bool {
+  every other in 0..choices.size {
+    if other != point and chosen_box(other, choices, offers) is some(taken) {
+      are_apart(box, taken)
+    }
+  }
+}
+
+pub spec fn cover_nothing(choices: [Size?], map: StoreMap, offers: [Offer]) -> Bool {
+  choices.size == offers.size and every point, choice in choices {
+    if choice is not none {
+      chosen_box(point, choices, offers) is some(box)
+        and is_usable(box, map)
+        and is_free_for(point, box, choices, offers)
+    }
+  }
+}
+
+pub spec fn worth_of_point(point: Int, map: StoreMap) -> Int {
+  priority_of(point, map) * (1 << 48) + 1
+}
+
+// The worth of the first `count` points' labels.
+pub spec fn worth_of_choices(choices: [Size?], map: StoreMap, count: Int) -> Int {
+  range_list(0, count)
+    .sum(point => if choices.get(point) is some(some(_)) { worth_of_point(point, map) } else { 0 })
+}
+
+// Spots.
+
+// The spot is a usable proposal, with its point's worth.
+pub spec fn is_genuine(spot: Spot, map: StoreMap, offers: [Offer]) -> Bool {
+  spot.point < offers.size
+    and spot.proposal < offers[spot.point].proposals.size
+    and spot.box == offers[spot.point].proposals[spot.proposal].box
+    and is_usable(spot.box, map)
+    and spot.worth == worth_of_point(spot.point, map)
+}
+
+pub spec fn lists(spots: [Spot], point: Int, proposal: Int) -> Bool {
+  any spot in spots { spot.point == point and spot.proposal == proposal }
+}
+
+// No proposal is listed twice.
+pub spec fn are_distinct(spots: [Spot]) -> Bool {
+  every i, a in spots {
+    every j, b in spots { i == j or a.point != b.point or a.proposal != b.proposal }
+  }
+}
+
+// The list has each usable proposal once, and nothing else.
+pub spec fn are_the_usable_spots(spots: [Spot], map: StoreMap, offers: [Offer]) -> Bool {
+  are_distinct(spots)
+    and (every spot in spots { is_genuine(spot, map, offers) })
+    and every point, offer in offers {
+      every index, proposal in offer.proposals {
+        if is_usable(proposal.box, map) { lists(spots, point, index) }
+      }
+    }
+}
+
+// Whether the two can't both be in a layout.
+pub spec fn clash(a: Spot, b: Spot) -> Bool { a.point == b.point or not are_apart(a.box, b.box) }
+
+pub spec fn incumbents_agree(spots: [Spot]) -> Bool {
+  every i, a in spots {
+    every j, b in spots {
+      if i != j and a.is_incumbent and b.is_incumbent { not clash(a, b) }
+    }
+  }
+}
+
+pub spec fn worth_if_incumbent(spot: Spot) -> Int {
+  if spot.is_incumbent { spot.worth } else { 0 }
+}
+
+pub spec fn worth_to_beat(spots: [Spot]) -> Int { spots.sum(spot => worth_if_incumbent(spot)) }
+
+pub spec fn worth_of_spots(spots: [Spot]) -> Int { spots.sum(spot => spot.worth) }
+
+// It's one of the spots, though it may have gained or lost its incumbency.
+pub spec fn is_among(spot: Spot, spots: [Spot]) -> Bool {
+  any other in spots { is_same(spot, other) }
+}
+
+pub spec fn is_same(a: Spot, b: Spot) -> Bool {
+  a.point == b.point and a.proposal == b.proposal and a.box == b.box and a.worth == b.worth
+}
+
+pub spec fn are_among(few: [Spot], spots: [Spot]) -> Bool {
+  every spot in few { is_among(spot, spots) }
+}
+
+pub spec fn is_layout_of(layout: [Spot], spots: [Spot]) -> Bool {
+  are_among(layout, spots) and every i, a in layout {
+    every j, b in layout { i == j or not clash(a, b) }
+  }
+}
+
+// Tangles.
+
+pub spec fn are_separate(these: [Spot], those: [Spot]) -> Bool {
+  every a in these {
+    every b in those { not clash(a, b) }
+  }
+}
+
+// Each tangle has some of the spots, and none affects another.
+pub spec fn are_parts_of(tangles: [Collisions], spots: [Spot]) -> Bool {
+  every i, a in tangles {
+    are_among(a.spots, spots) and every j, b in tangles { i == j or are_separate(a.spots, b.spots) }
+  }
+}
+
+pub spec fn worth_to_beat_in(tangles: [Collisions]) -> Int {
+  tangles.sum(tangle => worth_to_beat(tangle.spots))
+}
