@@ -6,6 +6,7 @@
 // appears.
 import random
 import ./collisions { Collisions, Spot, Worth }
+import ./search_spec { clash, is_layout_of, worth_of_spots, worth_to_beat }
 
 const max_chain_length = 10
 const max_rounds = 30
@@ -19,15 +20,47 @@ type Board {
   chain: Int = 0,        // the number of the current chain
   barred_in: List<Int>,  // the last chain that placed this spot or a rival, which it mustn't undo
 }
+  claim @is_placed.size == @graph.spots.size
+  claim @total == worth_placed(@is_placed, @graph.spots, @graph.spots.size)
+
+// The worth of those that are placed, among the first `count` spots.
+spec fn worth_placed(is_placed: [Bool], spots: [Spot], count: Int) -> Int {
+  range_list(0, count).sum(id => {
+    if is_placed.get(id) == true and spots.get(id) is some(spot) { spot.worth } else { 0 }
+  })
+}
+
+spec fn has_no_clash(is_placed: [Bool], spots: [Spot]) -> Bool {
+  is_placed.size == spots.size and every i, a in spots {
+    every j, b in spots {
+      if i != j and is_placed[i] and is_placed[j] { not clash(a, b) }
+    }
+  }
+}
+
+// Toggling each of these ids in turn takes `before` to `after`, and also back again.
+spec fn leads(toggled: [Size], before: [Bool], after: [Bool]) -> Bool {
+  before.size == after.size
+    and every id in 0..after.size { (after[id] != before[id]) == (toggled.count_of(id) % 2 == 1) }
+}
 
 // Returns a layout that's worth at least as much as the tangle's incumbents. The same tangle always
 // gets the same layout.
 pub fn improve(tangle: Collisions) -> List<Spot> {
+  claim is_layout_of(result, tangle.spots)
+  claim worth_of_spots(result) >= worth_to_beat(tangle.spots)
+
   var board = Board.of(tangle), rng = random.new(1), idle_rounds = 0
   ceiling = tangle.worth_of_every_label()
   for _ in 0..max_rounds {
+    invariant board.graph.spots == tangle.spots and has_no_clash(board.is_placed, tangle.spots)
+    invariant board.total >= worth_to_beat(tangle.spots)
+
     before = board.total
     for start in 0..tangle.spots.size {
+      invariant board.graph.spots == tangle.spots and has_no_clash(board.is_placed, tangle.spots)
+      invariant board.total >= worth_to_beat(tangle.spots)
+
       if board.total == ceiling { return board.layout() }
       if not board.is_placed[start] { board.follow_chain(start, edit rng) }
     }
@@ -40,6 +73,9 @@ pub fn improve(tangle: Collisions) -> List<Spot> {
 }
 
 fn Board.of(graph: Collisions) -> Board {
+  claim result.graph.spots == graph.spots and has_no_clash(result.is_placed, graph.spots)
+  claim result.total == worth_to_beat(graph.spots)
+
   var board = Board {
     graph,
     is_placed: List.filled(graph.spots.size, false),
@@ -48,6 +84,11 @@ fn Board.of(graph: Collisions) -> Board {
   }
 
   for id, spot in graph.spots {
+    invariant board.graph.spots == graph.spots and board.total == worth_to_beat(graph.spots[..id])
+    invariant every at, each in graph.spots {
+      board.is_placed[at] == (at < id and each.is_incumbent)
+    }
+
     if spot.is_incumbent { board.toggle(id) }
   }
 
@@ -55,8 +96,18 @@ fn Board.of(graph: Collisions) -> Board {
 }
 
 fn Board.layout(self) -> List<Spot> {
+  proved require has_no_clash(@is_placed, @graph.spots)
+  claim is_layout_of(result, @graph.spots) and worth_of_spots(result) == @total
+
   var spots = List<Spot>()
   for id, spot in @graph.spots {
+    invariant every each in spots {
+      any done in 0..id { @is_placed[done] and @graph.spots[done] == each }
+    }
+
+    invariant is_layout_of(spots, @graph.spots)
+    invariant worth_of_spots(spots) == worth_placed(@is_placed, @graph.spots, id)
+
     if @is_placed[id] { spots.push(spot) }
   }
 
@@ -64,6 +115,12 @@ fn Board.layout(self) -> List<Spot> {
 }
 
 fn Board.toggle(edit self, id: Size) {
+  require id < @is_placed.size
+  claim @graph.spots == old @graph.spots
+  claim @is_placed == (old @is_placed).with_item_at(id, not (old @is_placed)[id])
+  claim @total
+    == old @total + if @is_placed[id] { @graph.spots[id].worth } else { -@graph.spots[id].worth }
+
   @is_placed[id] = not @is_placed[id]
   change = if @is_placed[id] { @graph.spots[id].worth } else { -@graph.spots[id].worth }
   @total += change
@@ -71,14 +128,28 @@ fn Board.toggle(edit self, id: Size) {
 }
 
 fn Board.follow_chain(edit self, start: Size, edit rng: random.Rng) {
+  proved require has_no_clash(@is_placed, @graph.spots)
+  claim @graph.spots == old @graph.spots
+  claim has_no_clash(@is_placed, @graph.spots) and @total >= old @total
+
   @chain += 1
   var toggled = List<Size>(), openings = List<u32>(), next = start
   var best_total = @total, best_length = 0
+  spec var best = @is_placed
   for _ in 0..max_chain_length {
+    invariant @graph.spots == old @graph.spots and has_no_clash(@is_placed, @graph.spots)
+    invariant has_no_clash(best, @graph.spots)
+    invariant worth_placed(best, @graph.spots, best.size) == best_total >= old @total
+    invariant 0 <= best_length <= toggled.size and leads(toggled[best_length..], best, @is_placed)
+
+    spec earlier = toggled
     @place(next, edit toggled, edit openings)
+    prove toggled[best_length..] == earlier[best_length..] + toggled[earlier.size..]
+    prove leads(toggled[best_length..], best, @is_placed)
     if @total >= best_total {
       best_total = @total
       best_length = toggled.size
+      spec best = @is_placed
     }
 
     openings.retain(id => @barred_in[id] != @chain)
@@ -88,13 +159,34 @@ fn Board.follow_chain(edit self, start: Size, edit rng: random.Rng) {
     if best_length == toggled.size and @gain[next] <= 0 { break }
   }
 
-  for id in toggled[best_length..] { @toggle(id) }
+  @toggle_each(toggled[best_length..])
+  prove @is_placed == best
+}
+
+fn Board.toggle_each(edit self, ids: [Size]) {
+  claim @graph.spots == old @graph.spots and leads(ids, old @is_placed, @is_placed)
+
+  for at, id in ids {
+    invariant @graph.spots == old @graph.spots and leads(ids[..at], old @is_placed, @is_placed)
+
+    @toggle(id)
+  }
 }
 
 // Places a spot and evicts its rivals. Their own rivals become openings.
 fn Board.place(edit self, id: Size, edit toggled: List<Size>, edit openings: List<u32>) {
+  proved require has_no_clash(@is_placed, @graph.spots)
+  claim @graph.spots == old @graph.spots and has_no_clash(@is_placed, @graph.spots)
+  claim (old toggled).is_prefix_of(toggled)
+  claim leads(toggled[old toggled.size..], old @is_placed, @is_placed)
+
   graph = @graph
-  for rival in graph.rivals(id) {
+  for at, rival in graph.rivals(id) {
+    invariant @graph.spots == graph.spots and has_no_clash(@is_placed, graph.spots)
+    invariant every done in 0..at { not @is_placed[graph.rivals(id)[done]] }
+    invariant (old toggled).is_prefix_of(toggled)
+    invariant leads(toggled[old toggled.size..], old @is_placed, @is_placed)
+
     @barred_in[rival] = @chain
     if @is_placed[rival] {
       @toggle(rival)
