@@ -4,6 +4,7 @@
 // separately. A branch is dropped as soon as it can't beat the best layout so far.
 import ./collisions { Collisions, Spot, Worth, total_worth }
 import ./safe_choices { Settlement }
+import ./search_spec { are_among, are_separate, is_layout_of, worth_of_spots }
 
 // The search gives up on a tangle after this much work, which is counted in edges looked at. A
 // count gives the same answer on any machine, where a time limit wouldn't.
@@ -14,6 +15,11 @@ pub data TooTangled {}
 
 // Returns the best layout, which is `known` unless another is worth more.
 pub fn best_layout(tangle: Collisions, known: [Spot]) -> List<Spot> {
+  proved require is_layout_of(known, tangle.spots)
+  claim if succeeds {
+    is_layout_of(result, tangle.spots) and worth_of_spots(result) >= worth_of_spots(known)
+  }
+
   if total_worth(known) == ceiling(tangle) { return known }
   if tangle.spots.size > max_spots { fail TooTangled {} }
 
@@ -23,6 +29,10 @@ pub fn best_layout(tangle: Collisions, known: [Spot]) -> List<Spot> {
 
 // Returns the best layout if it's worth more than `floor`, and otherwise none.
 fn branch(tangle: Collisions, floor: Worth, edit budget: Int) -> List<Spot>? {
+  claim if succeeds and result is some(layout) {
+    is_layout_of(layout, tangle.spots) and worth_of_spots(layout) > floor
+  }
+
   budget -= tangle.edge_count()
   if budget < 0 { fail TooTangled {} }
 
@@ -40,12 +50,21 @@ fn branch(tangle: Collisions, floor: Worth, edit budget: Int) -> List<Spot>? {
 
 // The same, for a graph that may have safe choices or several tangles.
 fn solve(take graph: Collisions, floor: Worth, edit budget: Int) -> List<Spot>? {
+  claim if succeeds and result is some(layout) {
+    is_layout_of(layout, (old graph).spots) and worth_of_spots(layout) > floor
+  }
+
+  spec spots = graph.spots
   Settlement { settled, tangles } = safe_choices.settle(graph)
   ceilings = tangles.map(tangle => ceiling(tangle))
   var layout = copy settled, best_case = total_worth(settled) + ceilings.sum()
   if best_case <= floor { return none }
 
   for at, tangle in tangles {
+    invariant is_layout_of(layout, spots)
+    invariant every later in at..tangles.size { are_separate(layout, tangles[later].spots) }
+    invariant best_case == worth_of_spots(layout) + ceilings[at..].sum() and best_case > floor
+
     from_others = best_case - ceilings[at]
     part = try branch(tangle, floor - from_others, edit budget)
     best_case = from_others + total_worth(part)
