@@ -6,7 +6,11 @@ import ./collisions { Collisions, Spot }
 import ./exhaustive
 import ./old_module { Offer }
 import ./safe_choices { Settlement }
-import ./search_spec { cover_nothing, old_choices }
+import ./search_spec {
+  are_among, are_separate, are_sound, are_the_usable_spots, chosen_box, cover_nothing, is_among,
+  is_chosen, is_genuine, is_layout_of, is_no_better, old_choices, take_first_free, worth_if_chosen,
+  worth_of_choices, worth_of_point, worth_of_spots, worth_to_beat, worth_to_beat_in,
+}
 import ./store_map { StoreMap }
 import ./tidy
 
@@ -26,6 +30,10 @@ pub data Outcome { choices: List<Size?>, progress: Progress }
 pub fn choose(map: StoreMap, offers: [Offer]) -> Outcome {
   require offers.size == map.points.size
   proved require cover_nothing(old_choices(offers), map, offers)
+  claim cover_nothing(result.choices, map, offers)
+  claim take_first_free(result.choices, map, offers)
+  claim worth_of_choices(result.choices, map, offers.size)
+    >= worth_of_choices(old_choices(offers), map, offers.size)
   claim if result.progress.is_best_possible {
     result.progress.solved_tangles == result.progress.tangles
   }
@@ -33,19 +41,21 @@ pub fn choose(map: StoreMap, offers: [Offer]) -> Outcome {
   spots = collisions.usable_spots(map, offers)
   contenders = collisions.without_long_shots(spots, max_better_rivals)
   is_complete = contenders.size == spots.size
-  Settlement { settled, tangles } = safe_choices.settle(Collisions.of(contenders))
-  solutions = parallel.map(tangles, tangle => untangle(tangle))
+  spec shortlist = contenders
+  settlement = safe_choices.settle(Collisions.of(contenders))
+  solutions = parallel.map(settlement.tangles, tangle => untangle(tangle))
+  layout = join(settlement, solutions, proof_only(shortlist))
+  prove is_layout_of(layout, spots)
 
-  var choices = List<Size?>.filled(offers.size, none)
-  for spot in settled + solutions.flat_map(solution => solution.layout) {
-    choices[spot.point] = spot.proposal
-  }
-
+  var choices = choices_of(layout, proof_only(map), offers, proof_only(spots))
+  spec untidy = choices
   tidy.tidy(spots, edit choices)
+  proof from_spots_to_boxes(choices, spots, map, offers)
+  proof more_labels_are_worth_more(untidy, choices, map, offers.size)
 
   progress = Progress {
-    safe_choices: settled.size,
-    tangles: tangles.size,
+    safe_choices: settlement.settled.size,
+    tangles: settlement.tangles.size,
     solved_tangles: solutions.count(solution => solution.is_best),
     is_best_possible: is_complete and solutions.all(solution => solution.is_best),
   }
@@ -55,11 +65,96 @@ pub fn choose(map: StoreMap, offers: [Offer]) -> Outcome {
 
 data Solution { layout: List<Spot>, is_best: Bool }
 
+spec fn Solution.solves(self, tangle: Collisions) -> Bool {
+  is_layout_of(@layout, tangle.spots) and worth_of_spots(@layout) >= worth_to_beat(tangle.spots)
+}
+
 fn untangle(tangle: Collisions) -> Solution {
+  claim result.solves(tangle)
+
   improved = chains.improve(tangle)
   best = exhaustive.best_layout(tangle, improved) catch _ {
     return Solution { layout: improved, is_best: false }
   }
 
   Solution { layout: best, is_best: true }
+}
+
+fn join(settlement: Settlement, solutions: [Solution], spots: ProofOnly<List<Spot>>) -> List<Spot> {
+  proved require settlement.divides(spots) and solutions.size == settlement.tangles.size
+  proved require every at, solution in solutions { solution.solves(settlement.tangles[at]) }
+  claim is_layout_of(result, spots) and worth_of_spots(result) >= settlement.worth_to_beat()
+
+  spec tangles = settlement.tangles
+  var layout = copy settlement.settled
+  for at, solution in solutions {
+    invariant is_layout_of(layout, spots)
+    invariant every later in at..tangles.size { are_separate(layout, tangles[later].spots) }
+    invariant worth_of_spots(layout)
+      >= worth_of_spots(settlement.settled) + worth_to_beat_in(tangles[..at])
+
+    layout.extend(solution.layout)
+  }
+
+  layout
+}
+
+fn choices_of(
+  layout: [Spot],
+  map: ProofOnly<StoreMap>,
+  offers: [Offer],
+  spots: ProofOnly<List<Spot>>,
+) -> List<Size?> {
+  proved require are_the_usable_spots(spots, map, offers) and is_layout_of(layout, spots)
+  claim result.size == offers.size and are_sound(result, spots)
+  claim worth_of_choices(result, map, offers.size) == worth_of_spots(layout)
+
+  prove every spot in layout { is_genuine(spot, map, offers) }
+  var choices = List<Size?>.filled(offers.size, none)
+  for at, spot in layout {
+    invariant choices.size == offers.size
+    invariant every point, choice in choices {
+      choice is none or any done in 0..at {
+        layout[done].point == point and choice == layout[done].proposal
+      }
+    }
+
+    invariant worth_of_choices(choices, map, offers.size) == worth_of_spots(layout[..at])
+
+    proof one_more_label(choices, spot, map)
+    choices[spot.point] = spot.proposal
+  }
+
+  choices
+}
+
+proof fn from_spots_to_boxes(choices: [Size?], spots: [Spot], map: StoreMap, offers: [Offer]) {
+  require are_the_usable_spots(spots, map, offers), choices.size == offers.size
+  require are_sound(choices, spots), every spot in spots { is_no_better(spot, spots, choices) }
+  claim cover_nothing(choices, map, offers)
+  claim take_first_free(choices, map, offers)
+
+  prove every spot in spots {
+    if is_chosen(spot, choices) { chosen_box(spot.point, choices, offers) == spot.box }
+  }
+}
+
+proof fn more_labels_are_worth_more(before: [Size?], after: [Size?], map: StoreMap, count: Int) {
+  require before.size == after.size
+  require every point, choice in before { choice is none or after[point] is not none }
+  claim worth_of_choices(after, map, count) >= worth_of_choices(before, map, count)
+}
+
+proof fn one_more_label(choices: [Size?], spot: Spot, map: StoreMap) {
+  require spot.point < choices.size, choices[spot.point] is none
+  claim worth_of_choices(choices.with_item_at(spot.point, spot.proposal), map, choices.size)
+    == worth_of_choices(choices, map, choices.size) + worth_of_point(spot.point, map)
+
+  after = choices.with_item_at(spot.point, spot.proposal)
+  sum_differs_at(
+    range_list(0, choices.size),
+    spot.point,
+    point => worth_if_chosen(point, after, map),
+    point => worth_if_chosen(point, choices, map),
+  )
 }

@@ -37,14 +37,28 @@ pub spec fn cover_nothing(choices: [Size?], map: StoreMap, offers: [Offer]) -> B
   }
 }
 
+// Each point has its first free box, and is only omitted if none is free.
+pub spec fn take_first_free(choices: [Size?], map: StoreMap, offers: [Offer]) -> Bool {
+  choices.size == offers.size and every point, offer in offers {
+    every index, proposal in offer.proposals {
+      if is_usable(proposal.box, map) and is_free_for(point, proposal.box, choices, offers) {
+        choices[point] is some(chosen) and chosen <= index
+      }
+    }
+  }
+}
+
 pub spec fn worth_of_point(point: Int, map: StoreMap) -> Int {
   priority_of(point, map) * (1 << 48) + 1
 }
 
+pub spec fn worth_if_chosen(point: Int, choices: [Size?], map: StoreMap) -> Int {
+  if choices.get(point) is some(some(_)) { worth_of_point(point, map) } else { 0 }
+}
+
 // The worth of the first `count` points' labels.
 pub spec fn worth_of_choices(choices: [Size?], map: StoreMap, count: Int) -> Int {
-  range_list(0, count)
-    .sum(point => if choices.get(point) is some(some(_)) { worth_of_point(point, map) } else { 0 })
+  range_list(0, count).sum(point => worth_if_chosen(point, choices, map))
 }
 
 // Spots.
@@ -116,6 +130,37 @@ pub spec fn is_layout_of(layout: [Spot], spots: [Spot]) -> Bool {
   are_among(layout, spots) and every i, a in layout {
     every j, b in layout { i == j or not clash(a, b) }
   }
+}
+
+// Choices among spots.
+
+pub spec fn is_chosen(spot: Spot, choices: [Size?]) -> Bool {
+  spot.point < choices.size and choices[spot.point] == spot.proposal
+}
+
+// Each choice is one of the spots, and no two of them overlap.
+pub spec fn are_sound(choices: [Size?], spots: [Spot]) -> Bool {
+  (every point, choice in choices {
+    choice is none or any spot in spots { spot.point == point and is_chosen(spot, choices) }
+  })
+    and every a in spots {
+      every b in spots {
+        if is_chosen(a, choices) and is_chosen(b, choices) { not blocks(a, b) }
+      }
+    }
+}
+
+// A label is never in its own way, since it would leave one spot to take the other.
+pub spec fn blocks(a: Spot, b: Spot) -> Bool { a.point != b.point and not are_apart(a.box, b.box) }
+
+// The spot's point already has it, or one that it prefers.
+pub spec fn is_outdone(spot: Spot, choices: [Size?]) -> Bool {
+  choices.get(spot.point) is some(some(chosen)) and chosen <= spot.proposal
+}
+
+pub spec fn is_no_better(spot: Spot, spots: [Spot], choices: [Size?]) -> Bool {
+  is_outdone(spot, choices)
+    or any other in spots { is_chosen(other, choices) and blocks(other, spot) }
 }
 
 // Tangles.

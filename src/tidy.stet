@@ -3,6 +3,7 @@
 // omitted one takes any room that's left.
 import ./collisions { Spot }
 import ./rect_index { RectIndex }
+import ./search_spec { are_distinct, are_sound, blocks, is_chosen, is_no_better, is_outdone }
 
 // A spot's id here is its index in `spots`, which has those that get room first at the front.
 type Sheet {
@@ -11,22 +12,55 @@ type Sheet {
   blockers: List<Int>,  // for each spot, how many labels of other points overlap it
   to_try: Heap<Size> = Heap(),
 }
+  claim @blockers.size == @spots.size and @boxes.rects == @spots.map(spot => spot.box)
 
 // `spots` is every usable spot, and `choices` has the proposal that each point gets.
 pub fn tidy(spots: [Spot], edit choices: [Size?]) {
+  proved require are_distinct(spots) and are_sound(choices, spots)
+  claim are_sound(choices, spots)
+  claim every point, choice in old choices { choice is none or choices[point] is not none }
+  claim every spot in spots { is_no_better(spot, spots, choices) }
+
   // Omitted labels go first, so that none loses its room to a label that only wants a nicer spot.
   var sheet = Sheet.of(spots.sorted_by(spot => (choices[spot.point] is not none, -spot.worth)))
+  spec ranked = sheet.spots
+  prove are_distinct(ranked) and are_sound(choices, ranked)
   var placed = List<Size?>.filled(choices.size, none)
   for id in 0..spots.size {
+    invariant sheet.spots == ranked and sheet.counts(placed)
+    invariant placed.size == choices.size
+    invariant every point, slot in placed {
+      if slot is some(at) {
+        at < id and ranked[at].point == point and is_chosen(ranked[at], choices)
+      }
+    }
+
+    invariant every at in 0..id {
+      sheet.to_try.items().has(at)
+        and if is_chosen(ranked[at], choices) { placed[ranked[at].point] == at }
+    }
+
     sheet.to_try.push(id, (a, b) => a < b)
     Spot { point, proposal, .. } = sheet.spots[id]
     if choices[point] != proposal { continue }
+    prove placed[point] is none
     placed[point] = id
     sheet.block_around(id, 1)
   }
 
   // Each move shows one more label or takes one to an earlier proposal, so this ends.
   while sheet.to_try.pop((a, b) => a < b) is some(id) {
+    invariant sheet.spots == ranked and sheet.counts(placed)
+    invariant are_placed(choices, ranked, placed)
+    invariant every slot in placed {
+      if slot is some(at) { sheet.blockers[at] == 0 }
+    }
+
+    invariant every point, choice in old choices { choice is none or choices[point] is not none }
+    invariant every at, spot in ranked {
+      sheet.to_try.items().has(at) or sheet.blockers[at] > 0 or is_outdone(spot, choices)
+    }
+
     Spot { point, proposal, .. } = sheet.spots[id]
     if sheet.blockers[id] > 0 { continue }
     if placed[point] is some(current) {
@@ -38,6 +72,58 @@ pub fn tidy(spots: [Spot], edit choices: [Size?]) {
     placed[point] = id
     choices[point] = proposal
   }
+
+  proof finished(sheet, placed, choices)
+  proof in_any_order(ranked, spots, choices)
+}
+
+// With nothing left to try, the counts show that each label has its first free spot.
+proof fn finished(sheet: Sheet, placed: [Size?], choices: [Size?]) {
+  require are_distinct(sheet.spots), are_placed(choices, sheet.spots, placed), sheet.counts(placed)
+  require every slot in placed {
+    if slot is some(id) { sheet.blockers[id] == 0 }
+  }
+
+  require every id, spot in sheet.spots { sheet.blockers[id] > 0 or is_outdone(spot, choices) }
+  claim are_sound(choices, sheet.spots)
+  claim every spot in sheet.spots { is_no_better(spot, sheet.spots, choices) }
+
+  prove every id, spot in sheet.spots {
+    if is_chosen(spot, choices) { placed[spot.point] == id }
+  }
+
+  prove every id, spot in sheet.spots {
+    (sheet.blockers[id] > 0) == any slot in placed { is_blocker(slot, sheet.spots, spot) }
+  }
+}
+
+proof fn in_any_order(ranked: [Spot], spots: [Spot], choices: [Size?]) {
+  require is_permutation(ranked, spots), are_sound(choices, ranked)
+  require every spot in ranked { is_no_better(spot, ranked, choices) }
+  claim are_sound(choices, spots)
+  claim every spot in spots { is_no_better(spot, spots, choices) }
+
+  permutation_has_same_items(ranked, spots)
+}
+
+// `placed` has the id of each point's chosen spot.
+spec fn are_placed(choices: [Size?], spots: [Spot], placed: [Size?]) -> Bool {
+  placed.size == choices.size and every point, slot in placed {
+    match slot {
+      some(id) => id < spots.size and spots[id].point == point and is_chosen(spots[id], choices)
+      none => choices[point] is none
+    }
+  }
+}
+
+spec fn is_blocker(slot: Size?, spots: [Spot], spot: Spot) -> Bool {
+  slot is some(id) and id < spots.size and blocks(spots[id], spot)
+}
+
+spec fn Sheet.counts(self, placed: [Size?]) -> Bool {
+  every id, spot in @spots {
+    @blockers[id] == placed.count(slot => is_blocker(slot, @spots, spot))
+  }
 }
 
 fn Sheet.of(take spots: List<Spot>) -> Sheet {
@@ -47,7 +133,33 @@ fn Sheet.of(take spots: List<Spot>) -> Sheet {
 
 // Counts a label's arrival or departure. A spot that it frees is tried again.
 fn Sheet.block_around(edit self, id: Size, change: Int) {
-  for other in @boxes.overlaps(@spots[id].box) {
+  require id < @spots.size
+  claim @spots == old @spots
+  claim every other, spot in @spots {
+    @blockers[other] == (old @blockers)[other] + if blocks(@spots[id], spot) { change } else { 0 }
+  }
+
+  claim every other, spot in @spots {
+    if (old @to_try).items().has(other) or (blocks(@spots[id], spot) and @blockers[other] == 0) {
+      @to_try.items().has(other)
+    }
+  }
+
+  neighbors = @boxes.overlaps(@spots[id].box)
+  for at, other in neighbors {
+    invariant every each, spot in @spots {
+      @blockers[each]
+        == (old @blockers)[each]
+          + if neighbors[..at].has(each) and blocks(@spots[id], spot) { change } else { 0 }
+    }
+
+    invariant every each, spot in @spots {
+      if (old @to_try).items().has(each)
+          or (neighbors[..at].has(each) and blocks(@spots[id], spot) and @blockers[each] == 0) {
+        @to_try.items().has(each)
+      }
+    }
+
     if @spots[other].point == @spots[id].point { continue }
     @blockers[other] += change
     if @blockers[other] == 0 { @to_try.push(other, (a, b) => a < b) }
