@@ -16,6 +16,7 @@
 ## Other rules
 - A marker takes up the square around it, `marker_radius` from its point on each side, even if it's drawn round.
 - A label may touch another label, a marker or the edge. For space between labels, add it to the text's size.
+- If any box that the old module proposes is too small for its text, its whole answer is refused.
 - A point may be off the map. Its marker still counts, and its label is shown if a proposed box is on the map.
 - Names needn't be unique, and a label with priority 0 is shown if it costs no priority.
 - The same input always gets the same output, since the search counts its work and not its time.

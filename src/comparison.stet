@@ -1,6 +1,7 @@
 // Lays a map out both ways, and checks both answers.
 import ./layout {
-  BadLabel, Label, Layout, is_in_order, is_legible, is_shown, priority_of, priority_shown,
+  BadLabel, Label, Layout, fits_text, is_in_order, is_legible, is_shown, priority_of,
+  priority_shown,
 }
 import ./old_module { Offer, OldModule, Proposal }
 import ./search { Outcome, Progress }
@@ -72,6 +73,13 @@ pub spec fn is_old_layout(layout: Layout, offers: [Offer]) -> Bool {
     }
 }
 
+// There's an offer for each point, and each of its boxes is large enough for the point's text.
+pub spec fn all_fit(offers: [Offer], map: StoreMap) -> Bool {
+  offers.size == map.points.size and every point, offer in offers {
+    every proposal in offer.proposals { fits_text(proposal.box, map.points[point]) }
+  }
+}
+
 pub fn compare(map: StoreMap) -> Comparison {
   claim if succeeds {
     any OldModule.place(asked) returned offers { asked == map and offers == result.offers }
@@ -98,6 +106,7 @@ pub fn compare(map: StoreMap) -> Comparison {
 
   offers = OldModule.place(map) catch e { fail Failure.old_module_raised(e.message) }
   if offers.size != map.points.size { fail Failure.wrong_offer_count(offers.size) }
+  check_sizes(map, offers)
 
   old_layout = Layout.checked(map, look_up(offers, offers.map(offer => offer.taken))) catch bad {
     fail Failure.bad_old_label(bad)
@@ -106,6 +115,18 @@ pub fn compare(map: StoreMap) -> Comparison {
   Outcome { choices, progress } = search.choose(map, offers)
   new_layout = accept(map, offers, old_layout, choices)
   Comparison { offers, old_layout, new_layout, progress }
+}
+
+// The search may choose any proposal, and not just those that the old module took.
+fn check_sizes(map: StoreMap, offers: [Offer]) {
+  require offers.size == map.points.size
+  claim succeeds == all_fit(offers, map)
+
+  for point, offer in offers {
+    if not offer.proposals.all(proposal => map.points[point].fits_in(proposal.box)) {
+      fail Failure.bad_old_label(BadLabel { point, fault: :too_small })
+    }
+  }
 }
 
 // Makes a layout of the search's choices, if it's legible and no worse than the old one.

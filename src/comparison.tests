@@ -34,3 +34,14 @@ test "a search that breaks a rule or does worse is refused" {
 
   expect accept(map, offers, old_layout, [none]) fails :worse_than_old
 }
+
+test "a proposal that's too small for its text is the old module's fault, even if it took another" {
+  small = Proposal {
+    position: :top_right,
+    box: each(rect(106, 34, 145, 44), rect(106, 35, 146, 44)),
+  }
+
+  roomy = Proposal { position: :right, box: rect(106, 45, 146, 55) }
+  OldModule.place.answer_next([Offer { proposals: [small, roomy], taken: 1 }])
+  expect compare(one_branch()) fails :bad_old_label(BadLabel { point: 0, fault: :too_small })
+}

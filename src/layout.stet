@@ -136,11 +136,7 @@ fn check(labels: [Label], map: StoreMap) {
   boxes = RectIndex.of(labels.map(label => label.box))
   for at, label in labels {
     Label { point, box, .. } = label
-    if box.right - box.left < map.points[point].text_width
-        or box.bottom - box.top < map.points[point].text_height {
-      fail BadLabel { point, fault: :too_small }
-    }
-
+    if not map.points[point].fits_in(box) { fail BadLabel { point, fault: :too_small } }
     if not map.frame().contains(box) { fail BadLabel { point, fault: :crosses_edge } }
     if markers.find_overlap(box) is not none { fail BadLabel { point, fault: :covers_marker } }
     if boxes.find_overlap(box, ignored: at) is not none {

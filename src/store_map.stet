@@ -35,3 +35,8 @@ pub fn Point.marker(self) -> Rect {
     bottom: @y + @marker_radius,
   }
 }
+
+// Whether the box is large enough for the point's text.
+pub fn Point.fits_in(self, box: Rect) -> Bool {
+  box.right - box.left >= @text_width and box.bottom - box.top >= @text_height
+}
