@@ -1,10 +1,11 @@
 // Lays a map out both ways, and checks both answers.
 import ./layout {
-  BadLabel, Label, Layout, fits_text, is_in_order, is_legible, is_shown, priority_of,
-  priority_shown,
+  BadLabel, Label, Layout, are_legible, fits_text, priority_chosen, is_in_order, is_legible,
+  is_shown, priority_of, priority_shown,
 }
 import ./old_module { Offer, OldModule, Proposal }
 import ./search { Outcome, Progress }
+import ./search_spec { cover_nothing, old_choices, take_first_free, worth_of_choices }
 import ./store_map { StoreMap }
 
 pub data Comparison {
@@ -80,7 +81,16 @@ pub spec fn all_fit(offers: [Offer], map: StoreMap) -> Bool {
   }
 }
 
+// The old module kept the rules itself.
+pub spec fn is_valid_answer(offers: [Offer], map: StoreMap) -> Bool {
+  all_fit(offers, map) and cover_nothing(old_choices(offers), map, offers)
+}
+
 pub fn compare(map: StoreMap) -> Comparison {
+  // Only the old module can make it fail.
+  claim OldModule.place called
+  claim every OldModule.place(_) returned offers { succeeds == is_valid_answer(offers, map) }
+
   claim if succeeds {
     any OldModule.place(asked) returned offers { asked == map and offers == result.offers }
   }
@@ -113,6 +123,7 @@ pub fn compare(map: StoreMap) -> Comparison {
   }
 
   Outcome { choices, progress } = search.choose(map, offers)
+  proof priority_outweighs_count(choices, old_choices(offers), map)
   new_layout = accept(map, offers, old_layout, choices)
   Comparison { offers, old_layout, new_layout, progress }
 }
@@ -140,5 +151,49 @@ fn accept(map: StoreMap, offers: [Offer], old_layout: Layout, choices: [Size?]) 
 }
 
 fn look_up(offers: [Offer], choices: [Size?]) -> List<Proposal?> {
+  require choices.size == offers.size
+  claim result.size == offers.size and every point, choice in choices {
+    match choice {
+      some(index) =>
+        index < offers[point].proposals.size and result[point] == offers[point].proposals[index]
+      none => result[point] is none
+    }
+  }
+
+  claim every map: StoreMap {
+    if all_fit(offers, map) {
+      are_legible(result, map) == cover_nothing(choices, map, offers)
+    }
+  }
+
+  claim every map: StoreMap {
+    priority_chosen(result, map, offers.size) == priority_of_choices(choices, map, offers.size)
+  }
+
   List<Proposal?>.filled_by(offers.size, point => offers[point].proposals[try choices[point]])
+}
+
+spec fn priority_of_choices(choices: [Size?], map: StoreMap, count: Int) -> Int {
+  range_list(0, count)
+    .sum(point => if choices.get(point) is some(some(_)) { priority_of(point, map) } else { 0 })
+}
+
+// The search compares worth, but the promise is about priority.
+proof fn priority_outweighs_count(better: [Size?], worse: [Size?], map: StoreMap) {
+  require better.size <= 1 << 48, worse.size == better.size
+  require worth_of_choices(better, map, better.size) >= worth_of_choices(worse, map, worse.size)
+  claim priority_of_choices(better, map, better.size) >= priority_of_choices(worse, map, worse.size)
+
+  worth_in_parts(better, map, better.size)
+  worth_in_parts(worse, map, worse.size)
+}
+
+proof fn worth_in_parts(choices: [Size?], map: StoreMap, count: Int) {
+  require count >= 0
+  claim 0
+    <= worth_of_choices(choices, map, count) - priority_of_choices(choices, map, count) * (1 << 48)
+    <= count
+  claim priority_of_choices(choices, map, count) >= 0
+  claim priority_of_choices(choices, map, count) == 0
+    or worth_of_choices(choices, map, count) > priority_of_choices(choices, map, count) * (1 << 48)
 }

@@ -47,9 +47,24 @@ pub table Fault | text: Str {
 
 pub data BadLabel { point: Size, fault: Fault }
 
+// The same rules, for each point's choice of box.
+pub spec fn are_legible(choices: [Proposal?], map: StoreMap) -> Bool {
+  choices.size == map.points.size and every point, choice in choices {
+    if choice is some(Proposal { box, .. }) {
+      fits_text(box, map.points[point])
+        and is_on_map(box, map)
+        and (every each in map.points { clears_marker(box, each) })
+        and every other, made in choices {
+          if other != point and made is some(taken) { are_apart(box, taken.box) }
+        }
+    }
+  }
+}
+
 // Makes a layout from each point's choice, and fails unless it's legible.
 pub fn Layout.checked(map: StoreMap, choices: [Proposal?]) -> Layout {
   require choices.size == map.points.size
+  claim succeeds == are_legible(choices, map)
   claim if succeeds {
     is_legible(result.labels, map) and follows(result, map, choices) and is_in_order(result)
   }

@@ -1,6 +1,6 @@
 // What the command prints.
 import json { Json }
-import ./comparison { Comparison, priority_taken, was_offered }
+import ./comparison { Comparison, is_valid_answer, lists_each_once, priority_taken, was_offered }
 import ./layout { Label, Layout, is_ascending, is_legible, is_shown, priority_shown }
 import ./old_module { OldModule }
 import ./omissions { Omission, is_explained }
@@ -25,6 +25,10 @@ Report is Json {
 }
 
 pub fn Report.of(map: StoreMap) -> Report {
+  // There's a report whenever the old module answers and keeps the rules itself.
+  claim OldModule.place called
+  claim every OldModule.place(_) returned offers { succeeds == is_valid_answer(offers, map) }
+
   // No label covers another label, a marker or the map's edge.
   claim if succeeds { is_legible(result.labels, map) }
 
@@ -83,6 +87,8 @@ pub fn Report.of(map: StoreMap) -> Report {
   }
 
   Comparison { offers, old_layout, new_layout, progress } = comparison.compare(map)
+  proof shown_or_omitted(new_layout, map)
+
   Report {
     old_score: score(old_layout, map),
     new_score: score(new_layout, map),
@@ -108,4 +114,18 @@ fn shown_only_in(layout: Layout, other: Layout) -> List<Size> {
 
   missing = Set.of(other.omitted)
   layout.labels.map(label => label.point).filter(point => missing.has(point))
+}
+
+proof fn shown_or_omitted(layout: Layout, map: StoreMap) {
+  require lists_each_once(layout, map)
+  claim every point in 0..map.points.size {
+    layout.omitted.has(point) != is_shown(point, layout.labels)
+  }
+
+  prove every point in 0..map.points.size {
+    layout.omitted.has(point) != is_shown(point, layout.labels)
+  } by {
+    count_range(layout.labels, label => label.point == point)
+    count_range(layout.omitted, each => each == point)
+  }
 }
