@@ -1,11 +1,14 @@
 // Lays a map out both ways, and checks both answers.
 import ./layout {
-  BadLabel, Label, Layout, are_legible, fits_text, priority_chosen, is_in_order, is_legible,
-  is_shown, priority_of, priority_shown,
+  BadLabel, Label, Layout, are_apart, are_legible, follows, fits_text, priority_chosen, is_in_order,
+  is_legible, is_shown, priority_of, priority_shown,
 }
 import ./old_module { Offer, OldModule, Proposal }
+import ./rect { Rect }
 import ./search { Outcome, Progress }
-import ./search_spec { cover_nothing, old_choices, take_first_free, worth_of_choices }
+import ./search_spec {
+  chosen_box, cover_nothing, is_free_for, is_usable, old_choices, take_first_free, worth_of_choices,
+}
 import ./store_map { StoreMap }
 
 pub data Comparison {
@@ -74,6 +77,35 @@ pub spec fn is_old_layout(layout: Layout, offers: [Offer]) -> Bool {
     }
 }
 
+// The edge, a marker or another point's label is in the way.
+pub spec fn is_blocked(box: Rect, point: Int, map: StoreMap, labels: [Label]) -> Bool {
+  not is_usable(box, map)
+    or any label in labels { label.point != point and not are_apart(box, label.box) }
+}
+
+// Each box that the old module prefers to the label's is blocked.
+pub spec fn has_first_free_box(
+  label: Label,
+  map: StoreMap,
+  offers: [Offer],
+  labels: [Label],
+) -> Bool {
+  label.point < offers.size and any index, proposal in offers[label.point].proposals {
+    proposal == Proposal { position: label.position, box: label.box }
+      and every earlier in 0..index {
+        is_blocked(offers[label.point].proposals[earlier].box, label.point, map, labels)
+      }
+  }
+}
+
+pub spec fn omits_only_blocked(layout: Layout, map: StoreMap, offers: [Offer]) -> Bool {
+  every point in layout.omitted {
+    point < offers.size and every proposal in offers[point].proposals {
+      is_blocked(proposal.box, point, map, layout.labels)
+    }
+  }
+}
+
 // There's an offer for each point, and each of its boxes is large enough for the point's text.
 pub spec fn all_fit(offers: [Offer], map: StoreMap) -> Bool {
   offers.size == map.points.size and every point, offer in offers {
@@ -114,6 +146,13 @@ pub fn compare(map: StoreMap) -> Comparison {
     priority_shown(result.new_layout.labels, map) >= priority_taken(result.offers, map)
   }
 
+  claim if succeeds { omits_only_blocked(result.new_layout, map, result.offers) }
+  claim if succeeds {
+    every label in result.new_layout.labels {
+      has_first_free_box(label, map, result.offers, result.new_layout.labels)
+    }
+  }
+
   offers = OldModule.place(map) catch e { fail Failure.old_module_raised(e.message) }
   if offers.size != map.points.size { fail Failure.wrong_offer_count(offers.size) }
   check_sizes(map, offers)
@@ -125,6 +164,7 @@ pub fn compare(map: StoreMap) -> Comparison {
   Outcome { choices, progress } = search.choose(map, offers)
   proof priority_outweighs_count(choices, old_choices(offers), map)
   new_layout = accept(map, offers, old_layout, choices)
+  proof from_choices_to_labels(new_layout, choices, look_up(offers, choices), map, offers)
   Comparison { offers, old_layout, new_layout, progress }
 }
 
@@ -152,14 +192,7 @@ fn accept(map: StoreMap, offers: [Offer], old_layout: Layout, choices: [Size?]) 
 
 fn look_up(offers: [Offer], choices: [Size?]) -> List<Proposal?> {
   require choices.size == offers.size
-  claim result.size == offers.size and every point, choice in choices {
-    match choice {
-      some(index) =>
-        index < offers[point].proposals.size and result[point] == offers[point].proposals[index]
-      none => result[point] is none
-    }
-  }
-
+  claim are_looked_up(result, choices, offers)
   claim every map: StoreMap {
     if all_fit(offers, map) {
       are_legible(result, map) == cover_nothing(choices, map, offers)
@@ -196,4 +229,46 @@ proof fn worth_in_parts(choices: [Size?], map: StoreMap, count: Int) {
   claim priority_of_choices(choices, map, count) >= 0
   claim priority_of_choices(choices, map, count) == 0
     or worth_of_choices(choices, map, count) > priority_of_choices(choices, map, count) * (1 << 48)
+}
+
+spec fn are_looked_up(proposals: [Proposal?], choices: [Size?], offers: [Offer]) -> Bool {
+  proposals.size == offers.size and choices.size == offers.size and every point, choice in choices {
+    match choice {
+      some(index) =>
+        index < offers[point].proposals.size and proposals[point] == offers[point].proposals[index]
+      none => proposals[point] is none
+    }
+  }
+}
+
+proof fn from_choices_to_labels(
+  layout: Layout,
+  choices: [Size?],
+  proposals: [Proposal?],
+  map: StoreMap,
+  offers: [Offer],
+) {
+  require are_looked_up(proposals, choices, offers), follows(layout, map, proposals)
+  require take_first_free(choices, map, offers)
+  claim omits_only_blocked(layout, map, offers)
+  claim every label in layout.labels { has_first_free_box(label, map, offers, layout.labels) }
+
+  prove every point in 0..choices.size {
+    if chosen_box(point, choices, offers) is some(box) {
+      any label in layout.labels { label.point == point and label.box == box }
+    }
+  } by {
+    count_range(layout.labels, label => label.point == point)
+  }
+
+  prove every point in layout.omitted { choices[point] is none } by {
+    count_range(layout.omitted, each => each == point)
+  }
+
+  prove every point, offer in offers {
+    every index, proposal in offer.proposals {
+      (choices[point] is some(chosen) and chosen <= index)
+        or is_blocked(proposal.box, point, map, layout.labels)
+    }
+  }
 }

@@ -1,5 +1,6 @@
 // Names what crowded out each missing label.
 import json { Json }
+import ./comparison { is_blocked, omits_only_blocked }
 import ./layout { Label, Layout, are_apart, clears_marker, is_on_map }
 import ./old_module { Offer, Position }
 import ./rect { Rect }
@@ -43,9 +44,10 @@ pub spec fn is_explained(
     }
 }
 
-// Every proposal for an omitted label has to be blocked.
 pub fn explain(map: StoreMap, offers: [Offer], layout: Layout) -> List<Omission> {
   require offers.size == map.points.size, every point in layout.omitted { point < offers.size }
+  proved require omits_only_blocked(layout, map, offers)
+  claim never panics
   claim result.map(omission => omission.point) == layout.omitted
   claim every omission in result { is_explained(omission, map, offers, layout.labels) }
 
@@ -72,6 +74,10 @@ fn find_obstacle(
 ) -> Obstacle? {
   proved require markers.rects == map.points.map(point => point.marker())
   proved require boxes.rects == labels.map(label => label.box)
+  claim if result is none {
+    every point: Int { not is_blocked(box, point, map, labels) }
+  }
+
   claim if result is some(obstacle) { is_in_the_way(obstacle, box, map, labels) }
 
   if not map.frame().contains(box) { return :edge }

@@ -1,6 +1,8 @@
 // What the command prints.
 import json { Json }
-import ./comparison { Comparison, is_valid_answer, lists_each_once, priority_taken, was_offered }
+import ./comparison {
+  Comparison, has_first_free_box, is_valid_answer, lists_each_once, priority_taken, was_offered,
+}
 import ./layout { Label, Layout, is_ascending, is_legible, is_shown, priority_shown }
 import ./old_module { OldModule }
 import ./omissions { Omission, is_explained }
@@ -83,6 +85,14 @@ pub fn Report.of(map: StoreMap) -> Report {
         and (every omission in result.omitted {
           is_explained(omission, map, offers, result.labels)
         })
+    }
+  }
+
+  // No label could move to a box that the old module prefers.
+  claim if succeeds {
+    any OldModule.place(asked) returned offers {
+      asked == map
+        and every label in result.labels { has_first_free_box(label, map, offers, result.labels) }
     }
   }
 
