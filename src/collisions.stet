@@ -3,12 +3,13 @@
 // spots with no rivals among them, and the search wants the set that's worth most.
 import parallel
 import ./old_module { Offer, Proposal }
+import ./optimum { at_most_every_label, optimum }
 import ./rect { Rect }
 import ./rect_index { RectIndex }
 import ./search_spec {
   are_distinct, are_parts_of, is_same, worth_to_beat_in, are_the_usable_spots, clash, cover_nothing,
-  incumbents_agree, is_genuine, is_usable, lists, old_choices, worth_of_choices, worth_of_point,
-  worth_if_incumbent, worth_to_beat,
+  have_one_worth_per_point, incumbents_agree, is_genuine, is_usable, lists, old_choices,
+  worth_of_choices, worth_of_point, worth_if_incumbent, worth_to_beat,
 }
 import ./store_map { Priority, StoreMap }
 
@@ -148,6 +149,7 @@ pub type Collisions { pub readonly spots: List<Spot>, rival_lists: List<List<u32
   claim @rival_lists.size == @spots.size and @spots.size <= 1 << 32
   claim every id, rivals in @rival_lists { are_rivals_of(id, rivals, @spots) }
   claim incumbents_agree(@spots)
+  claim have_one_worth_per_point(@spots)
 
 // The list has every other spot that clashes with this one, and nothing else.
 pub spec fn are_rivals_of(id: Int, rivals: [u32], spots: [Spot]) -> Bool {
@@ -164,7 +166,7 @@ pub spec fn are_rivals_of(id: Int, rivals: [u32], spots: [Spot]) -> Bool {
 
 pub fn Collisions.of(take spots: List<Spot>) -> Collisions {
   require spots.size <= 1 << 32
-  proved require incumbents_agree(spots)
+  proved require incumbents_agree(spots) and have_one_worth_per_point(spots)
   claim result.spots == old spots
 
   boxes = RectIndex.of(spots.map(spot => spot.box))
@@ -238,7 +240,11 @@ pub fn Collisions.are_rivals(self, a: Size, b: Size) -> Bool {
 
 // What a layout would be worth if it showed the label of every point here.
 pub fn Collisions.worth_of_every_label(self) -> Worth {
-  Map.of(@spots, spot => (spot.point, spot.worth)).values().sum()
+  claim result >= optimum(@spots)
+
+  labels = Map<Size, Worth>.of(@spots, spot => (spot.point, spot.worth))
+  proof at_most_every_label(@spots, labels.entry_list())
+  labels.values().sum()
 }
 
 pub fn Collisions.incumbents(self) -> List<Spot> { @spots.filter(spot => spot.is_incumbent) }

@@ -3,8 +3,9 @@
 // Each decision may make other choices safe, or cut the tangle into parts that are searched
 // separately. A branch is dropped as soon as it can't beat the best layout so far.
 import ./collisions { Collisions, Spot, Worth, total_worth }
+import ./optimum { optimal_layout, optimum }
 import ./safe_choices { Settlement }
-import ./search_spec { are_among, are_separate, is_layout_of, worth_of_spots }
+import ./search_spec { are_among, are_separate, clash, is_same, is_layout_of, worth_of_spots }
 
 // The search gives up on a tangle after this much work, which is counted in edges looked at. A
 // count gives the same answer on any machine, where a time limit wouldn't.
@@ -76,29 +77,110 @@ fn solve(take graph: Collisions, floor: Worth, edit budget: Int) -> List<Spot>? 
 
 // No layout is worth more than this.
 fn ceiling(tangle: Collisions) -> Worth {
+  claim result >= optimum(tangle.spots)
+
   min(tangle.worth_of_every_label(), cover_by_cliques(tangle))
 }
 
 // A layout has at most one spot from a clique, which is a group of mutual rivals. So if cliques are
 // given prices that cover each spot's worth, no layout is worth more than the sum of the prices.
 fn cover_by_cliques(tangle: Collisions) -> Worth {
+  claim result >= optimum(tangle.spots)
+
+  spec best = ids_of(optimal_layout(tangle.spots), tangle.spots)
   var uncovered: List<Worth> = tangle.spots.map(spot => spot.worth), total: Worth = 0
-  for id in List<Size>
-      .filled_by(tangle.spots.size, id => id)
-      .sorted_by(id => tangle.rivals(id).size) {
+  order = List<Size>.filled_by(tangle.spots.size, id => id).sorted_by(id => tangle.rivals(id).size)
+  for at, id in order {
+    invariant uncovered.size == tangle.spots.size
+      and optimum(tangle.spots) <= total + sum_at(best, uncovered)
+    invariant every done in order[..at] { uncovered[done] <= 0 }
+
     while uncovered[id] > 0 {
-      var clique: List<Size> = [id], price = uncovered[id]
-      for rival in tangle.rivals(id) {
-        if uncovered[rival] > 0 and clique.all(member => tangle.are_rivals(member, rival)) {
-          clique.push(rival)
-          price = min(price, uncovered[rival])
+      invariant uncovered.size == tangle.spots.size
+        and optimum(tangle.spots) <= total + sum_at(best, uncovered)
+      invariant every done in order[..at] { uncovered[done] <= 0 }
+
+      (clique, price) = clique_around(id, tangle, uncovered)
+      spec before = uncovered
+      for paid, member in clique {
+        invariant uncovered.size == before.size and every each, worth in before {
+          uncovered[each] == worth - if clique[..paid].has(each) { price } else { 0 }
         }
+
+        uncovered[member] -= price
       }
 
-      for member in clique { uncovered[member] -= price }
+      proof pays_once(best, clique, price, before, uncovered, tangle.spots)
       total += price
     }
   }
 
+  prove every worth in uncovered { worth <= 0 }
   total
+}
+
+// Returns a clique of spots that aren't covered yet, and the price that covers one of them.
+fn clique_around(id: Size, tangle: Collisions, uncovered: [Worth]) -> (List<Size>, Worth) {
+  require id < uncovered.size, uncovered.size == tangle.spots.size, uncovered[id] > 0
+  claim is_clique(result.0, tangle.spots) and result.1 > 0
+
+  var clique: List<Size> = [id], price = uncovered[id]
+  for rival in tangle.rivals(id) {
+    invariant is_clique(clique, tangle.spots) and price > 0
+
+    if uncovered[rival] > 0 and clique.all(member => tangle.are_rivals(member, rival)) {
+      clique.push(rival)
+      price = min(price, uncovered[rival])
+    }
+  }
+
+  (clique, price)
+}
+
+spec fn is_clique(ids: [Size], spots: [Spot]) -> Bool {
+  (every id in ids { id < spots.size }) and every i, a in ids {
+    every j, b in ids { i == j or (a != b and clash(spots[a], spots[b])) }
+  }
+}
+
+spec fn are_layout_ids(ids: [Int], spots: [Spot]) -> Bool {
+  (every id in ids { 0 <= id < spots.size }) and every i, a in ids {
+    every j, b in ids { i == j or not clash(spots[a], spots[b]) }
+  }
+}
+
+spec fn ids_of(layout: [Spot], spots: [Spot]) -> [Int] {
+  opaque
+
+  require is_layout_of(layout, spots)
+  claim are_layout_ids(result, spots)
+  claim sum_at(result, spots.map(spot => spot.worth)) == worth_of_spots(layout)
+
+  layout.map(spot => spots.find_where(other => is_same(spot, other)) else 0)
+}
+
+spec fn sum_at(ids: [Int], worths: [Worth]) -> Int { ids.sum(id => worths.get(id) else 0) }
+
+// Paying a clique's price covers no more than that of a layout's worth.
+proof fn pays_once(
+  ids: [Int],
+  clique: [Size],
+  price: Int,
+  before: [Worth],
+  after: [Worth],
+  spots: [Spot],
+) {
+  require are_layout_ids(ids, spots), is_clique(clique, spots), price > 0
+  require before.size == spots.size, after.size == spots.size
+  require every id, worth in before {
+    after[id] == worth - if clique.has(id) { price } else { 0 }
+  }
+
+  claim sum_at(ids, after) >= sum_at(ids, before) - price
+
+  if ids.find_where(id => clique.any(member => member == id)) is some(at) {
+    sum_differs_at(ids, at, id => after.get(id) else 0, id => before.get(id) else 0)
+  } else {
+    sum_same(ids, id => after.get(id) else 0, id => before.get(id) else 0)
+  }
 }

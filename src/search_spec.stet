@@ -97,6 +97,12 @@ pub spec fn are_the_usable_spots(spots: [Spot], map: StoreMap, offers: [Offer]) 
 // Whether the two can't both be in a layout.
 pub spec fn clash(a: Spot, b: Spot) -> Bool { a.point == b.point or not are_apart(a.box, b.box) }
 
+pub spec fn have_one_worth_per_point(spots: [Spot]) -> Bool {
+  every a in spots {
+    every b in spots { a.point != b.point or a.worth == b.worth }
+  }
+}
+
 pub spec fn incumbents_agree(spots: [Spot]) -> Bool {
   every i, a in spots {
     every j, b in spots {
