@@ -3,12 +3,12 @@
 // spots with no rivals among them, and the search wants the set that's worth most.
 import parallel
 import ./old_module { Offer, Proposal }
-import ./optimum { at_most_every_label, optimum }
+import ./optimum { at_most_all_parts, at_most_every_label, optimum, optimum_in }
 import ./rect { Rect }
 import ./rect_index { RectIndex }
 import ./search_spec {
   are_distinct, are_parts_of, is_same, worth_to_beat_in, are_the_usable_spots, clash, cover_nothing,
-  have_one_worth_per_point, incumbents_agree, is_genuine, is_usable, lists, old_choices,
+  have_one_worth_per_point, incumbents_agree, is_among, is_genuine, is_usable, lists, old_choices,
   worth_of_choices, worth_of_point, worth_if_incumbent, worth_to_beat,
 }
 import ./store_map { Priority, StoreMap }
@@ -274,6 +274,10 @@ pub fn Collisions.pass_on_incumbency(edit self, from: Size, to: Size) {
 // The graph of just the spots that are to be kept.
 pub fn Collisions.only(self, is_kept: [Bool]) -> Collisions {
   require is_kept.size == @spots.size
+  claim every id, spot in @spots {
+    if is_kept[id] { is_among(spot, result.spots) }
+  }
+
   claim every spot in result.spots {
     any id, each in @spots { is_kept[id] and each == spot }
   }
@@ -294,6 +298,10 @@ pub fn Collisions.only(self, is_kept: [Bool]) -> Collisions {
     }
 
     invariant every member in members { is_kept[member] }
+    invariant every done in 0..id {
+      if is_kept[done] { new_ids[done] is not none }
+    }
+
     invariant if every at, spot in @spots { is_kept[at] or not spot.is_incumbent } {
       worth_to_beat_among(members, @spots) == worth_to_beat(@spots[..id])
     }
@@ -313,6 +321,7 @@ spec fn worth_to_beat_among(members: [u32], spots: [Spot]) -> Int {
 // Splits the graph into parts that don't affect each other.
 pub fn Collisions.tangles(self) -> List<Collisions> {
   claim are_parts_of(result, @spots)
+  claim optimum_in(result) >= optimum(@spots)
   claim worth_to_beat_in(result) == worth_to_beat(@spots)
 
   (tangle_of, count) = @number_tangles()
@@ -341,7 +350,10 @@ pub fn Collisions.tangles(self) -> List<Collisions> {
     groups[tangle].push(u32(id))
   }
 
-  groups.map(members => @subgraph(members, new_ids))
+  tangles = groups.map(members => @subgraph(members, new_ids))
+  prove every id, spot in @spots { is_among(spot, tangles[tangle_of[id]].spots) }
+  proof at_most_all_parts(@spots, tangles)
+  tangles
 }
 
 // Returns the number of each spot's tangle, and how many there are.

@@ -1,6 +1,6 @@
 // What the best layout of some spots is worth, for the claims behind `is_best_possible`. None of
 // this is built.
-import ./collisions { Spot }
+import ./collisions { Collisions, Spot }
 import ./search_spec { are_among, clash, is_among, is_layout_of, is_same, worth_of_spots }
 
 pub spec fn optimum(spots: [Spot]) -> Int {
@@ -54,6 +54,24 @@ pub proof fn at_most_both_parts(spots: [Spot], these: [Spot], those: [Spot]) {
   filter_sum(best, spot => is_among(spot, these), spot => spot.worth)
   none_is_better(best.filter(spot => is_among(spot, these)), these)
   none_is_better(best.filter(spot => not is_among(spot, these)), those)
+}
+
+pub spec fn optimum_in(tangles: [Collisions]) -> Int {
+  tangles.sum(tangle => optimum(tangle.spots))
+}
+
+pub proof fn at_most_all_parts(spots: [Spot], tangles: [Collisions]) {
+  require every spot in spots {
+    any tangle in tangles { is_among(spot, tangle.spots) }
+  }
+
+  decreases tangles.size
+  claim optimum(spots) <= optimum_in(tangles)
+
+  last = tangles.last() else return
+  others = spots.filter(spot => not is_among(spot, last.spots))
+  at_most_all_parts(others, tangles[..tangles.size - 1])
+  at_most_both_parts(spots, last.spots, others)
 }
 
 // A layout has at most one spot for each point, so it's worth no more than all of their labels.
