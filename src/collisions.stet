@@ -7,9 +7,9 @@ import ./optimum { at_most_all_parts, at_most_every_label, optimum, optimum_in }
 import ./rect { Rect }
 import ./rect_index { RectIndex }
 import ./search_spec {
-  are_distinct, are_parts_of, is_same, worth_to_beat_in, are_the_usable_spots, clash, cover_nothing,
-  have_one_worth_per_point, incumbents_agree, is_among, is_genuine, is_usable, lists, old_choices,
-  worth_of_choices, worth_of_point, worth_if_incumbent, worth_to_beat,
+  are_among, are_distinct, are_parts_of, is_same, worth_to_beat_in, are_the_usable_spots, clash,
+  cover_nothing, have_one_worth_per_point, incumbents_agree, is_among, is_genuine, is_usable, lists,
+  old_choices, worth_of_choices, worth_of_point, worth_if_incumbent, worth_to_beat,
 }
 import ./store_map { Priority, StoreMap }
 
@@ -97,6 +97,7 @@ pub fn without_long_shots(spots: [Spot], limit: Size) -> List<Spot> {
   claim every spot in result { spots.has(spot) }
   claim if incumbents_agree(spots) { incumbents_agree(result) }
   claim worth_to_beat(result) == worth_to_beat(spots)
+  claim if result.size == spots.size { are_among(spots, result) }
 
   ranked = spots.sorted_by(spot => (-spot.worth, spot.box.area()))
   boxes = RectIndex.of(ranked.map(spot => spot.box))
@@ -115,6 +116,7 @@ pub fn without_long_shots(spots: [Spot], limit: Size) -> List<Spot> {
 
 fn select(spots: [Spot], is_kept: [Bool]) -> List<Spot> {
   require is_kept.size == spots.size
+  claim if result.size == spots.size { result == spots }
   claim every spot in result { spots.has(spot) }
   claim if incumbents_agree(spots) { incumbents_agree(result) }
   claim if every id, spot in spots { is_kept[id] or not spot.is_incumbent } {
@@ -127,6 +129,7 @@ fn select(spots: [Spot], is_kept: [Bool]) -> List<Spot> {
       any done in 0..id { spots[done] == each }
     }
 
+    invariant kept.size < id or kept == spots[..id]
     invariant if incumbents_agree(spots) { incumbents_agree(kept) }
     invariant if every at, each in spots { is_kept[at] or not each.is_incumbent } {
       worth_to_beat(kept) == worth_to_beat(spots[..id])

@@ -3,7 +3,7 @@
 // Each decision may make other choices safe, or cut the tangle into parts that are searched
 // separately. A branch is dropped as soon as it can't beat the best layout so far.
 import ./collisions { Collisions, Spot, Worth, total_worth }
-import ./optimum { optimal_layout, optimum }
+import ./optimum { optimal_layout, optimum, optimum_in, with_or_without }
 import ./safe_choices { Settlement }
 import ./search_spec { are_among, are_separate, clash, is_same, is_layout_of, worth_of_spots }
 
@@ -21,6 +21,8 @@ pub fn best_layout(tangle: Collisions, known: [Spot]) -> List<Spot> {
     is_layout_of(result, tangle.spots) and worth_of_spots(result) >= worth_of_spots(known)
   }
 
+  claim if succeeds { worth_of_spots(result) >= optimum(tangle.spots) }
+
   if total_worth(known) == ceiling(tangle) { return known }
   if tangle.spots.size > max_spots { fail TooTangled {} }
 
@@ -28,11 +30,18 @@ pub fn best_layout(tangle: Collisions, known: [Spot]) -> List<Spot> {
   branch(tangle, total_worth(known), edit budget) else known
 }
 
+spec fn is_best_above(floor: Int, found: List<Spot>?, spots: [Spot]) -> Bool {
+  match found {
+    some(layout) => is_layout_of(layout, spots)
+      and worth_of_spots(layout) > floor
+      and worth_of_spots(layout) >= optimum(spots)
+    none => optimum(spots) <= floor
+  }
+}
+
 // Returns the best layout if it's worth more than `floor`, and otherwise none.
 fn branch(tangle: Collisions, floor: Worth, edit budget: Int) -> List<Spot>? {
-  claim if succeeds and result is some(layout) {
-    is_layout_of(layout, tangle.spots) and worth_of_spots(layout) > floor
-  }
+  claim if succeeds { is_best_above(floor, result, tangle.spots) }
 
   budget -= tangle.edge_count()
   if budget < 0 { fail TooTangled {} }
@@ -43,6 +52,7 @@ fn branch(tangle: Collisions, floor: Worth, edit budget: Int) -> List<Spot>? {
   others = tangle.only(ids.map(id => id != pivot))
   compatible = tangle.only(ids.map(id => id != pivot and not tangle.are_rivals(pivot, id)))
 
+  proof with_or_without(tangle.spots, spot, others.spots, compatible.spots)
   without = solve(others, floor, edit budget)
   to_beat = if without is some(layout) { total_worth(layout) } else { floor }
   rest = solve(compatible, to_beat - spot.worth, edit budget) else return without
@@ -51,13 +61,12 @@ fn branch(tangle: Collisions, floor: Worth, edit budget: Int) -> List<Spot>? {
 
 // The same, for a graph that may have safe choices or several tangles.
 fn solve(take graph: Collisions, floor: Worth, edit budget: Int) -> List<Spot>? {
-  claim if succeeds and result is some(layout) {
-    is_layout_of(layout, (old graph).spots) and worth_of_spots(layout) > floor
-  }
+  claim if succeeds { is_best_above(floor, result, (old graph).spots) }
 
   spec spots = graph.spots
   Settlement { settled, tangles } = safe_choices.settle(graph)
   ceilings = tangles.map(tangle => ceiling(tangle))
+  prove every at in 0..=tangles.size { optimum_in(tangles[at..]) <= ceilings[at..].sum() }
   var layout = copy settled, best_case = total_worth(settled) + ceilings.sum()
   if best_case <= floor { return none }
 
@@ -65,6 +74,7 @@ fn solve(take graph: Collisions, floor: Worth, edit budget: Int) -> List<Spot>? 
     invariant is_layout_of(layout, spots)
     invariant every later in at..tangles.size { are_separate(layout, tangles[later].spots) }
     invariant best_case == worth_of_spots(layout) + ceilings[at..].sum() and best_case > floor
+    invariant optimum(spots) <= worth_of_spots(layout) + optimum_in(tangles[at..])
 
     from_others = best_case - ceilings[at]
     part = try branch(tangle, floor - from_others, edit budget)

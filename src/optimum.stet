@@ -56,6 +56,20 @@ pub proof fn at_most_both_parts(spots: [Spot], these: [Spot], those: [Spot]) {
   none_is_better(best.filter(spot => not is_among(spot, these)), those)
 }
 
+// The best layout either lacks the pivot, or has it along with spots that don't clash with it.
+pub proof fn with_or_without(spots: [Spot], pivot: Spot, others: [Spot], compatible: [Spot]) {
+  require every spot in spots { is_same(spot, pivot) or is_among(spot, others) }
+  require every spot in spots { clash(pivot, spot) or is_among(spot, compatible) }
+  claim optimum(spots) <= max(optimum(others), pivot.worth + optimum(compatible))
+
+  best = optimal_layout(spots)
+  if best.find_where(spot => is_same(spot, pivot)) is some(at) {
+    none_is_better(best.without(at), compatible)
+  } else {
+    none_is_better(best, others)
+  }
+}
+
 pub spec fn optimum_in(tangles: [Collisions]) -> Int {
   tangles.sum(tangle => optimum(tangle.spots))
 }

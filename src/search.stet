@@ -5,11 +5,13 @@ import ./chains
 import ./collisions { Collisions, Spot }
 import ./exhaustive
 import ./old_module { Offer }
+import ./optimum { more_spots_never_hurt, none_is_better, optimum, optimum_in }
 import ./safe_choices { Settlement }
 import ./search_spec {
   are_among, are_separate, are_sound, are_the_usable_spots, chosen_box, cover_nothing, is_among,
-  is_chosen, is_genuine, is_layout_of, is_no_better, old_choices, take_first_free, worth_if_chosen,
-  worth_of_choices, worth_of_point, worth_of_spots, worth_to_beat, worth_to_beat_in,
+  is_unbeatable, is_chosen, is_genuine, is_layout_of, is_no_better, old_choices, take_first_free,
+  worth_if_chosen, worth_of_choices, worth_of_point, worth_of_spots, worth_to_beat,
+  worth_to_beat_in,
 }
 import ./store_map { StoreMap }
 import ./tidy
@@ -34,6 +36,7 @@ pub fn choose(map: StoreMap, offers: [Offer]) -> Outcome {
   claim take_first_free(result.choices, map, offers)
   claim worth_of_choices(result.choices, map, offers.size)
     >= worth_of_choices(old_choices(offers), map, offers.size)
+  claim if result.progress.is_best_possible { is_unbeatable(result.choices, map, offers) }
   claim if result.progress.is_best_possible {
     result.progress.solved_tangles == result.progress.tangles
   }
@@ -60,13 +63,20 @@ pub fn choose(map: StoreMap, offers: [Offer]) -> Outcome {
     is_best_possible: is_complete and solutions.all(solution => solution.is_best),
   }
 
+  prove if progress.is_best_possible { is_unbeatable(choices, map, offers) } by {
+    more_spots_never_hurt(spots, shortlist)
+    optimum_is_unbeatable(choices, spots, map, offers)
+  }
+
   Outcome { choices, progress }
 }
 
 data Solution { layout: List<Spot>, is_best: Bool }
 
 spec fn Solution.solves(self, tangle: Collisions) -> Bool {
-  is_layout_of(@layout, tangle.spots) and worth_of_spots(@layout) >= worth_to_beat(tangle.spots)
+  is_layout_of(@layout, tangle.spots)
+    and worth_of_spots(@layout) >= worth_to_beat(tangle.spots)
+    and if @is_best { worth_of_spots(@layout) >= optimum(tangle.spots) }
 }
 
 fn untangle(tangle: Collisions) -> Solution {
@@ -84,6 +94,9 @@ fn join(settlement: Settlement, solutions: [Solution], spots: ProofOnly<List<Spo
   proved require settlement.divides(spots) and solutions.size == settlement.tangles.size
   proved require every at, solution in solutions { solution.solves(settlement.tangles[at]) }
   claim is_layout_of(result, spots) and worth_of_spots(result) >= settlement.worth_to_beat()
+  claim if solutions.all(solution => solution.is_best) {
+    worth_of_spots(result) >= settlement.optimum()
+  }
 
   spec tangles = settlement.tangles
   var layout = copy settlement.settled
@@ -92,6 +105,9 @@ fn join(settlement: Settlement, solutions: [Solution], spots: ProofOnly<List<Spo
     invariant every later in at..tangles.size { are_separate(layout, tangles[later].spots) }
     invariant worth_of_spots(layout)
       >= worth_of_spots(settlement.settled) + worth_to_beat_in(tangles[..at])
+    invariant if solutions.all(each => each.is_best) {
+      worth_of_spots(layout) >= worth_of_spots(settlement.settled) + optimum_in(tangles[..at])
+    }
 
     layout.extend(solution.layout)
   }
@@ -157,4 +173,45 @@ proof fn one_more_label(choices: [Size?], spot: Spot, map: StoreMap) {
     point => worth_if_chosen(point, after, map),
     point => worth_if_chosen(point, choices, map),
   )
+}
+
+proof fn optimum_is_unbeatable(choices: [Size?], spots: [Spot], map: StoreMap, offers: [Offer]) {
+  require are_the_usable_spots(spots, map, offers)
+  require worth_of_choices(choices, map, offers.size) >= optimum(spots)
+  claim is_unbeatable(choices, map, offers)
+
+  prove every other: List<Size?> {
+    if cover_nothing(other, map, offers) {
+      worth_of_choices(other, map, offers.size) <= optimum(spots)
+    }
+  } by {
+    none_is_better(layout_of(other, offers.size, spots, map, offers), spots)
+  }
+}
+
+// The spots that the first `count` points chose.
+spec fn layout_of(
+  choices: [Size?],
+  count: Int,
+  spots: [Spot],
+  map: StoreMap,
+  offers: [Offer],
+) -> [Spot] {
+  opaque
+
+  require 0 <= count <= offers.size,
+    are_the_usable_spots(spots, map, offers),
+    cover_nothing(choices, map, offers)
+  claim every spot in result {
+    spot.point < count and is_chosen(spot, choices) and is_genuine(spot, map, offers)
+  }
+
+  claim is_layout_of(result, spots)
+  claim worth_of_spots(result) == worth_of_choices(choices, map, count)
+
+  if count == 0 { return [] }
+  earlier = layout_of(choices, count - 1, spots, map, offers)
+  last = spots.first_where(spot => spot.point == count - 1 and is_chosen(spot, choices))
+    else return earlier
+  earlier + [last]
 }

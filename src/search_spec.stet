@@ -61,6 +61,15 @@ pub spec fn worth_of_choices(choices: [Size?], map: StoreMap, count: Int) -> Int
   range_list(0, count).sum(point => worth_if_chosen(point, choices, map))
 }
 
+// No other choices that keep the rules are worth more.
+pub spec fn is_unbeatable(choices: [Size?], map: StoreMap, offers: [Offer]) -> Bool {
+  every other: List<Size?> {
+    if cover_nothing(other, map, offers) {
+      worth_of_choices(other, map, offers.size) <= worth_of_choices(choices, map, offers.size)
+    }
+  }
+}
+
 // Spots.
 
 // The spot is a usable proposal, with its point's worth.
