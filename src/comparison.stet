@@ -7,7 +7,8 @@ import ./old_module { Offer, OldModule, Proposal }
 import ./rect { Rect }
 import ./search { Outcome, Progress }
 import ./search_spec {
-  chosen_box, cover_nothing, is_free_for, is_usable, old_choices, take_first_free, worth_of_choices,
+  chosen_box, cover_nothing, is_free_for, is_unbeatable, is_usable, old_choices, take_first_free,
+  worth_of_choices,
 }
 import ./store_map { StoreMap }
 
@@ -118,6 +119,20 @@ pub spec fn is_valid_answer(offers: [Offer], map: StoreMap) -> Bool {
   all_fit(offers, map) and cover_nothing(old_choices(offers), map, offers)
 }
 
+// No choice of the proposals that keeps the rules shows more priority, or as much with more labels.
+pub spec fn is_the_best(labels: [Label], map: StoreMap, offers: [Offer]) -> Bool {
+  every other: List<Size?> {
+    if cover_nothing(other, map, offers) { does_no_better(other, labels, map) }
+  }
+}
+
+pub spec fn does_no_better(choices: [Size?], labels: [Label], map: StoreMap) -> Bool {
+  priority = priority_of_choices(choices, map, choices.size)
+  priority < priority_shown(labels, map)
+    or (priority == priority_shown(labels, map)
+      and count_of_choices(choices, choices.size) <= labels.size)
+}
+
 pub fn compare(map: StoreMap) -> Comparison {
   // Only the old module can make it fail.
   claim OldModule.place called
@@ -153,6 +168,10 @@ pub fn compare(map: StoreMap) -> Comparison {
     }
   }
 
+  claim if succeeds and result.progress.is_best_possible {
+    is_the_best(result.new_layout.labels, map, result.offers)
+  }
+
   offers = OldModule.place(map) catch e { fail Failure.old_module_raised(e.message) }
   if offers.size != map.points.size { fail Failure.wrong_offer_count(offers.size) }
   check_sizes(map, offers)
@@ -165,6 +184,10 @@ pub fn compare(map: StoreMap) -> Comparison {
   proof priority_outweighs_count(choices, old_choices(offers), map)
   new_layout = accept(map, offers, old_layout, choices)
   proof from_choices_to_labels(new_layout, choices, look_up(offers, choices), map, offers)
+  prove if progress.is_best_possible { is_the_best(new_layout.labels, map, offers) } by {
+    from_worth_to_score(new_layout.labels, choices, map, offers)
+  }
+
   Comparison { offers, old_layout, new_layout, progress }
 }
 
@@ -193,6 +216,7 @@ fn accept(map: StoreMap, offers: [Offer], old_layout: Layout, choices: [Size?]) 
 fn look_up(offers: [Offer], choices: [Size?]) -> List<Proposal?> {
   require choices.size == offers.size
   claim are_looked_up(result, choices, offers)
+  claim result.count(proposal => proposal is not none) == count_of_choices(choices, offers.size)
   claim every map: StoreMap {
     if all_fit(offers, map) {
       are_legible(result, map) == cover_nothing(choices, map, offers)
@@ -206,16 +230,24 @@ fn look_up(offers: [Offer], choices: [Size?]) -> List<Proposal?> {
   List<Proposal?>.filled_by(offers.size, point => offers[point].proposals[try choices[point]])
 }
 
-spec fn priority_of_choices(choices: [Size?], map: StoreMap, count: Int) -> Int {
+pub spec fn priority_of_choices(choices: [Size?], map: StoreMap, count: Int) -> Int {
   range_list(0, count)
     .sum(point => if choices.get(point) is some(some(_)) { priority_of(point, map) } else { 0 })
 }
 
-// The search compares worth, but the promise is about priority.
+pub spec fn count_of_choices(choices: [Size?], count: Int) -> Int {
+  range_list(0, count).count(point => choices.get(point) is some(some(_)))
+}
+
+// The search compares worth, but the promises are about priority, and then the number of labels.
 proof fn priority_outweighs_count(better: [Size?], worse: [Size?], map: StoreMap) {
   require better.size <= 1 << 48, worse.size == better.size
   require worth_of_choices(better, map, better.size) >= worth_of_choices(worse, map, worse.size)
   claim priority_of_choices(better, map, better.size) >= priority_of_choices(worse, map, worse.size)
+  claim if priority_of_choices(better, map, better.size)
+      == priority_of_choices(worse, map, worse.size) {
+    count_of_choices(better, better.size) >= count_of_choices(worse, worse.size)
+  }
 
   worth_in_parts(better, map, better.size)
   worth_in_parts(worse, map, worse.size)
@@ -223,12 +255,23 @@ proof fn priority_outweighs_count(better: [Size?], worse: [Size?], map: StoreMap
 
 proof fn worth_in_parts(choices: [Size?], map: StoreMap, count: Int) {
   require count >= 0
-  claim 0
-    <= worth_of_choices(choices, map, count) - priority_of_choices(choices, map, count) * (1 << 48)
-    <= count
+  claim worth_of_choices(choices, map, count)
+    == priority_of_choices(choices, map, count) * (1 << 48) + count_of_choices(choices, count)
   claim priority_of_choices(choices, map, count) >= 0
-  claim priority_of_choices(choices, map, count) == 0
-    or worth_of_choices(choices, map, count) > priority_of_choices(choices, map, count) * (1 << 48)
+  claim priority_of_choices(choices, map, count) == 0 or count_of_choices(choices, count) > 0
+}
+
+proof fn from_worth_to_score(labels: [Label], choices: [Size?], map: StoreMap, offers: [Offer]) {
+  require choices.size == offers.size, offers.size <= 1 << 48, is_unbeatable(choices, map, offers)
+  require priority_shown(labels, map) == priority_of_choices(choices, map, offers.size)
+  require labels.size == count_of_choices(choices, offers.size)
+  claim is_the_best(labels, map, offers)
+
+  prove every other: List<Size?> {
+    if cover_nothing(other, map, offers) { does_no_better(other, labels, map) }
+  } by {
+    priority_outweighs_count(choices, other, map)
+  }
 }
 
 spec fn are_looked_up(proposals: [Proposal?], choices: [Size?], offers: [Offer]) -> Bool {

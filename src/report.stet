@@ -1,7 +1,8 @@
 // What the command prints.
 import json { Json }
 import ./comparison {
-  Comparison, has_first_free_box, is_valid_answer, lists_each_once, priority_taken, was_offered,
+  Comparison, has_first_free_box, is_the_best, is_valid_answer, lists_each_once, priority_taken,
+  was_offered,
 }
 import ./layout { Label, Layout, is_ascending, is_legible, is_shown, priority_shown }
 import ./old_module { OldModule }
@@ -93,6 +94,13 @@ pub fn Report.of(map: StoreMap) -> Report {
     any OldModule.place(asked) returned offers {
       asked == map
         and every label in result.labels { has_first_free_box(label, map, offers, result.labels) }
+    }
+  }
+
+  // It only says that no choice of these positions does better when that's so.
+  claim if succeeds and result.search.is_best_possible {
+    any OldModule.place(asked) returned offers {
+      asked == map and is_the_best(result.labels, map, offers)
     }
   }
 
