@@ -5,6 +5,7 @@ import ./layout { Label, Layout, are_apart, clears_marker, is_on_map }
 import ./old_module { Offer, Position }
 import ./rect { Rect }
 import ./rect_index { RectIndex }
+import ./search_spec { is_usable }
 import ./store_map { StoreMap }
 
 pub data Owner { point: Size, name: Text }
@@ -28,6 +29,15 @@ spec fn is_in_the_way(obstacle: Obstacle, box: Rect, map: StoreMap, labels: [Lab
   }
 }
 
+// The edge is blamed before a marker, and a marker before a label.
+spec fn is_first_to_blame(obstacle: Obstacle, box: Rect, map: StoreMap) -> Bool {
+  match obstacle {
+    :edge => true
+    :marker(_) => is_on_map(box, map)
+    :label(_) => is_usable(box, map)
+  }
+}
+
 pub spec fn is_explained(
   omission: Omission,
   map: StoreMap,
@@ -41,6 +51,7 @@ pub spec fn is_explained(
     and every at, proposal in offers[omission.point].proposals {
       omission.blocked[at].position == proposal.position
         and is_in_the_way(omission.blocked[at].by, proposal.box, map, labels)
+        and is_first_to_blame(omission.blocked[at].by, proposal.box, map)
     }
 }
 
@@ -78,7 +89,9 @@ fn find_obstacle(
     every point: Int { not is_blocked(box, point, map, labels) }
   }
 
-  claim if result is some(obstacle) { is_in_the_way(obstacle, box, map, labels) }
+  claim if result is some(obstacle) {
+    is_in_the_way(obstacle, box, map, labels) and is_first_to_blame(obstacle, box, map)
+  }
 
   if not map.frame().contains(box) { return :edge }
   if markers.find_overlap(box) is some(point) {

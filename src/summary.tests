@@ -12,6 +12,11 @@ test "both results are compared" {
     """
 }
 
+test "gains and losses are counted apart" {
+  report = Report { ..Report.of(strip()), gained: [0, 1, 2], lost: [3, 4] }
+  expect summarize(report).contains("Gained 3 labels and lost 2. ")
+}
+
 test "a marker is named, and so is a doubt about the result" {
   var report = Report.of(StoreMap {
     width: 70,

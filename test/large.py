@@ -51,11 +51,14 @@ def assert_labels_cover_nothing(labels, markers, cell_size):
                     cells[column, row].add(box)
 
 
+def output_for(width, height, points):
+    source = json.dumps(dict(width=width, height=height, points=points)).encode()
+    return subprocess.run([os.environ["PROGRAM"]], input=source, stdout=subprocess.PIPE, check=True, timeout=120).stdout
+
+
 def check(width, height, points):
     """Returns how many more labels are shown, as a ratio."""
-    source = json.dumps(dict(width=width, height=height, points=points)).encode()
-    run = subprocess.run([os.environ["PROGRAM"]], input=source, stdout=subprocess.PIPE, check=True, timeout=120)
-    report = json.loads(run.stdout)
+    report = json.loads(output_for(width, height, points))
 
     assert sorted(entry["point"] for entry in report["labels"] + report["omitted"]) == list(range(len(points)))
     assert all(len(omission["blocked"]) == 8 for omission in report["omitted"])
@@ -73,3 +76,7 @@ assert check(*country()) > 1.1
 assert check(*one_street()) > 1.1
 check(*one_address())
 check(*extremes())
+
+# The search draws random numbers and uses several cores, but the same map gets the same output.
+city = 1500, 1500, [branch(rng.uniform(0, 1500), rng.uniform(0, 1500)) for _ in range(1500)]
+assert output_for(*city) == output_for(*city)
