@@ -53,14 +53,10 @@ pub fn improve(tangle: Collisions) -> List<Spot> {
   var board = Board.of(tangle), rng = random.new(1), idle_rounds = 0
   ceiling = tangle.worth_of_every_label()
   for _ in 0..max_rounds {
-    invariant board.graph.spots == tangle.spots and has_no_clash(board.is_placed, tangle.spots)
     invariant board.total >= worth_to_beat(tangle.spots)
 
     before = board.total
     for start in 0..tangle.spots.size {
-      invariant board.graph.spots == tangle.spots and has_no_clash(board.is_placed, tangle.spots)
-      invariant board.total >= worth_to_beat(tangle.spots)
-
       if board.total == ceiling { return board.layout() }
       if not board.is_placed[start] { board.follow_chain(start, edit rng) }
     }
@@ -84,7 +80,6 @@ fn Board.of(graph: Collisions) -> Board {
   }
 
   for id, spot in graph.spots {
-    invariant board.graph.spots == graph.spots and board.total == worth_to_beat(graph.spots[..id])
     invariant every at, each in graph.spots {
       board.is_placed[at] == (at < id and each.is_incumbent)
     }
@@ -105,7 +100,6 @@ fn Board.layout(self) -> List<Spot> {
       any done in 0..id { @is_placed[done] and @graph.spots[done] == each }
     }
 
-    invariant is_layout_of(spots, @graph.spots)
     invariant worth_of_spots(spots) == worth_placed(@is_placed, @graph.spots, id)
 
     if @is_placed[id] { spots.push(spot) }
@@ -135,9 +129,8 @@ fn Board.follow_chain(edit self, start: Size, edit rng: random.Rng) {
   @chain += 1
   var toggled = List<Size>(), openings = List<u32>(), next = start
   var best_total = @total, best_length = 0
-  spec var best = @is_placed
+  spec var best = @is_placed  // the layout at the chain's best moment
   for _ in 0..max_chain_length {
-    invariant @graph.spots == old @graph.spots and has_no_clash(@is_placed, @graph.spots)
     invariant has_no_clash(best, @graph.spots)
     invariant worth_placed(best, @graph.spots, best.size) == best_total >= old @total
     invariant 0 <= best_length <= toggled.size and leads(toggled[best_length..], best, @is_placed)
@@ -166,11 +159,7 @@ fn Board.follow_chain(edit self, start: Size, edit rng: random.Rng) {
 fn Board.toggle_each(edit self, ids: [Size]) {
   claim @graph.spots == old @graph.spots and leads(ids, old @is_placed, @is_placed)
 
-  for at, id in ids {
-    invariant @graph.spots == old @graph.spots and leads(ids[..at], old @is_placed, @is_placed)
-
-    @toggle(id)
-  }
+  for id in ids { @toggle(id) }
 }
 
 // Places a spot and evicts its rivals. Their own rivals become openings.

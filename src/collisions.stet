@@ -41,11 +41,6 @@ pub fn usable_spots(map: StoreMap, offers: [Offer]) -> List<Spot> {
   var spots = List<Spot>()
   for point, offer in offers {
     invariant are_distinct(spots)
-    invariant every spot in spots {
-      spot.point < point
-        and is_genuine(spot, map, offers)
-        and spot.is_incumbent == (offers[spot.point].taken == spot.proposal)
-    }
 
     invariant every done in 0..point {
       every index, each in offers[done].proposals {
@@ -58,7 +53,6 @@ pub fn usable_spots(map: StoreMap, offers: [Offer]) -> List<Spot> {
     worth = worth_of(map.points[point].priority)
     spec before = spots
     for proposal, Proposal { box, .. } in offer.proposals {
-      invariant before.is_prefix_of(spots) and are_distinct(spots)
       invariant every spot in spots {
         (spot.point < point or (spot.point == point and spot.proposal < proposal))
           and is_genuine(spot, map, offers)
@@ -106,12 +100,7 @@ pub fn without_long_shots(spots: [Spot], limit: Size) -> List<Spot> {
     spot.is_incumbent or boxes.count_overlaps(spot.box, end: rank, limit: limit) < limit
   })
 
-  kept = select(ranked, is_kept)
-  spec unsorted = kept
-  contenders = kept.sorted_by(spot => (spot.point, spot.proposal))
-  proof order_is_immaterial(ranked, spots)
-  proof order_is_immaterial(contenders, unsorted)
-  contenders
+  select(ranked, is_kept).sorted_by(spot => (spot.point, spot.proposal))
 }
 
 fn select(spots: [Spot], is_kept: [Bool]) -> List<Spot> {
@@ -130,7 +119,6 @@ fn select(spots: [Spot], is_kept: [Bool]) -> List<Spot> {
     }
 
     invariant kept.size < id or kept == spots[..id]
-    invariant if incumbents_agree(spots) { incumbents_agree(kept) }
     invariant if every at, each in spots { is_kept[at] or not each.is_incumbent } {
       worth_to_beat(kept) == worth_to_beat(spots[..id])
     }
@@ -139,12 +127,6 @@ fn select(spots: [Spot], is_kept: [Bool]) -> List<Spot> {
   }
 
   kept
-}
-
-proof fn order_is_immaterial(a: [Spot], b: [Spot]) {
-  require is_permutation(a, b)
-  claim incumbents_agree(a) == incumbents_agree(b)
-  claim worth_to_beat(a) == worth_to_beat(b)
 }
 
 // A spot's id is its index in `spots`.
@@ -203,12 +185,7 @@ fn find_rivals(id: Size, spots: [Spot], boxes: RectIndex, siblings: [Size]) -> L
   proved require every other, spot in spots { spot.point != spots[id].point or siblings.has(other) }
   claim are_rivals_of(id, result, spots)
 
-  candidates = boxes.overlaps(spots[id].box) + siblings
-  prove every other, spot in spots {
-    if clash(spots[id], spot) { candidates.has(other) }
-  }
-
-  sorted_without(candidates, id)
+  sorted_without(boxes.overlaps(spots[id].box) + siblings, id)
 }
 
 // The ids in ascending order, with no repeats.

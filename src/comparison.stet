@@ -295,23 +295,4 @@ proof fn from_choices_to_labels(
   require take_first_free(choices, map, offers)
   claim omits_only_blocked(layout, map, offers)
   claim every label in layout.labels { has_first_free_box(label, map, offers, layout.labels) }
-
-  prove every point in 0..choices.size {
-    if chosen_box(point, choices, offers) is some(box) {
-      any label in layout.labels { label.point == point and label.box == box }
-    }
-  } by {
-    count_range(layout.labels, label => label.point == point)
-  }
-
-  prove every point in layout.omitted { choices[point] is none } by {
-    count_range(layout.omitted, each => each == point)
-  }
-
-  prove every point, offer in offers {
-    every index, proposal in offer.proposals {
-      (choices[point] is some(chosen) and chosen <= index)
-        or is_blocked(proposal.box, point, map, layout.labels)
-    }
-  }
 }

@@ -106,19 +106,14 @@ fn cover_by_cliques(tangle: Collisions) -> Worth {
     invariant every done in order[..at] { uncovered[done] <= 0 }
 
     while uncovered[id] > 0 {
+      // Whatever the prices don't yet pay for, of the best layout, is still uncovered.
       invariant uncovered.size == tangle.spots.size
         and optimum(tangle.spots) <= total + sum_at(best, uncovered)
       invariant every done in order[..at] { uncovered[done] <= 0 }
 
       (clique, price) = clique_around(id, tangle, uncovered)
       spec before = uncovered
-      for paid, member in clique {
-        invariant uncovered.size == before.size and every each, worth in before {
-          uncovered[each] == worth - if clique[..paid].has(each) { price } else { 0 }
-        }
-
-        uncovered[member] -= price
-      }
+      for member in clique { uncovered[member] -= price }
 
       proof pays_once(best, clique, price, before, uncovered, tangle.spots)
       total += price
@@ -136,8 +131,6 @@ fn clique_around(id: Size, tangle: Collisions, uncovered: [Worth]) -> (List<Size
 
   var clique: List<Size> = [id], price = uncovered[id]
   for rival in tangle.rivals(id) {
-    invariant is_clique(clique, tangle.spots) and price > 0
-
     if uncovered[rival] > 0 and clique.all(member => tangle.are_rivals(member, rival)) {
       clique.push(rival)
       price = min(price, uncovered[rival])
@@ -190,7 +183,5 @@ proof fn pays_once(
 
   if ids.find_where(id => clique.any(member => member == id)) is some(at) {
     sum_differs_at(ids, at, id => after.get(id) else 0, id => before.get(id) else 0)
-  } else {
-    sum_same(ids, id => after.get(id) else 0, id => before.get(id) else 0)
   }
 }

@@ -116,5 +116,4 @@ pub proof fn at_most_one(spots: [Spot], worth: Int) {
 
   best = optimal_layout(spots)
   if best.size > 1 { prove clash(best[0], best[1]) }
-  prove best.size <= 1
 }

@@ -134,10 +134,6 @@ pub fn RectIndex.overlaps(self, area: Rect) -> List<Size> {
       any done in 0..at { @entries[done].id == id }
     }
 
-    invariant every done in 0..at {
-      if @entries[done].rect.overlaps(area) { ids.has(@entries[done].id) }
-    }
-
     ids.push(@entries[at].id)
     at = @next_overlap(area, at + 1)
   }

@@ -139,11 +139,4 @@ proof fn shown_or_omitted(layout: Layout, map: StoreMap) {
   claim every point in 0..map.points.size {
     layout.omitted.has(point) != is_shown(point, layout.labels)
   }
-
-  prove every point in 0..map.points.size {
-    layout.omitted.has(point) != is_shown(point, layout.labels)
-  } by {
-    count_range(layout.labels, label => label.point == point)
-    count_range(layout.omitted, each => each == point)
-  }
 }

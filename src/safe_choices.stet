@@ -24,10 +24,8 @@ pub fn settle(take graph: Collisions) -> Settlement {
   spec spots = graph.spots
   is_open = rule_out_spots(edit graph)
   open = graph.only(is_open)
-  prove are_among(open.spots, spots)
   proof more_spots_never_hurt(open_spots(spots, is_open), open.spots)
   parts = open.tangles()
-  prove are_parts_of(parts, spots)
   Settlement.of(parts, proof_only(spots))
 }
 

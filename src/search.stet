@@ -48,7 +48,6 @@ pub fn choose(map: StoreMap, offers: [Offer]) -> Outcome {
   settlement = safe_choices.settle(Collisions.of(contenders))
   solutions = parallel.map(settlement.tangles, tangle => untangle(tangle))
   layout = join(settlement, solutions, proof_only(shortlist))
-  prove is_layout_of(layout, spots)
 
   var choices = choices_of(layout, proof_only(map), offers, proof_only(spots))
   spec untidy = choices
@@ -103,11 +102,6 @@ fn join(settlement: Settlement, solutions: [Solution], spots: ProofOnly<List<Spo
   for at, solution in solutions {
     invariant is_layout_of(layout, spots)
     invariant every later in at..tangles.size { are_separate(layout, tangles[later].spots) }
-    invariant worth_of_spots(layout)
-      >= worth_of_spots(settlement.settled) + worth_to_beat_in(tangles[..at])
-    invariant if solutions.all(each => each.is_best) {
-      worth_of_spots(layout) >= worth_of_spots(settlement.settled) + optimum_in(tangles[..at])
-    }
 
     layout.extend(solution.layout)
   }
@@ -128,14 +122,11 @@ fn choices_of(
   prove every spot in layout { is_genuine(spot, map, offers) }
   var choices = List<Size?>.filled(offers.size, none)
   for at, spot in layout {
-    invariant choices.size == offers.size
     invariant every point, choice in choices {
       choice is none or any done in 0..at {
         layout[done].point == point and choice == layout[done].proposal
       }
     }
-
-    invariant worth_of_choices(choices, map, offers.size) == worth_of_spots(layout[..at])
 
     proof one_more_label(choices, spot, map)
     choices[spot.point] = spot.proposal
@@ -149,10 +140,6 @@ proof fn from_spots_to_boxes(choices: [Size?], spots: [Spot], map: StoreMap, off
   require are_sound(choices, spots), every spot in spots { is_no_better(spot, spots, choices) }
   claim cover_nothing(choices, map, offers)
   claim take_first_free(choices, map, offers)
-
-  prove every spot in spots {
-    if is_chosen(spot, choices) { chosen_box(spot.point, choices, offers) == spot.box }
-  }
 }
 
 proof fn more_labels_are_worth_more(before: [Size?], after: [Size?], map: StoreMap, count: Int) {

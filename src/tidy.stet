@@ -43,7 +43,6 @@ pub fn tidy(spots: [Spot], edit choices: [Size?]) {
     sheet.to_try.push(id, (a, b) => a < b)
     Spot { point, proposal, .. } = sheet.spots[id]
     if choices[point] != proposal { continue }
-    prove placed[point] is none
     placed[point] = id
     sheet.block_around(id, 1)
   }
@@ -56,7 +55,7 @@ pub fn tidy(spots: [Spot], edit choices: [Size?]) {
       if slot is some(at) { sheet.blockers[at] == 0 }
     }
 
-    invariant every point, choice in old choices { choice is none or choices[point] is not none }
+    // A spot that isn't waiting to be tried is either blocked or no improvement.
     invariant every at, spot in ranked {
       sheet.to_try.items().has(at) or sheet.blockers[at] > 0 or is_outdone(spot, choices)
     }
@@ -87,14 +86,6 @@ proof fn finished(sheet: Sheet, placed: [Size?], choices: [Size?]) {
   require every id, spot in sheet.spots { sheet.blockers[id] > 0 or is_outdone(spot, choices) }
   claim are_sound(choices, sheet.spots)
   claim every spot in sheet.spots { is_no_better(spot, sheet.spots, choices) }
-
-  prove every id, spot in sheet.spots {
-    if is_chosen(spot, choices) { placed[spot.point] == id }
-  }
-
-  prove every id, spot in sheet.spots {
-    (sheet.blockers[id] > 0) == any slot in placed { is_blocker(slot, sheet.spots, spot) }
-  }
 }
 
 proof fn in_any_order(ranked: [Spot], spots: [Spot], choices: [Size?]) {
@@ -102,8 +93,6 @@ proof fn in_any_order(ranked: [Spot], spots: [Spot], choices: [Size?]) {
   require every spot in ranked { is_no_better(spot, ranked, choices) }
   claim are_sound(choices, spots)
   claim every spot in spots { is_no_better(spot, spots, choices) }
-
-  permutation_has_same_items(ranked, spots)
 }
 
 // `placed` has the id of each point's chosen spot.
