@@ -7,9 +7,9 @@ import ./optimum { at_most_all_parts, at_most_every_label, optimum, optimum_in }
 import ./rect { Rect }
 import ./rect_index { RectIndex }
 import ./search_spec {
-  are_among, are_distinct, are_parts_of, is_same, worth_to_beat_in, are_the_usable_spots, clash,
-  cover_nothing, have_one_worth_per_point, incumbents_agree, is_among, is_genuine, is_usable, lists,
-  old_choices, worth_of_choices, worth_of_point, worth_if_incumbent, worth_to_beat,
+  are_among, are_distinct, are_parts_of, are_the_usable_spots, clash, cover_nothing,
+  have_one_worth_per_point, incumbents_agree, is_among, is_genuine, is_same, is_usable, lists,
+  old_choices, worth_if_incumbent, worth_of_choices, worth_to_beat, worth_to_beat_in,
 }
 import ./store_map { Priority, StoreMap }
 

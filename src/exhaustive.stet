@@ -5,7 +5,9 @@
 import ./collisions { Collisions, Spot, Worth, total_worth }
 import ./optimum { optimal_layout, optimum, optimum_in, with_or_without }
 import ./safe_choices { Settlement }
-import ./search_spec { are_among, are_separate, clash, is_same, is_layout_of, worth_of_spots }
+import ./search_spec { are_separate, clash, is_layout_of, is_same, worth_of_spots }
+
+part proofs/exhaustive
 
 // The search gives up on a tangle after this much work, which is counted in edges looked at. A
 // count gives the same answer on any machine, where a time limit wouldn't.
@@ -143,45 +145,5 @@ fn clique_around(id: Size, tangle: Collisions, uncovered: [Worth]) -> (List<Size
 spec fn is_clique(ids: [Size], spots: [Spot]) -> Bool {
   (every id in ids { id < spots.size }) and every i, a in ids {
     every j, b in ids { i == j or (a != b and clash(spots[a], spots[b])) }
-  }
-}
-
-spec fn are_layout_ids(ids: [Int], spots: [Spot]) -> Bool {
-  (every id in ids { 0 <= id < spots.size }) and every i, a in ids {
-    every j, b in ids { i == j or not clash(spots[a], spots[b]) }
-  }
-}
-
-spec fn ids_of(layout: [Spot], spots: [Spot]) -> [Int] {
-  opaque
-
-  require is_layout_of(layout, spots)
-  claim are_layout_ids(result, spots)
-  claim sum_at(result, spots.map(spot => spot.worth)) == worth_of_spots(layout)
-
-  layout.map(spot => spots.find_where(other => is_same(spot, other)) else 0)
-}
-
-spec fn sum_at(ids: [Int], worths: [Worth]) -> Int { ids.sum(id => worths.get(id) else 0) }
-
-// Paying a clique's price covers no more than that of a layout's worth.
-proof fn pays_once(
-  ids: [Int],
-  clique: [Size],
-  price: Int,
-  before: [Worth],
-  after: [Worth],
-  spots: [Spot],
-) {
-  require are_layout_ids(ids, spots), is_clique(clique, spots), price > 0
-  require before.size == spots.size, after.size == spots.size
-  require every id, worth in before {
-    after[id] == worth - if clique.has(id) { price } else { 0 }
-  }
-
-  claim sum_at(ids, after) >= sum_at(ids, before) - price
-
-  if ids.find_where(id => clique.any(member => member == id)) is some(at) {
-    sum_differs_at(ids, at, id => after.get(id) else 0, id => before.get(id) else 0)
   }
 }

@@ -9,8 +9,8 @@ import ./optimum {
   at_most_one, more_spots_never_hurt, none_is_better, optimal_layout, optimum, optimum_in,
 }
 import ./search_spec {
-  are_among, are_parts_of, are_separate, clash, is_among, is_layout_of, is_same, worth_of_spots,
-  worth_to_beat, worth_to_beat_in,
+  are_parts_of, are_separate, clash, is_among, is_layout_of, is_same, worth_of_spots, worth_to_beat,
+  worth_to_beat_in,
 }
 
 pub data Settlement { settled: List<Spot>, tangles: List<Collisions> }

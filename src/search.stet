@@ -1,20 +1,21 @@
-// Chooses among the old module's proposals. Nothing here is trusted: comparison.stet checks the
-// answer.
+// Chooses among the old module's proposals. The claims on `choose` show that the answer always
+// passes the checks in comparison.stet.
 import parallel
 import ./chains
 import ./collisions { Collisions, Spot }
 import ./exhaustive
 import ./old_module { Offer }
-import ./optimum { more_spots_never_hurt, none_is_better, optimum, optimum_in }
+import ./optimum { more_spots_never_hurt, none_is_better, optimum }
 import ./safe_choices { Settlement }
 import ./search_spec {
-  are_among, are_separate, are_sound, are_the_usable_spots, chosen_box, cover_nothing, is_among,
-  is_unbeatable, is_chosen, is_genuine, is_layout_of, is_no_better, old_choices, take_first_free,
-  worth_if_chosen, worth_of_choices, worth_of_point, worth_of_spots, worth_to_beat,
-  worth_to_beat_in,
+  are_separate, are_sound, are_the_usable_spots, cover_nothing, is_chosen, is_genuine, is_layout_of,
+  is_no_better, is_unbeatable, old_choices, take_first_free, worth_if_chosen, worth_of_choices,
+  worth_of_point, worth_of_spots, worth_to_beat,
 }
 import ./store_map { StoreMap }
 import ./tidy
+
+part proofs/search
 
 // Ordinary crowds stay below this, since their markers rule out most proposals.
 const max_better_rivals = 100
@@ -89,6 +90,7 @@ fn untangle(tangle: Collisions) -> Solution {
   Solution { layout: best, is_best: true }
 }
 
+// The settled spots, with each tangle's layout.
 fn join(settlement: Settlement, solutions: [Solution], spots: ProofOnly<List<Spot>>) -> List<Spot> {
   proved require settlement.divides(spots) and solutions.size == settlement.tangles.size
   proved require every at, solution in solutions { solution.solves(settlement.tangles[at]) }
@@ -133,72 +135,4 @@ fn choices_of(
   }
 
   choices
-}
-
-proof fn from_spots_to_boxes(choices: [Size?], spots: [Spot], map: StoreMap, offers: [Offer]) {
-  require are_the_usable_spots(spots, map, offers), choices.size == offers.size
-  require are_sound(choices, spots), every spot in spots { is_no_better(spot, spots, choices) }
-  claim cover_nothing(choices, map, offers)
-  claim take_first_free(choices, map, offers)
-}
-
-proof fn more_labels_are_worth_more(before: [Size?], after: [Size?], map: StoreMap, count: Int) {
-  require before.size == after.size
-  require every point, choice in before { choice is none or after[point] is not none }
-  claim worth_of_choices(after, map, count) >= worth_of_choices(before, map, count)
-}
-
-proof fn one_more_label(choices: [Size?], spot: Spot, map: StoreMap) {
-  require spot.point < choices.size, choices[spot.point] is none
-  claim worth_of_choices(choices.with_item_at(spot.point, spot.proposal), map, choices.size)
-    == worth_of_choices(choices, map, choices.size) + worth_of_point(spot.point, map)
-
-  after = choices.with_item_at(spot.point, spot.proposal)
-  sum_differs_at(
-    range_list(0, choices.size),
-    spot.point,
-    point => worth_if_chosen(point, after, map),
-    point => worth_if_chosen(point, choices, map),
-  )
-}
-
-proof fn optimum_is_unbeatable(choices: [Size?], spots: [Spot], map: StoreMap, offers: [Offer]) {
-  require are_the_usable_spots(spots, map, offers)
-  require worth_of_choices(choices, map, offers.size) >= optimum(spots)
-  claim is_unbeatable(choices, map, offers)
-
-  prove every other: List<Size?> {
-    if cover_nothing(other, map, offers) {
-      worth_of_choices(other, map, offers.size) <= optimum(spots)
-    }
-  } by {
-    none_is_better(layout_of(other, offers.size, spots, map, offers), spots)
-  }
-}
-
-// The spots that the first `count` points chose.
-spec fn layout_of(
-  choices: [Size?],
-  count: Int,
-  spots: [Spot],
-  map: StoreMap,
-  offers: [Offer],
-) -> [Spot] {
-  opaque
-
-  require 0 <= count <= offers.size,
-    are_the_usable_spots(spots, map, offers),
-    cover_nothing(choices, map, offers)
-  claim every spot in result {
-    spot.point < count and is_chosen(spot, choices) and is_genuine(spot, map, offers)
-  }
-
-  claim is_layout_of(result, spots)
-  claim worth_of_spots(result) == worth_of_choices(choices, map, count)
-
-  if count == 0 { return [] }
-  earlier = layout_of(choices, count - 1, spots, map, offers)
-  last = spots.first_where(spot => spot.point == count - 1 and is_chosen(spot, choices))
-    else return earlier
-  earlier + [last]
 }

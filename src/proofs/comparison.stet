@@ -1,0 +1,60 @@
+// The lemmas that restate the search's claims in the report's terms.
+part of comparison
+
+// The search compares worth, but the promises are about priority, and then the number of labels.
+proof fn priority_outweighs_count(better: [Size?], worse: [Size?], map: StoreMap) {
+  require better.size <= 1 << 48, worse.size == better.size
+  require worth_of_choices(better, map, better.size) >= worth_of_choices(worse, map, worse.size)
+  claim priority_of_choices(better, map, better.size) >= priority_of_choices(worse, map, worse.size)
+  claim if priority_of_choices(better, map, better.size)
+      == priority_of_choices(worse, map, worse.size) {
+    count_of_choices(better, better.size) >= count_of_choices(worse, worse.size)
+  }
+
+  worth_in_parts(better, map, better.size)
+  worth_in_parts(worse, map, worse.size)
+}
+
+proof fn worth_in_parts(choices: [Size?], map: StoreMap, count: Int) {
+  require count >= 0
+  claim worth_of_choices(choices, map, count)
+    == priority_of_choices(choices, map, count) * (1 << 48) + count_of_choices(choices, count)
+  claim priority_of_choices(choices, map, count) >= 0
+  claim priority_of_choices(choices, map, count) == 0 or count_of_choices(choices, count) > 0
+}
+
+proof fn from_worth_to_score(labels: [Label], choices: [Size?], map: StoreMap, offers: [Offer]) {
+  require choices.size == offers.size, offers.size <= 1 << 48, is_unbeatable(choices, map, offers)
+  require priority_shown(labels, map) == priority_of_choices(choices, map, offers.size)
+  require labels.size == count_of_choices(choices, offers.size)
+  claim is_the_best(labels, map, offers)
+
+  prove every other: List<Size?> {
+    if cover_nothing(other, map, offers) { does_no_better(other, labels, map) }
+  } by {
+    priority_outweighs_count(choices, other, map)
+  }
+}
+
+spec fn are_looked_up(proposals: [Proposal?], choices: [Size?], offers: [Offer]) -> Bool {
+  proposals.size == offers.size and choices.size == offers.size and every point, choice in choices {
+    match choice {
+      some(index) =>
+        index < offers[point].proposals.size and proposals[point] == offers[point].proposals[index]
+      none => proposals[point] is none
+    }
+  }
+}
+
+proof fn from_choices_to_labels(
+  layout: Layout,
+  choices: [Size?],
+  proposals: [Proposal?],
+  map: StoreMap,
+  offers: [Offer],
+) {
+  require are_looked_up(proposals, choices, offers), follows(layout, map, proposals)
+  require take_first_free(choices, map, offers)
+  claim omits_only_blocked(layout, map, offers)
+  claim every label in layout.labels { has_first_free_box(label, map, offers, layout.labels) }
+}
