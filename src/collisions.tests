@@ -16,10 +16,14 @@ test "more labels never outweigh more priority, but they break a tie" {
 
 fn expect_exact_edges(graph: Collisions) {
   for a, first in graph.spots {
+    var rivals = List<u32>()
     for b, second in graph.spots {
-      clash = first.point == second.point or first.box.overlaps(second.box)
-      expect graph.are_rivals(a, b) == (a != b and clash)
+      is_rival = a != b and (first.point == second.point or first.box.overlaps(second.box))
+      expect graph.are_rivals(a, b) == is_rival
+      if is_rival { rivals.push(u32(b)) }
     }
+
+    expect graph.rivals(a) == rivals
   }
 }
 
