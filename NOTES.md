@@ -12,6 +12,8 @@
 4. Each label is placed once, in a box that the old module proposed and its text fits, or is listed as omitted.
 5. The total priority of the labels shown is never lower than the old module achieved.
 6. A label is omitted only if every box proposed for it is blocked, and what's blamed really is in the way.
+7. Each label has its most preferred box that's free.
+8. The comparison is true, and a layout is only called the best possible if no choice of the proposed boxes does better.
 
 ## Other rules
 - A marker takes up the square around it, `marker_radius` from its point on each side, even if it's drawn round.

@@ -16,7 +16,7 @@ Building takes Python 3.11 or later and a C compiler. Ship all of out/, which in
     Omitted:
       Ferry Kiosk: crowded out by the map's edge, the marker of Harbor Front, the marker of University, the marker of Market Hall
 
-Without `--summary` it prints JSON, and without a file it reads standard input. It exits with 2 for bad input, 1 if the old module fails or a layout fails its check, and 3 if output was lost. A closed pipe, as after `| head`, ends it quietly with 141.
+Without `--summary` it prints JSON, and without a file it reads standard input. It exits with 2 for bad input, 1 if the old module fails or its answer breaks a rule, and 3 if output was lost. A closed pipe, as after `| head`, ends it quietly with 141.
 
 ## Input
     {"width": 200, "height": 100, "points": [
@@ -48,16 +48,25 @@ The old module runs in a sandbox, and gives its proposals and its own layout. sr
 On generated maps of crowded towns it shows 13 to 16% more names. With four cores, 3,000 points take a quarter of a second, and 100,000 take 10 to 20 seconds.
 
 ## What's proved
-These are proved of every report, whatever the Python or the search returns. The claims are on `Report.of`, in src/report.stet.
-
-- Each label is placed once, in a box that was proposed for it, or is listed as omitted.
-- Both total priorities are reported truly.
-- Whatever is blamed for a missing label really is in the way of that box.
-
-These are **checked on every run**. It's proved that no report can skip the checks, and that the check of the boxes refuses exactly the layouts that break its rules. If one fails, the command stops and prints no layout.
+These are proved of every report, whatever the Python returns. The claims are on `Report.of`, in src/report.stet.
 
 - No label covers another label, a marker or the map's edge, and each box is large enough for its text.
+- Each label is placed once, in a box that was proposed for it, or is listed as omitted.
 - The total priority shown is never lower than the old module achieved.
-- A label is omitted only if every box proposed for it is blocked.
+- Each label has the first of its proposed boxes that's free, given where the others are. A label is omitted only if all of its boxes are blocked.
+- Whatever is blamed for a missing label really is in the way of that box. The edge is blamed before a marker, and a marker before a label.
+- Both totals and both counts are true. `gained` and `lost` hold just the points that only the new result shows, and only the old one. Labels, omissions, `gained` and `lost` are in the order of the input.
+- If `is_best_possible` is true, no choice of the proposed boxes that covers nothing shows more priority, or as much with more labels.
 
-The rest is **only tested**: that the search passes those checks, how good its layouts are and `is_best_possible` (both against trying every layout of small maps), the old module, the counts and the `gained` and `lost` lists, reading the input, and printing the JSON and the summary.
+The search itself is proved to keep these rules, and doesn't rely on a check to catch it. So a valid map is only refused if the old module raises, answers for the wrong number of points, proposes a box that's too small, or covers something itself. Those are **checked on every run**, since nothing is proved about the Python. The new layout is still checked too, though that check is proved never to fail.
+
+It's also proved that once it starts to read a map, the command only exits with 0 after it has made a report and its write has succeeded.
+
+**Where the proofs stop.** They run from the map that was read and the old module's answer, to the report before it's printed. They cover runs that finish. Naming the obstacles is proved never to panic, but the rest still has guards, such as on indexes and overflow, and isn't proved to end. The proofs rely on Stet's standard library.
+
+The rest is **only tested**:
+
+- that the search finishes without a panic, how good a layout is when it isn't called the best possible, and that small maps are called so
+- the numbers of safe choices and tangles, and that the same map gets the same output
+- the old module, and the Python that passes on its answer
+- reading the input and its defaults, printing the JSON and the summary, and which code each failure exits with
