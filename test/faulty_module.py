@@ -39,5 +39,32 @@ def is_blamed(change):
     return False
 
 
+def endings():
+    """Each way for Python to give up, at each moment that it could."""
+    for ending in ["1 / 0", "sys.exit(0)", "sys.exit(2)", "os._exit(0)", "os.abort()"]:
+        yield ending  # as it's imported
+        yield f"def propose(_): {ending}"
+        yield f"def place(*_): {ending}"
+
+
+def bad_choices():
+    for choices in [None, [], [0], [0, 0, 0], [0, 0, None]]:
+        yield f"def place(*_): return {choices!r}"
+    for choice in [-1, 8, 10**30, 0.5, "0", []]:
+        yield f"def place(*_): return [0, {choice!r}]"
+
+
+def bad_proposals():
+    """The old module takes none of these, but the search could."""
+    box = [0, 0, 40, 10]
+    proposals = [None, ("north", box), (None, box), ("top", box[:3])]
+    for side in range(4):
+        opposite = box[(side + 2) % 4]
+        for edge in [None, "0", 0.5, 10**10, -(10**10), opposite]:
+            proposals.append(("top", box[:side] + [edge] + box[side + 1 :]))
+    for proposal in proposals:
+        yield f"def propose(_): return [{proposal!r}]\ndef place(*_): return [None, None]"
+
+
 assert run("").returncode == 0
-assert is_blamed("def place(*_): return [8, 0]")
+assert all([is_blamed(change) for change in [*endings(), *bad_choices(), *bad_proposals()]])
