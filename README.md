@@ -58,7 +58,7 @@ These are proved of every report, whatever the Python returns. The claims are on
 - Both totals and both counts are true. `gained` and `lost` hold just the points that only the new result shows, and only the old one. Labels, omissions, `gained` and `lost` are in the order of the input.
 - If `is_best_possible` is true, no choice of the proposed boxes that covers nothing shows more priority, or as much with more labels.
 
-The search itself is proved to keep these rules, and doesn't rely on a check to catch it. So a valid map is only refused if the old module raises, answers for the wrong number of points, proposes a box that's too small, or covers something itself. Those are **checked on every run**, since nothing is proved about the Python. The new layout is still checked too, though that check is proved never to fail.
+The search itself is proved to keep these rules, and doesn't rely on a check to catch it. So a valid map is only refused if the call of the old module fails, or if it answers for the wrong number of points, proposes a box that's too small, or covers something itself. The call fails if the Python raises, crashes, or gives something that isn't a box or one of its choices. Those are **checked on every run**, since nothing is proved about the Python. The new layout is still checked too, though that check is proved never to fail.
 
 It's also proved that once it starts to read a map, the command only exits with 0 after it has made a report and its write has succeeded.
 
@@ -68,5 +68,5 @@ The rest is **only tested**:
 
 - that the search finishes without a panic, how good a layout is when it isn't called the best possible, and that small maps are called so
 - the numbers of safe choices and tangles, and that the same map gets the same output
-- the old module, and the Python that passes on its answer
+- the old module, the Python that passes on its answer, and that the call only fails if one of those does
 - reading the input and its defaults, printing the JSON and the summary, and which code each failure exits with

@@ -3,7 +3,7 @@ import ./layout {
   BadLabel, Label, Layout, are_apart, are_legible, fits_text, follows, is_in_order, is_legible,
   is_shown, priority_chosen, priority_of, priority_shown,
 }
-import ./old_module { Offer, OldModule, Proposal }
+import ./old_module { Offer, Proposal }
 import ./rect { Rect }
 import ./search { Outcome, Progress }
 import ./search_spec {
@@ -21,7 +21,7 @@ pub data Comparison {
 }
 
 pub type Failure =
-  | old_module_raised(Text)
+  | old_module_failed(Text)
   | wrong_offer_count(Size)
   | bad_old_label(BadLabel)
   | bad_new_label(BadLabel)
@@ -30,7 +30,7 @@ pub type Failure =
 pub Failure is Shown {
   fn text(self) -> Text {
     match self {
-      :old_module_raised(message) => "the old module failed: {message}"
+      :old_module_failed(message) => "the old module failed: {message}"
       :wrong_offer_count(count) =>
         "the old module answered for the wrong number of points ({count})"
       :bad_old_label(bad) => "the old module's label for points[{bad.point}] {bad.fault.text}"
@@ -136,11 +136,11 @@ pub spec fn does_no_better(choices: [Size?], labels: [Label], map: StoreMap) -> 
 
 pub fn compare(map: StoreMap) -> Comparison {
   // Only the old module can make it fail.
-  claim OldModule.place called
-  claim every OldModule.place(_) returned offers { succeeds == is_valid_answer(offers, map) }
+  claim old_module.ask called
+  claim every old_module.ask(_) returned offers { succeeds == is_valid_answer(offers, map) }
 
   claim if succeeds {
-    any OldModule.place(asked) returned offers { asked == map and offers == result.offers }
+    any old_module.ask(asked) returned offers { asked == map and offers == result.offers }
   }
 
   claim if succeeds {
@@ -173,7 +173,7 @@ pub fn compare(map: StoreMap) -> Comparison {
     is_the_best(result.new_layout.labels, map, result.offers)
   }
 
-  offers = OldModule.place(map) catch e { fail Failure.old_module_raised(e.message) }
+  offers = old_module.ask(map) catch e { fail Failure.old_module_failed(e.message) }
   if offers.size != map.points.size { fail Failure.wrong_offer_count(offers.size) }
   check_sizes(map, offers)
 

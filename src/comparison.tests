@@ -1,3 +1,4 @@
+import ./old_module { OldModule }
 import ./samples { branch, rect }
 
 fn one_branch() -> StoreMap {

@@ -1,13 +1,18 @@
 """The Python side of old_module.stet."""
 
-import first_fit
 from stet import Offer, Position, Proposal, Rect, StoreMap
 
 
-def proposals(point):
-    return [Proposal(Position[position], Rect(*box)) for position, box in first_fit.propose(point)]
-
-
 def place(map: StoreMap) -> list[Offer]:
+    # An import that failed at the top would stop the command before it could blame the module.
+    import first_fit
+
     choices = first_fit.place(map.width, map.height, map.points)
-    return [Offer(proposals(point), taken) for point, taken in zip(map.points, choices)]
+    if len(choices) != len(map.points):
+        raise ValueError(f"it answered for {len(choices)} points, and the map has {len(map.points)}")
+
+    return [offer(first_fit.propose(point), taken) for point, taken in zip(map.points, choices)]
+
+
+def offer(proposals, taken):
+    return Offer([Proposal(Position[position], Rect(*box)) for position, box in proposals], taken)

@@ -1,5 +1,6 @@
 // The old Python module, legacy/first_fit.py. old_module.py answers the port by calling it.
 import glue
+import tasks
 import ./rect { Rect }
 import ./store_map { StoreMap }
 
@@ -15,4 +16,22 @@ pub data Offer { proposals: List<Proposal>, taken: Size? }
 pub port OldModule {
   // Returns an offer for each point, in order.
   place(map: StoreMap) readonly -> List<Offer> fails glue.LibraryError
+}
+
+// The port panics if the Python crashes, or if its answer doesn't fit the types above. This fails
+// instead, as it does if the Python raises.
+pub fn ask(map: StoreMap) -> List<Offer> {
+  claim if succeeds {
+    any OldModule.place(asked) returned offers { asked == map and offers == result }
+  }
+
+  tasks.isolated(() => OldModule.place(map)) catch tasks.StopReport(stop) {
+    message = if stop.reason is :panic {
+      "it crashed, or gave a box or a choice that isn't valid"
+    } else {
+      "{stop}"
+    }
+
+    fail glue.LibraryError { message }
+  }
 }

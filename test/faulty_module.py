@@ -68,3 +68,6 @@ def bad_proposals():
 
 assert run("").returncode == 0
 assert all([is_blamed(change) for change in [*endings(), *bad_choices(), *bad_proposals()]])
+
+raised = run("def place(*_): raise ValueError('out of ink')")
+assert raised.stderr == "more-labels: the old module failed: ValueError: out of ink\n", raised

@@ -42,15 +42,3 @@ reader, writer = os.pipe()
 os.close(reader)
 code = subprocess.run([os.environ["PROGRAM"], "map.json"], stdout=writer).returncode
 sys.exit(code if code >= 0 else 128 - code)'
-
-# No valid map makes the old module raise, so this breaks it in a copy of the program.
-mkdir broken
-cp -R "$PROGRAM" "$PROGRAM.foreign" broken/
-for module in broken/*.foreign/src.old_module.*/project; do
-  rm -rf "$module/__pycache__"
-  printf 'def place(*_):\n    raise ValueError("out of ink")\n' > "$module/first_fit.py"
-done
-expect_exit 1 "broken/$(basename "$PROGRAM")" map.json
-expect_text err 'more-labels: the old module failed:'
-expect_text err 'out of ink'
-[ ! -s out ] || { echo "expected no output, but got: $(cat out)"; exit 1; }
