@@ -71,3 +71,11 @@ assert all([is_blamed(change) for change in [*endings(), *bad_choices(), *bad_pr
 
 raised = run("def place(*_): raise ValueError('out of ink')")
 assert raised.stderr == "more-labels: the old module failed: ValueError: out of ink\n", raised
+
+
+def labels(change):
+    return json.loads(run(change).stdout)["labels"]
+
+
+# The list that the module is given is its own.
+assert labels("def place(w, h, points): points.sort(key=lambda p: -p.priority); return [0, 0]") == labels("")
