@@ -7,7 +7,8 @@ def place(map: StoreMap) -> list[Offer]:
     # An import that failed at the top would stop the command before it could blame the module.
     import first_fit
 
-    choices = first_fit.place(map.width, map.height, map.points)
+    # It gets a copy of the list, whose order says which point each offer is for.
+    choices = first_fit.place(map.width, map.height, list(map.points))
     if len(choices) != len(map.points):
         raise ValueError(f"it answered for {len(choices)} points, and the map has {len(map.points)}")
 

@@ -77,5 +77,12 @@ def labels(change):
     return json.loads(run(change).stdout)["labels"]
 
 
-# The list that the module is given is its own.
-assert labels("def place(w, h, points): points.sort(key=lambda p: -p.priority); return [0, 0]") == labels("")
+# Whatever the module does to the list that it's given, each name stays beside its own marker.
+for edit in [
+    "points.sort(key=lambda point: -point.priority)",
+    "points.reverse()",
+    "points.clear()",
+    "points.append(points[0])",
+    "points[1] = points[0]",
+]:
+    assert labels(f"def place(width, height, points): {edit}; return [0, 0]") == labels(""), edit
