@@ -1,3 +1,4 @@
+import ./old_module { Offer, OldModule }
 import ./samples { branch, strip }
 import ./store_map { StoreMap }
 
@@ -34,4 +35,10 @@ test "each obstacle is named once, and a name can't control the terminal" {
   expect summarize(Report.of(StoreMap { width: 70, height: 10, points })).ends_with(
     "Omitted:\n  Kiosk\u{fffd}\u{fffd}[2J: crowded out by the map's edge, the label of Flagship\n"
   )
+}
+
+test "a label that had no box to try isn't said to be crowded out" {
+  OldModule.place.answer_next([Offer { proposals: [], taken: none }])
+  report = Report.of(StoreMap { width: 200, height: 100, points: [branch("Soho", 100, 50)] })
+  expect summarize(report).ends_with("Omitted:\n  Soho: the old module proposed no box for it\n")
 }
