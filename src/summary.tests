@@ -1,5 +1,5 @@
 import ./old_module { Offer, OldModule }
-import ./samples { branch, strip }
+import ./samples { Sketch, branch, sketched_map, strip }
 import ./store_map { StoreMap }
 
 test "both results are compared" {
@@ -41,4 +41,18 @@ test "a label that had no box to try isn't said to be crowded out" {
   OldModule.place.answer_next([Offer { proposals: [], taken: none }])
   report = Report.of(StoreMap { width: 200, height: 100, points: [branch("Soho", 100, 50)] })
   expect summarize(report).ends_with("Omitted:\n  Soho: the old module proposed no box for it\n")
+}
+
+test "each omitted label gets a reason, however few boxes it was offered" (sketches: List<Sketch>) {
+  map = sketched_map(sketches)
+  count = each(0, 1, 8)
+  offers = OldModule.place(map)
+    .map(offer => Offer { proposals: offer.proposals.first_items(count), taken: none })
+  OldModule.place.answer_next(offers)
+
+  report = Report.of(map)
+  reasons = ["the map's edge", "no box for it"] + map.points.map(point => "of {point.name}")
+  lines = summarize(report).lines().filter(line => line.starts_with("  point"))
+  expect lines.size == report.omitted.size
+  for line in lines { expect reasons.any(reason => line.ends_with(reason)) }
 }
