@@ -37,6 +37,10 @@ fn score_row(title: Str, score: Score, point_count: Int) -> List<Text> {
 }
 
 fn explanation(omission: Omission) -> Text {
+  if omission.blocked.is_empty() {
+    return "{omission.name}: the old module proposed no box for it"
+  }
+
   var obstacles = List<Obstacle>()
   for blocked in omission.blocked { obstacles.push_unique(blocked.by) }
   "{omission.name}: crowded out by {obstacles.map(obstacle => describe(obstacle)).join(", ")}"
