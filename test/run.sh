@@ -35,6 +35,9 @@ expect_text out usage
 expect_exit 3 sh -c '"$PROGRAM" map.json > /dev/full'
 expect_text err 'the output is incomplete'
 
+expect_exit 3 sh -c '"$PROGRAM" --help > /dev/full'
+expect_text err 'the output is incomplete'
+
 # A reader that has gone, as after `| head`, ends the command quietly.
 expect_exit 141 python3 -c '
 import os, subprocess, sys
