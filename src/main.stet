@@ -27,19 +27,29 @@ fn report_error(exit_code: u8, message: Str) -> u8 {
   io.report(exit_code, "more-labels: {system.unquoted_line(message)}")
 }
 
+// Prints on standard output, and returns the exit code.
+fn print_output(output: Str) -> u8 {
+  claim if result == 0 { io.with_stdout returned _ }
+
+  io.with_stdout(print => print(output)) catch e {
+    return report_error(3, "the output is incomplete: {e}")
+  }
+
+  0
+}
+
 fn main() -> u8 {
   // Apart from --help, it only exits with 0 once it has made a report and written its output.
   claim if result == 0 {
     read_map never called or (Report.of returned _ and io.with_stdout returned _)
   }
 
-  options = cli.read<Options>("more-labels") catch e { return cli.report(e) }
-  map = read_map(options.file) catch e { return report_error(2, "{e}") }
-  report = Report.of(map) catch e { return report_error(1, "{e}") }
-  output = if options.summary { summary.summarize(report) } else { json.encode(report) + "\n" }
-  io.with_stdout(print => print(output)) catch e {
-    return report_error(3, "the output is incomplete: {e}")
+  options = cli.read<Options>("more-labels", prints_help: false) catch e {
+    if e.reason is not :help { return cli.report(e) }
+    return print_output(e.help.map(line => "{line}\n").join(""))
   }
 
-  0
+  map = read_map(options.file) catch e { return report_error(2, "{e}") }
+  report = Report.of(map) catch e { return report_error(1, "{e}") }
+  print_output(if options.summary { summary.summarize(report) } else { json.encode(report) + "\n" })
 }
