@@ -36,3 +36,20 @@ test "it nearly always finds the best layout of a small tangle" {
 
   expect best_count >= 95
 }
+
+// A banner, and then a row of small spots that it covers.
+fn under_a_banner(count: Size, priority: Int) -> List<Spot> {
+  var spots: List<Spot> = [incumbent(span(count, 0, count * 10, priority))]
+  for point in 0..count { spots.push(span(point, point * 10, point * 10 + 5)) }
+  spots
+}
+
+test "a label that's in the way of thousands doesn't make the work quadratic" {
+  spots = under_a_banner(50_000, priority: 1_000_000)
+  expect improve(Collisions.of(spots)) == [spots[0]]
+}
+
+test "such a label still gives way to those that are worth more" {
+  spots = under_a_banner(50_000, priority: 5)
+  expect improve(Collisions.of(spots)) == spots[1..]
+}
