@@ -30,3 +30,12 @@ test "a rectangle can be ignored, but its twin is still found" {
   expect RectIndex.of([square]).find_overlap(square, ignored: 0) is none
   expect RectIndex.of([square, square]).find_overlap(square, ignored: 0) == 1
 }
+
+test "counting in a heap doesn't look at every rectangle that's too late to count" {
+  // Each is wider than the last, which puts it earlier in the index.
+  rects = List.filled_by(100_000, id => rect(100_000 - id, 0, 100_001, 10))
+  index = RectIndex.of(rects)
+  for id, area in rects {
+    expect index.count_overlaps(area, end: id, limit: 3) == min(id, 3)
+  }
+}
