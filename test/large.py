@@ -30,6 +30,12 @@ def one_street():
     return 1200, 400, [branch(rng.uniform(0, 1200), 200) for _ in range(5000)]
 
 
+def icons_and_titles():
+    icon, title = dict(text_width=8, text_height=8), dict(text_width=400, text_height=60)
+    sizes = rng.choices([icon, icon, title], k=50_000)
+    return 60_000, 60_000, [branch(rng.uniform(0, 60_000), rng.uniform(0, 60_000), **size) for size in sizes]
+
+
 def extremes():
     places, sizes = [-LIMIT, 0, LIMIT // 2, LIMIT], [1, LIMIT // 3, LIMIT]
     points = [
@@ -76,6 +82,7 @@ assert check(*country()) > 1.1
 assert check(*one_street()) > 1.1
 check(*one_address())
 check(*extremes())
+check(*icons_and_titles())
 
 # The search draws random numbers and uses several cores, but the same map gets the same output.
 city = 1500, 1500, [branch(rng.uniform(0, 1500), rng.uniform(0, 1500)) for _ in range(1500)]
