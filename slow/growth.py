@@ -1,0 +1,73 @@
+#!/usr/bin/env python3
+"""Checks that time grows about as fast as the map does, for many kinds of map.
+
+It takes a few minutes, and needs a quiet machine: stet build && slow/growth.py tmp/main
+"""
+
+import itertools
+import json
+import random
+import resource
+import subprocess
+import sys
+import time
+
+SMALL, LARGE = 4000, 32_000
+MAX_GROWTH = 24  # Linear work would grow by 8, and quadratic by 64.
+NOISE = 0.5  # in seconds
+
+# The map's width and height for n points, and where the one at index i is.
+PLACES = dict(
+    scattered=lambda n, i: (side := int(n**0.5 * 300), side, rng.randrange(side), rng.randrange(side)),
+    row=lambda n, i: (n * 40 + 80, 60, 40 + i * 40, 30),
+    street=lambda n, i: (1200, 400, rng.randrange(1200), 200),
+    address=lambda n, i: (1200, 400, 600, 200),
+)
+
+# The text's width and height, and the marker's radius.
+SIZES = dict(
+    names=lambda i, width: (rng.randint(30, 80), 12, 3),
+    mixed=lambda i, width: (8, 8, 3) if i % 3 else (400, 60, 3),
+    large_markers=lambda i, width: (10, 4, 60),
+    banner=lambda i, width: (rng.randint(30, 80), 12, 3) if i else (width * 9 // 10, 12, 3),
+)
+
+PRIORITIES = dict(
+    equal=lambda i: 1,
+    ranked=lambda i: rng.randint(1, 10) if i else 1_000_000_000,
+)
+
+rng = random.Random(1)
+
+
+def make_map(count, place, size, priority):
+    points = []
+    for index in range(count):
+        width, height, x, y = PLACES[place](count, index)
+        point = dict(zip(["text_width", "text_height", "marker_radius"], SIZES[size](index, width)))
+        points.append(point | dict(name="Branch", x=x, y=y, priority=PRIORITIES[priority](index)))
+    return json.dumps(dict(width=width, height=height, points=points)).encode()
+
+
+def clocks():
+    """The wall clock sees the Python, and CPU time sees work that's spread over the cores."""
+    return time.monotonic(), resource.getrusage(resource.RUSAGE_CHILDREN).ru_utime
+
+
+def seconds_for(source, timeout):
+    start = clocks()
+    subprocess.run([sys.argv[1]], input=source, stdout=subprocess.DEVNULL, check=True, timeout=timeout)
+    return [after - before for before, after in zip(start, clocks())]
+
+
+def grows_evenly(kind):
+    try:
+        limits = [seconds * MAX_GROWTH + NOISE for seconds in seconds_for(make_map(SMALL, *kind), 30)]
+        spent = seconds_for(make_map(LARGE, *kind), limits[0])
+    except subprocess.TimeoutExpired:
+        return False
+    return all(seconds <= limit for seconds, limit in zip(spent, limits))
+
+
+failed = [kind for kind in itertools.product(PLACES, SIZES, PRIORITIES) if not grows_evenly(kind)]
+assert not failed, failed
