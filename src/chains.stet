@@ -12,6 +12,11 @@ const max_chain_length = 10
 const max_rounds = 30
 const max_idle_rounds = 8
 
+// Moving a spot visits all its rivals, and each of those starts a chain that moves it again. So a
+// spot stays as it is for the rest of a round once its moves have cost this many visits. It takes
+// hundreds of rivals to get there.
+const max_visits_per_spot = 1_000_000
+
 type Board {
   graph: read Collisions,
   is_placed: List<Bool>,
@@ -56,9 +61,10 @@ pub fn improve(tangle: Collisions) -> List<Spot> {
     invariant board.total >= worth_to_beat(tangle.spots)
 
     before = board.total
+    var visits = List.filled(tangle.spots.size, 0)
     for start in 0..tangle.spots.size {
       if board.total == ceiling { return board.layout() }
-      if not board.is_placed[start] { board.follow_chain(start, edit rng) }
+      if not board.is_placed[start] { board.follow_chain(start, edit visits, edit rng) }
     }
 
     idle_rounds = if board.total == before { idle_rounds + 1 } else { 0 }
@@ -121,7 +127,7 @@ fn Board.toggle(edit self, id: Size) {
   for rival in @graph.rivals(id) { @gain[rival] -= change }
 }
 
-fn Board.follow_chain(edit self, start: Size, edit rng: random.Rng) {
+fn Board.follow_chain(edit self, start: Size, edit visits: [Int], edit rng: random.Rng) {
   proved require has_no_clash(@is_placed, @graph.spots)
   claim @graph.spots == old @graph.spots
   claim has_no_clash(@is_placed, @graph.spots) and @total >= old @total
@@ -135,6 +141,7 @@ fn Board.follow_chain(edit self, start: Size, edit rng: random.Rng) {
     invariant worth_placed(best, @graph.spots, best.size) == best_total >= old @total
     invariant 0 <= best_length <= toggled.size and leads(toggled[best_length..], best, @is_placed)
 
+    if not @pay_to_place(next, edit visits) { break }
     spec earlier = toggled
     @place(next, edit toggled, edit openings)
     prove toggled[best_length..] == earlier[best_length..] + toggled[earlier.size..]
@@ -154,6 +161,19 @@ fn Board.follow_chain(edit self, start: Size, edit rng: random.Rng) {
 
   @toggle_each(toggled[best_length..])
   prove @is_placed == best
+}
+
+// Charges the spot and those that it would evict. Returns false if one of them has to stay as it
+// is.
+fn Board.pay_to_place(self, id: Size, edit visits: [Int]) -> Bool {
+  @pay_to_move(id, edit visits)
+    and @graph.rivals(id).all(rival => not @is_placed[rival] or @pay_to_move(rival, edit visits))
+}
+
+fn Board.pay_to_move(self, id: Size, edit visits: [Int]) -> Bool {
+  if visits[id] >= max_visits_per_spot { return false }
+  visits[id] += @graph.rivals(id).size
+  true
 }
 
 fn Board.toggle_each(edit self, ids: [Size]) {
