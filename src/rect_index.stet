@@ -6,7 +6,7 @@
 import ./rect { Rect }
 
 // `id` is the rectangle's index in the list that was given. Its run ends before entry `run_end`.
-data Entry { id: Size, rect: Rect, run_end: Size, run_bounds: Rect }
+data Entry { id: Size, rect: Rect, run_end: Size, run_bounds: Rect, run_lowest_id: Size }
 
 pub type RectIndex { pub readonly rects: List<Rect>, entries: List<Entry> }
   claim every entry in @entries { entry.id < @rects.size and entry.rect == @rects[entry.id] }
@@ -28,7 +28,13 @@ pub fn RectIndex.of(take rects: List<Rect>) -> RectIndex {
   sorted = order.map(id => rects[id])
   entries = List.filled_by(order.size, at => {
     run_end = min(at + run_length(at), order.size)
-    Entry { id: order[at], rect: sorted[at], run_end, run_bounds: bounds(sorted, at, run_end) }
+    Entry {
+      id: order[at],
+      rect: sorted[at],
+      run_end,
+      run_bounds: bounds(sorted, at, run_end),
+      run_lowest_id: order[at..run_end].min() else panic("a run has its own entry"),
+    }
   })
 
   RectIndex { rects, entries }
@@ -110,10 +116,21 @@ pub fn RectIndex.find_overlap(self, area: Rect, ignored: Size? = none) -> Size? 
 
 // Counts the rectangles that overlap `area` and whose ids are below `end`, but stops at `limit`.
 pub fn RectIndex.count_overlaps(self, area: Rect, end: Size, limit: Size) -> Size {
-  var count = 0, at = @next_overlap(area, 0)
-  while at < @entries.size and count < limit {
-    if @entries[at].id < end { count += 1 }
-    at = @next_overlap(area, at + 1)
+  // In a crowd, starting from the area's own neighbors reaches the limit soonest.
+  key = z_order(area)
+  middle = @entries.partition_point(entry => z_order(entry.rect) < key)
+  var count = 0
+  for (start, stop) in [(middle, @entries.size), (0, middle)] {
+    var at = start
+    while at < stop and count < limit {
+      entry = @entries[at]
+      if entry.run_lowest_id >= end or not entry.run_bounds.overlaps(area) {
+        at = entry.run_end
+      } else {
+        if entry.id < end and entry.rect.overlaps(area) { count += 1 }
+        at += 1
+      }
+    }
   }
 
   count

@@ -18,6 +18,8 @@ test "it finds just what a look at every rectangle would" (seed: u64, count: u8)
     expected = List<Size>.filled_by(count, id => id).filter(id => rects[id].overlaps(area))
     expect index.overlaps(area).sorted() == expected
     expect index.count_overlaps(area, end: 100, limit: 3) == min(expected.count(id => id < 100), 3)
+    end = rng.below(Int(count) + 1)
+    expect index.count_overlaps(area, end, limit: count) == expected.count(id => id < end)
     expect match index.find_overlap(area) {
       some(id) => expected.has(id)
       none => expected.is_empty()
