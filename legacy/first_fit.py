@@ -59,40 +59,56 @@ def overlaps_any(box, others):
 
 
 class Taken:
-    """The boxes on the map so far, filed in a grid whose cells are the size of a typical label."""
+    """The boxes on the map so far, filed in grids.
 
-    MAX_CELLS = 256  # A box that spans more is kept out of the grid.
+    At scale 1 a cell is the size of a typical label. A box belongs to the finest grid in which it
+    spans only a few cells, and is a guest in the coarser ones.
+    """
+
+    MAX_SPAN = 8  # in cells, either way. It's also the step from one scale to the next.
 
     def __init__(self, points):
         self.cell_width = median([point.text_width for point in points])
         self.cell_height = median([point.text_height for point in points])
-        self.grid = defaultdict(set)
-        self.oversized = set()
-        self.everything = set()
+        sizes = {(point.text_width, point.text_height) for point in points}
+        sizes |= {(2 * point.marker_radius, 2 * point.marker_radius) for point in points}
+        self.scales = {self.scale_of((0, 0, width, height)) for width, height in sizes}
+        self.residents = defaultdict(set)
+        self.guests = defaultdict(set)
 
     def add(self, box):
-        self.everything.add(box)
-        cells = self.cells(box)
-        if cells is None:
-            self.oversized.add(box)
-        else:
-            for cell in cells:
-                self.grid[cell].add(box)
+        home = self.scale_of(box)
+        for scale in self.scales:
+            if scale >= home:
+                grid = self.residents if scale == home else self.guests
+                for cell in self.cells(box, scale):
+                    grid[cell].add(box)
 
     def is_free(self, box):
-        cells = self.cells(box)
-        if cells is None:
-            return not overlaps_any(box, self.everything)
-        nearby = [self.oversized] + [self.grid[cell] for cell in cells if cell in self.grid]
-        return not any(overlaps_any(box, others) for others in nearby)
+        home = self.scale_of(box)
+        for scale in self.scales:
+            if scale >= home:
+                for cell in self.cells(box, scale):
+                    if cell in self.residents and overlaps_any(box, self.residents[cell]):
+                        return False
+                    if scale == home and cell in self.guests and overlaps_any(box, self.guests[cell]):
+                        return False
+        return True
 
-    def cells(self, box):
+    def scale_of(self, box):
         left, top, right, bottom = box
-        columns = range(left // self.cell_width, right // self.cell_width + 1)
-        rows = range(top // self.cell_height, bottom // self.cell_height + 1)
-        if len(columns) * len(rows) > self.MAX_CELLS:
-            return None
-        return [(column, row) for column in columns for row in rows]
+        span = max((right - left) // self.cell_width, (bottom - top) // self.cell_height)
+        scale = 1
+        while span > scale * self.MAX_SPAN:
+            scale *= self.MAX_SPAN
+        return scale
+
+    def cells(self, box, scale):
+        left, top, right, bottom = box
+        width, height = self.cell_width * scale, self.cell_height * scale
+        columns = range(left // width, right // width + 1)
+        rows = range(top // height, bottom // height + 1)
+        return [(scale, column, row) for column in columns for row in rows]
 
 
 def median(sizes):

@@ -1,3 +1,5 @@
+import random
+
 // These tests call the real Python.
 import ./samples { Sketch, branch, rect, sketched_map }
 import ./store_map { Point }
@@ -38,10 +40,30 @@ test "each label takes its first free box, in order of priority" (sketches: List
   expect offers.map(offer => offer.taken) == plain_first_fit(map, offers)
 }
 
-test "a label or a marker that's too large for the grid still gets in the way" {
+test "a label or a marker that's too large for the finest grid still gets in the way" {
   banner = Point { name: "Banner", x: 0, y: 9000, text_width: 8000, text_height: 8000, priority: 2 }
   lake = Point { ..branch("Lake", 15_000, 5000), marker_radius: 3000 }
   points = [banner, lake, branch("Island", 15_000, 5000), branch("Below", 500, 9002)]
   map = StoreMap { width: 20_000, height: 10_000, points }
   expect OldModule.place(map).map(offer => offer.taken) == [0, 0, none, 2]
+}
+
+// Mostly small, but now and then hundreds of times as large.
+fn random_length(edit rng: random.Rng) -> Int {
+  1 + rng.below(if rng.chance(0.7) { 4 } else { 1 << rng.below(12) })
+}
+
+test "so does a box of any size, whatever the size of the one that's tried" (seed: u64) {
+  var rng = random.new(seed)
+  side = 100 << rng.below(6)
+  points = List.filled_by(40, _ => Point {
+    ..branch("Branch", rng.below(side), rng.below(side), rng.below(3)),
+    text_width: random_length(edit rng),
+    text_height: random_length(edit rng),
+    marker_radius: 1 + random_length(edit rng) / 16,
+  })
+
+  map = StoreMap { width: side, height: side, points }
+  offers = OldModule.place(map)
+  expect offers.map(offer => offer.taken) == plain_first_fit(map, offers)
 }
