@@ -44,6 +44,11 @@ fn main() -> u8 {
     read_map never called or (Report.of returned _ and io.with_stdout returned _)
   }
 
+  // The report is of the map that was read.
+  claim before Report.of(labeled) {
+    any read_map(_) returned given { given == labeled }
+  }
+
   options = cli.read<Options>("more-labels", prints_help: false) catch e {
     if e.reason is not :help { return cli.report(e) }
     return print_output(e.help.map(line => "{line}\n").join(""))
