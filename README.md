@@ -16,7 +16,7 @@ Building takes Python 3.11 or later and a C compiler. Ship all of out/, which in
     Omitted:
       Ferry Kiosk: crowded out by the map's edge, the marker of Harbor Front, the marker of University, the marker of Market Hall
 
-Without `--summary` it prints JSON, and without a file it reads standard input. It exits with 2 for bad input, 1 if the old module fails or its answer breaks a rule, and 3 if output was lost. A closed pipe, as after `| head`, ends it quietly with 141.
+Without `--summary` it prints JSON, and without a file it reads standard input. It exits with 2 for bad input or if its Python wasn't shipped with it, 1 if the old module fails or its answer breaks a rule, and 3 if output was lost. A closed pipe, as after `| head`, ends it quietly with 141.
 
 ## Input
     {"width": 200, "height": 100, "points": [
@@ -45,7 +45,7 @@ The old module runs in a sandbox, and gives its proposals and its own layout. sr
 4. **exhaustive** finds the best layout of each tangle that's small enough.
 5. **tidy** moves each label to its most preferred free box.
 
-On generated maps of crowded towns it shows 13 to 16% more names. With four cores, 3,000 points take a quarter of a second, and 100,000 take 10 to 20 seconds.
+On generated maps of crowded towns it shows 12 to 16% more names. With four cores, 3,000 points take a quarter of a second, and 100,000 take 10 to 20 seconds. One unbroken crowd, such as a long street, is searched on one core and can take ten times as long. Time grows about as fast as the map does, except that it's quadratic for thousands of labels that each run across much of the map.
 
 ## What's proved
 These are proved of every report, whatever the Python returns. The claims are on `Report.of`, in src/report.stet.
@@ -60,7 +60,7 @@ These are proved of every report, whatever the Python returns. The claims are on
 
 The search itself is proved to keep these rules, and doesn't rely on a check to catch it. So a valid map is only refused if the call of the old module fails, or if it answers for the wrong number of points, proposes a box that's too small, or covers something itself. The call fails if the Python raises, crashes, or gives something that isn't a box or one of its choices. Those are **checked on every run**, since nothing is proved about the Python. The new layout is still checked too, though that check is proved never to fail.
 
-It's also proved that once it starts to read a map, the command only exits with 0 after it has made a report and its write has succeeded.
+It's also proved that once it starts to read a map, the command only exits with 0 after it has made a report of that map and its write has succeeded.
 
 **Where the proofs stop.** They run from the map that was read and the old module's answer, to the report before it's printed. They cover runs that finish. Naming the obstacles is proved never to panic, but the rest still has guards, such as on indexes and overflow, and isn't proved to end. The proofs rely on Stet's standard library.
 
@@ -68,5 +68,7 @@ The rest is **only tested**:
 
 - that the search finishes without a panic, how good a layout is when it isn't called the best possible, and that small maps are called so
 - the numbers of safe choices and tangles, and that the same map gets the same output
+- that a box is beside its own marker, on the side that its `position` names. The proofs take the proposals as given, and nothing checks this as the command runs
+- how time grows with the map, by slow/growth.py, which the gate doesn't run
 - the old module, the Python that passes on its answer, and that the call only fails if one of those does
 - reading the input and its defaults, printing the JSON and the summary, and which code each failure exits with
