@@ -58,11 +58,11 @@ These are proved of every report, whatever the Python returns. The claims are on
 - Both totals and both counts are true. `gained` and `lost` hold just the points that only the new result shows, and only the old one. Labels, omissions, `gained` and `lost` are in the order of the input.
 - If `is_best_possible` is true, no choice of the proposed boxes that covers nothing shows more priority, or as much with more labels.
 
-The search itself is proved to keep these rules, and doesn't rely on a check to catch it. So a valid map is only refused if the call of the old module fails, or if it answers for the wrong number of points, proposes a box that's too small, or covers something itself. The call fails if the Python raises, crashes, or gives something that isn't a box or one of its choices. Those are **checked on every run**, since nothing is proved about the Python. The new layout is still checked too, though that check is proved never to fail.
+The search itself is proved to keep these rules, and doesn't rely on a check to catch it. So **a valid answer from the old module always leads to a report**. A valid map is only refused if the Python raises, answers for the wrong number of points, proposes a box that's too small, or covers something itself. If it crashes, or gives something that isn't a box or one of its choices, the command quits on the spot, with 1. All of those are **checked on every run**, since nothing is proved about the Python. The new layout is still checked too, though that check is proved never to fail.
 
 It's also proved that once it starts to read a map, the command only exits with 0 after it has made a report of that map and its write has succeeded.
 
-**Where the proofs stop.** They run from the map that was read and the old module's answer, to the report before it's printed. They cover runs that finish. Naming the obstacles is proved never to panic, but the rest still has guards, such as on indexes and overflow, and isn't proved to end. The proofs rely on Stet's standard library.
+**Where the proofs stop.** They run from the map that was read and the old module's answer, to the report before it's printed. They cover runs that finish, and so not one that panics or quits. That Stet only stops the call of the old module after a crash, an invalid value or a lack of memory is taken on trust. Naming the obstacles is proved never to panic, but the rest still has guards, such as on indexes and overflow, and isn't proved to end. The proofs rely on Stet's standard library.
 
 The rest is **only tested**:
 
@@ -70,5 +70,5 @@ The rest is **only tested**:
 - the numbers of safe choices and tangles, and that the same map gets the same output
 - that a box is beside its own marker, on the side that its `position` names. The proofs take the proposals as given, and nothing checks this as the command runs
 - how time grows with the map, by slow/growth.py, which the gate doesn't run
-- the old module, the Python that passes on its answer, and that the call only fails if one of those does
+- the old module, and the Python that passes on its answer
 - reading the input and its defaults, printing the JSON and the summary, and which code each failure exits with

@@ -3,7 +3,7 @@ import ./layout {
   BadLabel, Label, Layout, are_apart, are_legible, fits_text, follows, is_in_order, is_legible,
   is_shown, priority_chosen, priority_of, priority_shown,
 }
-import ./old_module { Offer, Proposal }
+import ./old_module { Offer, OldModule, Proposal }
 import ./rect { Rect }
 import ./search { Outcome, Progress }
 import ./search_spec {
@@ -136,11 +136,11 @@ pub spec fn does_no_better(choices: [Size?], labels: [Label], map: StoreMap) -> 
 
 pub fn compare(map: StoreMap) -> Comparison {
   // Only the old module can make it fail.
-  claim old_module.ask called
-  claim every old_module.ask(_) returned offers { succeeds == is_valid_answer(offers, map) }
+  claim OldModule.place called
+  claim every OldModule.place(_) returned offers { succeeds == is_valid_answer(offers, map) }
 
   claim if succeeds {
-    any old_module.ask(asked) returned offers { asked == map and offers == result.offers }
+    any OldModule.place(asked) returned offers { asked == map and offers == result.offers }
   }
 
   claim if succeeds {

@@ -1,4 +1,3 @@
-import ./old_module { OldModule }
 import ./samples { branch, rect }
 
 fn one_branch() -> StoreMap {

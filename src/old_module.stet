@@ -1,5 +1,7 @@
 // The old Python module, legacy/first_fit.py. old_module.py answers the port by calling it.
 import glue
+import io
+import system
 import tasks
 import ./rect { Rect }
 import ./store_map { StoreMap }
@@ -18,20 +20,27 @@ pub port OldModule {
   place(map: StoreMap) readonly -> List<Offer> fails glue.LibraryError
 }
 
-// The port panics if the Python crashes, or if its answer doesn't fit the types above. This fails
-// instead, as it does if the Python raises.
+// Fails if the Python raises. The port panics if the Python crashes, or if its answer doesn't fit
+// the types above, and this then ends the command with 1 in place of 101.
 pub fn ask(map: StoreMap) -> List<Offer> {
+  claim OldModule.place called
+  claim every OldModule.place(_) returned offers { succeeds and result == offers }
   claim if succeeds {
     any OldModule.place(asked) returned offers { asked == map and offers == result }
   }
 
-  tasks.isolated(() => OldModule.place(map)) catch tasks.StopReport(stop) {
-    message = if stop.reason is :panic {
-      "it crashed, or gave a box or a choice that isn't valid"
-    } else {
-      "{stop}"
-    }
+  // Only the call is isolated, since a search in there would get just one core.
+  tasks.isolated(() => OldModule.place(map)) catch tasks.StopReport(stop) { quit_after(stop) }
+}
 
-    fail glue.LibraryError { message }
+// A stop ends the run, as the panic would have. To the prover, `isolated` may stop at any moment,
+// so a failure here would count as a way to refuse a valid answer.
+fn quit_after(stop: tasks.StopReport) -> never {
+  reason = if stop.reason is :panic {
+    "it crashed, or gave a box or a choice that isn't valid"
+  } else {
+    "{stop}"
   }
+
+  tasks.quit(io.report(1, "more-labels: the old module failed: {system.unquoted_line(reason)}"))
 }

@@ -1,11 +1,12 @@
 // What the command prints.
 import json { Json }
+import tasks
 import ./comparison {
   Comparison, has_first_free_box, is_the_best, is_valid_answer, lists_each_once, priority_taken,
   was_offered,
 }
 import ./layout { Label, Layout, is_ascending, is_legible, is_shown, priority_shown }
-import ./old_module
+import ./old_module { OldModule }
 import ./omissions { Omission, is_explained }
 import ./search { Progress }
 import ./store_map { StoreMap }
@@ -29,8 +30,12 @@ Report is Json {
 
 pub fn Report.of(map: StoreMap) -> Report {
   // There's a report whenever the old module answers and keeps the rules itself.
-  claim old_module.ask called
-  claim every old_module.ask(_) returned offers { succeeds == is_valid_answer(offers, map) }
+  claim OldModule.place called
+  claim every OldModule.place(_) returned offers { succeeds == is_valid_answer(offers, map) }
+
+  // It only quits if the call of the old module was stopped, and then with 1.
+  claim never uses tasks.Exit.quit except [old_module.quit_after]
+  claim before tasks.Exit.quit(exit_code) { exit_code == 1 }
 
   // No label covers another label, a marker or the map's edge.
   claim if succeeds { is_legible(result.labels, map) }
@@ -47,7 +52,7 @@ pub fn Report.of(map: StoreMap) -> Report {
 
   // The total priority shown is never lower than the old module's, and both are reported truly.
   claim if succeeds {
-    any old_module.ask(asked) returned offers {
+    any OldModule.place(asked) returned offers {
       asked == map
         and result.old_score.total_priority == priority_taken(offers, map)
         and result.new_score.total_priority == priority_shown(result.labels, map)
@@ -57,7 +62,7 @@ pub fn Report.of(map: StoreMap) -> Report {
 
   // Both counts are true, and `gained` and `lost` hold just the points that one result shows alone.
   claim if succeeds {
-    any old_module.ask(asked) returned offers {
+    any OldModule.place(asked) returned offers {
       asked == map
         and result.old_score.labels_shown == offers.count(offer => offer.taken is not none)
         and result.new_score.labels_shown == result.labels.size
@@ -80,7 +85,7 @@ pub fn Report.of(map: StoreMap) -> Report {
 
   // Each label is in a proposed box, or has something in the way of every one.
   claim if succeeds {
-    any old_module.ask(asked) returned offers {
+    any OldModule.place(asked) returned offers {
       asked == map
         and (every label in result.labels { was_offered(label, map, offers) })
         and (every omission in result.omitted {
@@ -91,7 +96,7 @@ pub fn Report.of(map: StoreMap) -> Report {
 
   // No label could move to a box that the old module prefers.
   claim if succeeds {
-    any old_module.ask(asked) returned offers {
+    any OldModule.place(asked) returned offers {
       asked == map
         and every label in result.labels { has_first_free_box(label, map, offers, result.labels) }
     }
@@ -99,7 +104,7 @@ pub fn Report.of(map: StoreMap) -> Report {
 
   // It only says that no choice of these positions does better when that's so.
   claim if succeeds and result.search.is_best_possible {
-    any old_module.ask(asked) returned offers {
+    any OldModule.place(asked) returned offers {
       asked == map and is_the_best(result.labels, map, offers)
     }
   }

@@ -1,5 +1,5 @@
 import random
-import ./old_module { Offer, OldModule, Proposal }
+import ./old_module { Offer, Proposal }
 import ./samples { Sketch, branch, rect, sketched_map, strip }
 import ./store_map { Point }
 

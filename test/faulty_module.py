@@ -72,6 +72,10 @@ assert all([is_blamed(change) for change in [*endings(), *bad_choices(), *bad_pr
 raised = run("def place(*_): raise ValueError('out of ink')")
 assert raised.stderr == "more-labels: the old module failed: ValueError: out of ink\n", raised
 
+crashed = run("def place(*_): os.abort()")
+message = "more-labels: the old module failed: it crashed, or gave a box or a choice that isn't valid\n"
+assert crashed.stderr.endswith(message), crashed
+
 
 def labels(change):
     return json.loads(run(change).stdout)["labels"]
