@@ -85,6 +85,34 @@ test "bad input is refused, with where and why" with scenarios {
   })
 }
 
+fn soho_with_short(short: Str) -> Text { soho.replace(`"x"`, `"short": ` + short + `, "x"`) }
+
+test "a short name needs all three fields, within their limits, and no others" with scenarios {
+  short = `{"name": "So", "text_width": 12, "text_height": 20}`
+  with_tool(() => {
+    expect run_command("", input: soho_with_short(short)).exit_code == 0
+    for (from, to, message) in [
+      (`"name": "So", `, "", `"points[0].short.name": is needed`),
+      (`"text_width": 12, `, "", `"points[0].short.text_width": is needed`),
+      (`, "text_height": 20`, "", `"points[0].short.text_height": is needed`),
+      ("12", "0", `"points[0].short.text_width": must be 1 to 1000000000`),
+      ("20", "1000000001", `"points[0].short.text_height": must be 1 to 1000000000`),
+      ("12", "12.5", `"points[0].short.text_width": must be a whole number`),
+      ("12", `12, "priority": 2`, `"points[0].short": line 2: the name at column 62 isn't allowed`),
+      (short, `"So"`, "points[0].short"),
+    ] {
+      result = run_command("", input: soho_with_short(short.replace(from, to)))
+      expect result.exit_code == 2 and result.stdout == "" and result.stderr.contains(message)
+    }
+  })
+}
+
+test "a short name that's null is the same as none" with scenarios {
+  with_tool(() => {
+    expect run_command("", input: soho_with_short("null")) == run_command("soho.json")
+  })
+}
+
 test "if the old module's layout fails its check, none is printed" with scenarios {
   on_marker = Proposal { position: :right, box: rect(100, 45, 140, 55) }
   OldModule.place.answer_next([Offer { proposals: [on_marker], taken: 0 }])

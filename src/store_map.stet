@@ -19,7 +19,11 @@ pub data Point {
   text_height: Length,
   priority: Priority = 1,
   marker_radius: Length = 4,
+  short: ShortName? = none,
 }
+
+// What to show where the full name won't fit. It needn't be smaller.
+pub data ShortName { name: Text, text_width: Length, text_height: Length }
 
 pub fn StoreMap.frame(self) -> Rect { Rect { left: 0, top: 0, right: @width, bottom: @height } }
 
