@@ -1,7 +1,7 @@
 // Lays a map out both ways, and checks both answers.
 import ./layout {
   BadLabel, Label, Layout, are_apart, are_legible, fits_text, follows, is_in_order, is_legible,
-  is_shown, priority_chosen, priority_of, priority_shown,
+  is_named_for, is_shown, priority_chosen, priority_of, priority_shown, proposal_of,
 }
 import ./old_module { Offer, OldModule, Proposal }
 import ./rect { Rect }
@@ -55,9 +55,9 @@ pub spec fn priority_taken(offers: [Offer], map: StoreMap) -> Int {
 // The label has its point's name, and a box that was proposed for it.
 pub spec fn was_offered(label: Label, map: StoreMap, offers: [Offer]) -> Bool {
   label.point < map.points.size
-    and label.name == map.points[label.point].name
+    and is_named_for(label, map.points[label.point])
     and label.point < offers.size
-    and offers[label.point].proposals.has(Proposal { position: label.position, box: label.box })
+    and offers[label.point].proposals.has(proposal_of(label))
 }
 
 pub spec fn lists_each_once(layout: Layout, map: StoreMap) -> Bool {
@@ -93,10 +93,9 @@ pub spec fn has_first_free_box(
   labels: [Label],
 ) -> Bool {
   label.point < offers.size and any index, proposal in offers[label.point].proposals {
-    proposal == Proposal { position: label.position, box: label.box }
-      and every earlier in 0..index {
-        is_blocked(offers[label.point].proposals[earlier].box, label.point, map, labels)
-      }
+    proposal == proposal_of(label) and every earlier in 0..index {
+      is_blocked(offers[label.point].proposals[earlier].box, label.point, map, labels)
+    }
   }
 }
 
@@ -108,10 +107,12 @@ pub spec fn omits_only_blocked(layout: Layout, map: StoreMap, offers: [Offer]) -
   }
 }
 
-// There's an offer for each point, and each of its boxes is large enough for the point's text.
+// There's an offer for each point, and each of its boxes is large enough for its text.
 pub spec fn all_fit(offers: [Offer], map: StoreMap) -> Bool {
   offers.size == map.points.size and every point, offer in offers {
-    every proposal in offer.proposals { fits_text(proposal.box, map.points[point]) }
+    every proposal in offer.proposals {
+      fits_text(proposal.box, map.points[point], proposal.is_short)
+    }
   }
 }
 
@@ -198,7 +199,9 @@ fn check_sizes(map: StoreMap, offers: [Offer]) {
   claim succeeds == all_fit(offers, map)
 
   for point, offer in offers {
-    if not offer.proposals.all(proposal => map.points[point].fits_in(proposal.box)) {
+    if not offer.proposals.all(
+      proposal => map.points[point].fits_in(proposal.box, proposal.is_short)
+    ) {
       fail Failure.bad_old_label(BadLabel { point, fault: :too_small })
     }
   }

@@ -1,11 +1,14 @@
 // Where the labels go, and the check that every layout has to pass, old or new.
+import json { Json }
 import ./old_module { Position, Proposal }
 import ./rect { Rect }
 import ./rect_index { RectIndex }
 import ./store_map { Point, StoreMap }
 
 // Here and elsewhere, `point` is an index into the map's points.
-pub data Label { point: Size, name: Text, position: Position, box: Rect }
+pub data Label { point: Size, name: Text, position: Position, box: Rect, is_short: Bool = false }
+pub Label is Json { omits_defaults = true }
+
 pub data Layout { labels: List<Label>, omitted: List<Size> }
 
 // These state the rules afresh, and share no geometry with the code that checks them.
@@ -24,14 +27,33 @@ pub spec fn is_on_map(box: Rect, map: StoreMap) -> Bool {
   box.left >= 0 and box.top >= 0 and box.right <= map.width and box.bottom <= map.height
 }
 
-pub spec fn fits_text(box: Rect, point: Point) -> Bool {
-  box.right - box.left >= point.text_width and box.bottom - box.top >= point.text_height
+pub spec fn fits_text(box: Rect, point: Point, is_short: Bool) -> Bool {
+  if is_short {
+    point.short is some(short)
+      and box.right - box.left >= short.text_width
+      and box.bottom - box.top >= short.text_height
+  } else {
+    box.right - box.left >= point.text_width and box.bottom - box.top >= point.text_height
+  }
+}
+
+// A shortened label has its point's short name, and any other has the full one.
+pub spec fn is_named_for(label: Label, point: Point) -> Bool {
+  if label.is_short and point.short is some(short) {
+    label.name == short.name
+  } else {
+    label.name == point.name
+  }
+}
+
+pub spec fn proposal_of(label: Label) -> Proposal {
+  Proposal { position: label.position, box: label.box, is_short: label.is_short }
 }
 
 pub spec fn is_legible(labels: [Label], map: StoreMap) -> Bool {
   every at, label in labels {
     label.point < map.points.size
-      and fits_text(label.box, map.points[label.point])
+      and fits_text(label.box, map.points[label.point], label.is_short)
       and is_on_map(label.box, map)
       and (every point in map.points { clears_marker(label.box, point) })
       and (every other in 0..labels.size { other == at or are_apart(label.box, labels[other].box) })
@@ -50,8 +72,8 @@ pub data BadLabel { point: Size, fault: Fault }
 // The same rules, for each point's choice of box.
 pub spec fn are_legible(choices: [Proposal?], map: StoreMap) -> Bool {
   choices.size == map.points.size and every point, choice in choices {
-    if choice is some(Proposal { box, .. }) {
-      fits_text(box, map.points[point])
+    if choice is some(Proposal { box, is_short, .. }) {
+      fits_text(box, map.points[point], is_short)
         and is_on_map(box, map)
         and (every each in map.points { clears_marker(box, each) })
         and every other, made in choices {
@@ -107,8 +129,8 @@ pub spec fn follows(layout: Layout, map: StoreMap, choices: [Proposal?]) -> Bool
     and (every point in layout.omitted { point < choices.size })
     and (every label in layout.labels {
       label.point < choices.size
-        and label.name == map.points[label.point].name
-        and choices[label.point] == Proposal { position: label.position, box: label.box }
+        and is_named_for(label, map.points[label.point])
+        and choices[label.point] == proposal_of(label)
     })
 }
 
@@ -133,8 +155,9 @@ fn sort_out(map: StoreMap, choices: [Proposal?]) -> Layout {
           == (if other < point and made is none { 1 } else { 0 })
     }
 
-    if choice is some(Proposal { position, box }) {
-      labels.push(Label { point, name: map.points[point].name, position, box })
+    if choice is some(Proposal { position, box, is_short }) {
+      name = map.points[point].name_shown(is_short)
+      labels.push(Label { point, name, position, box, is_short })
     } else {
       omitted.push(point)
     }
@@ -150,8 +173,8 @@ fn check(labels: [Label], map: StoreMap) {
   markers = map.markers()
   boxes = RectIndex.of(labels.map(label => label.box))
   for at, label in labels {
-    Label { point, box, .. } = label
-    if not map.points[point].fits_in(box) { fail BadLabel { point, fault: :too_small } }
+    Label { point, box, is_short, .. } = label
+    if not map.points[point].fits_in(box, is_short) { fail BadLabel { point, fault: :too_small } }
     if not map.frame().contains(box) { fail BadLabel { point, fault: :crosses_edge } }
     if markers.find_overlap(box) is not none { fail BadLabel { point, fault: :covers_marker } }
     if boxes.find_overlap(box, ignored: at) is not none {

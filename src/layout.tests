@@ -1,4 +1,4 @@
-import ./samples { branch, rect }
+import ./samples { branch, rect, with_short }
 
 // The markers span 46 to 54 and 146 to 154 across, and 46 to 54 down.
 fn two_branches() -> StoreMap {
@@ -53,6 +53,39 @@ test "a label can't be squeezed to make it fit" {
   choice = Proposal { position: :top, box: each(rect(0, 0, 39, 10), rect(0, 0, 40, 9)) }
   expect Layout.checked(two_branches(), [choice, none]) fails BadLabel {
     point: 0,
+    fault: :too_small,
+  }
+}
+
+fn short_label(width: Int, height: Int) -> Proposal? {
+  Proposal { position: :top, box: rect(0, 0, width, height), is_short: true }
+}
+
+// West's short name is 20 by 20, so it's narrower than its full one but taller. East has none.
+fn one_short_name() -> StoreMap {
+  var map = two_branches()
+  map.points[0] = with_short(map.points[0], 20, 20)
+  map
+}
+
+test "a shortened label has the short name, at its whole priority" {
+  layout = Layout.checked(one_short_name(), [short_label(20, 20), none])
+  expect layout.labels
+    == [Label { point: 0, name: "W", position: :top, box: rect(0, 0, 20, 20), is_short: true }]
+  expect layout.total_priority(one_short_name()) == 3
+}
+
+test "a shortened label's box has to fit the short name, and not the full one" {
+  choice = each(short_label(19, 20), short_label(20, 19), short_label(40, 10))
+  expect Layout.checked(one_short_name(), [choice, none]) fails BadLabel {
+    point: 0,
+    fault: :too_small,
+  }
+}
+
+test "a point with no short name can't be shortened" {
+  expect Layout.checked(one_short_name(), [none, short_label(40, 20)]) fails BadLabel {
+    point: 1,
     fault: :too_small,
   }
 }

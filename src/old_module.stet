@@ -9,7 +9,8 @@ import ./store_map { StoreMap }
 // Where a label is, as seen from its marker.
 pub type Position = top_right | top_left | bottom_right | bottom_left | right | left | top | bottom
 
-pub data Proposal { position: Position, box: Rect }
+// `is_short` is true of a box for the point's short name.
+pub data Proposal { position: Position, box: Rect, is_short: Bool = false }
 
 // One point's proposals, best first, and the index of the one that the old module took.
 pub data Offer { proposals: List<Proposal>, taken: Size? }

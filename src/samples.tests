@@ -1,6 +1,6 @@
 // Maps and rectangles for the other tests.
 import ./rect { Rect }
-import ./store_map { Point, Priority, StoreMap }
+import ./store_map { Point, Priority, ShortName, StoreMap }
 
 pub fn rect(left: Int, top: Int, right: Int, bottom: Int) -> Rect {
   Rect { left, top, right, bottom }
@@ -9,6 +9,11 @@ pub fn rect(left: Int, top: Int, right: Int, bottom: Int) -> Rect {
 // A point whose label is 40 by 10, and whose marker is 8 wide.
 pub fn branch(name: Str, x: Int, y: Int, priority: Priority = 1) -> Point {
   Point { name, x, y, text_width: 40, text_height: 10, priority }
+}
+
+// The same point, with its initial for a short name.
+pub fn with_short(point: Point, text_width: Int, text_height: Int = 10) -> Point {
+  Point { ..point, short: ShortName { name: point.name[..1], text_width, text_height } }
 }
 
 type Small = Int where 0 <= it <= 15

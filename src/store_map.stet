@@ -40,7 +40,14 @@ pub fn Point.marker(self) -> Rect {
   }
 }
 
-// Whether the box is large enough for the point's text.
-pub fn Point.fits_in(self, box: Rect) -> Bool {
-  box.right - box.left >= @text_width and box.bottom - box.top >= @text_height
+pub fn Point.name_shown(self, is_short: Bool) -> Str {
+  if is_short and @short is some(short) { short.name } else { @name }
+}
+
+// Whether the box is large enough for the point's full or short name. No box fits a short name that
+// the point doesn't have.
+pub fn Point.fits_in(self, box: Rect, is_short: Bool) -> Bool {
+  (width, height) = (box.right - box.left, box.bottom - box.top)
+  if not is_short { return width >= @text_width and height >= @text_height }
+  @short is some(short) and width >= short.text_width and height >= short.text_height
 }
