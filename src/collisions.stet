@@ -8,16 +8,19 @@ import ./rect { Rect }
 import ./rect_index { RectIndex }
 import ./search_spec {
   are_among, are_distinct, are_parts_of, are_the_usable_spots, clash, cover_nothing,
-  have_one_worth_per_point, incumbents_agree, is_among, is_genuine, is_same, is_usable, lists,
-  old_choices, worth_if_incumbent, worth_of_choices, worth_to_beat, worth_to_beat_in,
+  incumbents_agree, is_among, is_genuine, is_same, is_usable, lists, old_choices, worth_if_chosen,
+  worth_if_incumbent, worth_of_choices, worth_to_beat, worth_to_beat_in,
 }
 import ./store_map { Priority, StoreMap }
 
-// Priority in the high bits and a count of labels in the low ones. So a sum compares by total
-// priority, and then by the number of labels.
+// Priority in the high bits and a count of labels in the middle ones, less 1 for a short name. So a
+// sum of fewer than 2^32 compares by total priority, then by the number of labels, and then by how
+// few are shortened.
 pub type Worth = i128
 
-pub fn worth_of(priority: Priority) -> Worth { (i128(priority) << 48) + 1 }
+pub fn worth_of(priority: Priority, is_short: Bool = false) -> Worth {
+  (i128(priority) << 64) + (1 << 32) - if is_short { 1 } else { 0 }
+}
 
 pub data Spot {
   point: Size,
@@ -35,7 +38,7 @@ pub fn usable_spots(map: StoreMap, offers: [Offer]) -> List<Spot> {
   proved require cover_nothing(old_choices(offers), map, offers)
   claim are_the_usable_spots(result, map, offers)
   claim incumbents_agree(result)
-  claim worth_to_beat(result) == worth_of_choices(old_choices(offers), map, offers.size)
+  claim worth_to_beat(result) == worth_of_choices(old_choices(offers), map, offers, offers.size)
 
   markers = map.markers()
   var spots = List<Spot>()
@@ -48,11 +51,10 @@ pub fn usable_spots(map: StoreMap, offers: [Offer]) -> List<Spot> {
       }
     }
 
-    invariant worth_to_beat(spots) == worth_of_choices(old_choices(offers), map, point)
+    invariant worth_to_beat(spots) == worth_of_choices(old_choices(offers), map, offers, point)
 
-    worth = worth_of(map.points[point].priority)
     spec before = spots
-    for proposal, Proposal { box, .. } in offer.proposals {
+    for proposal, Proposal { box, is_short, .. } in offer.proposals {
       invariant every spot in spots {
         (spot.point < point or (spot.point == point and spot.proposal < proposal))
           and is_genuine(spot, map, offers)
@@ -65,9 +67,14 @@ pub fn usable_spots(map: StoreMap, offers: [Offer]) -> List<Spot> {
 
       invariant worth_to_beat(spots)
         == worth_to_beat(before)
-          + if offer.taken is some(taken) and taken < proposal { worth } else { 0 }
+          + if offer.taken is some(taken) and taken < proposal {
+            worth_if_chosen(point, old_choices(offers), map, offers)
+          } else {
+            0
+          }
 
       if has_room(box, map, markers) {
+        worth = worth_of(map.points[point].priority, is_short)
         spots.push(Spot { point, proposal, box, worth, is_incumbent: offer.taken == proposal })
       }
     }
@@ -134,7 +141,6 @@ pub type Collisions { pub readonly spots: List<Spot>, rival_lists: List<List<u32
   claim @rival_lists.size == @spots.size and @spots.size <= 1 << 32
   claim every id, rivals in @rival_lists { are_rivals_of(id, rivals, @spots) }
   claim incumbents_agree(@spots)
-  claim have_one_worth_per_point(@spots)
 
 // The list has every other spot that clashes with this one, and nothing else.
 pub spec fn are_rivals_of(id: Int, rivals: [u32], spots: [Spot]) -> Bool {
@@ -151,7 +157,7 @@ pub spec fn are_rivals_of(id: Int, rivals: [u32], spots: [Spot]) -> Bool {
 
 pub fn Collisions.of(take spots: List<Spot>) -> Collisions {
   require spots.size <= 1 << 32
-  proved require incumbents_agree(spots) and have_one_worth_per_point(spots)
+  proved require incumbents_agree(spots)
   claim result.spots == old spots
 
   boxes = RectIndex.of(spots.map(spot => spot.box))
@@ -218,11 +224,16 @@ pub fn Collisions.are_rivals(self, a: Size, b: Size) -> Bool {
   a != b and (@spots[a].point == @spots[b].point or @spots[a].box.overlaps(@spots[b].box))
 }
 
-// What a layout would be worth if it showed the label of every point here.
+// What a layout would be worth if it showed the best label of every point here.
 pub fn Collisions.worth_of_every_label(self) -> Worth {
   claim result >= optimum(@spots)
 
-  labels = Map<Size, Worth>.of(@spots, spot => (spot.point, spot.worth))
+  var labels = Map<Size, Worth>()
+  for spot in @spots {
+    edit best = labels.get_or_insert(spot.point, spot.worth)
+    best = max(best, spot.worth)
+  }
+
   proof at_most_every_label(@spots, labels.entry_list())
   labels.values().sum()
 }

@@ -14,6 +14,19 @@ test "more labels never outweigh more priority, but they break a tie" {
   expect worth_of(1) * 2 > worth_of(2)
 }
 
+test "fewer short names never outweigh a label, but they break a tie" {
+  expect worth_of(0, is_short: true) * 1_000_000_000 > worth_of(0) * 999_999_999
+  expect worth_of(1, is_short: true) > worth_of(0) * 1_000_000_000
+  expect worth_of(1) > worth_of(1, is_short: true)
+}
+
+test "the most that a point can add is the worth of its full name" {
+  full = span(0, 0, 10)
+  short = Spot { ..full, proposal: 1, worth: worth_of(1, is_short: true) }
+  spots: List<Spot> = each([full, short], [short, full])
+  expect Collisions.of(spots).worth_of_every_label() == full.worth
+}
+
 fn expect_exact_edges(graph: Collisions) {
   for a, first in graph.spots {
     var rivals = List<u32>()

@@ -7,7 +7,8 @@ import ./old_module { Offer, OldModule, Proposal }
 import ./rect { Rect }
 import ./search { Outcome, Progress }
 import ./search_spec {
-  cover_nothing, is_unbeatable, is_usable, old_choices, take_first_free, worth_of_choices,
+  cover_nothing, is_shortened, is_unbeatable, is_usable, old_choices, take_first_free,
+  worth_of_choices,
 }
 import ./store_map { StoreMap }
 
@@ -121,18 +122,25 @@ pub spec fn is_valid_answer(offers: [Offer], map: StoreMap) -> Bool {
   all_fit(offers, map) and cover_nothing(old_choices(offers), map, offers)
 }
 
-// No choice of the proposals that keeps the rules shows more priority, or as much with more labels.
+// No choice of the proposals that keeps the rules does better.
 pub spec fn is_the_best(labels: [Label], map: StoreMap, offers: [Offer]) -> Bool {
   every other: List<Size?> {
-    if cover_nothing(other, map, offers) { does_no_better(other, labels, map) }
+    if cover_nothing(other, map, offers) { does_no_better(other, offers, labels, map) }
   }
 }
 
-pub spec fn does_no_better(choices: [Size?], labels: [Label], map: StoreMap) -> Bool {
+// Better means more priority, or else more labels, or else fewer that are shortened.
+pub spec fn does_no_better(
+  choices: [Size?],
+  offers: [Offer],
+  labels: [Label],
+  map: StoreMap,
+) -> Bool {
   priority = priority_of_choices(choices, map, choices.size)
-  priority < priority_shown(labels, map)
-    or (priority == priority_shown(labels, map)
-      and count_of_choices(choices, choices.size) <= labels.size)
+  count = count_of_choices(choices, choices.size)
+  if priority != priority_shown(labels, map) { return priority < priority_shown(labels, map) }
+  if count != labels.size { return count < labels.size }
+  count_shortened(choices, offers, choices.size) >= labels.count(label => label.is_short)
 }
 
 pub fn compare(map: StoreMap) -> Comparison {
@@ -183,7 +191,7 @@ pub fn compare(map: StoreMap) -> Comparison {
   }
 
   Outcome { choices, progress } = search.choose(map, offers)
-  proof priority_outweighs_count(choices, old_choices(offers), map)
+  proof priority_outweighs_count(choices, old_choices(offers), map, offers)
   new_layout = accept(map, offers, old_layout, choices)
   proof from_choices_to_labels(new_layout, choices, look_up(offers, choices), map, offers)
   prove if progress.is_best_possible { is_the_best(new_layout.labels, map, offers) } by {
@@ -221,6 +229,8 @@ fn look_up(offers: [Offer], choices: [Size?]) -> List<Proposal?> {
   require choices.size == offers.size
   claim are_looked_up(result, choices, offers)
   claim result.count(proposal => proposal is not none) == count_of_choices(choices, offers.size)
+  claim result.count(proposal => proposal?.is_short == true)
+    == count_shortened(choices, offers, offers.size)
   claim every map: StoreMap {
     if all_fit(offers, map) {
       are_legible(result, map) == cover_nothing(choices, map, offers)
@@ -241,4 +251,8 @@ pub spec fn priority_of_choices(choices: [Size?], map: StoreMap, count: Int) -> 
 
 pub spec fn count_of_choices(choices: [Size?], count: Int) -> Int {
   range_list(0, count).count(point => choices.get(point) is some(some(_)))
+}
+
+pub spec fn count_shortened(choices: [Size?], offers: [Offer], count: Int) -> Int {
+  range_list(0, count).count(point => is_shortened(point, choices, offers))
 }

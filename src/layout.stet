@@ -93,6 +93,8 @@ pub fn Layout.checked(map: StoreMap, choices: [Proposal?]) -> Layout {
 
   claim if succeeds {
     result.labels.size == choices.count(choice => choice is not none)
+      and result.labels.count(label => label.is_short)
+        == choices.count(choice => choice?.is_short == true)
   }
 
   claim if succeeds {
@@ -144,6 +146,8 @@ fn sort_out(map: StoreMap, choices: [Proposal?]) -> Layout {
   require choices.size == map.points.size
   claim follows(result, map, choices) and is_in_order(result)
   claim result.labels.size == choices.count(choice => choice is not none)
+  claim result.labels.count(label => label.is_short)
+    == choices.count(choice => choice?.is_short == true)
   claim priority_shown(result.labels, map) == priority_chosen(choices, map, choices.size)
 
   var labels = List<Label>(), omitted = List<Size>()

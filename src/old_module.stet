@@ -12,9 +12,15 @@ pub type Position = top_right | top_left | bottom_right | bottom_left | right | 
 // `is_short` is true of a box for the point's short name.
 pub data Proposal { position: Position, box: Rect, is_short: Bool = false }
 
-// One point's proposals, best first, and the index of the one that the old module took.
+// One point's proposals, best first, and the index of the one that the old module took. The full
+// boxes come before the short ones, and the old module only takes a full one.
 pub data Offer { proposals: List<Proposal>, taken: Size? }
-  where taken is not some(index) or index < proposals.size
+  where proposals[full_count(proposals)..].all(proposal => proposal.is_short),
+    taken is not some(index) or index < full_count(proposals)
+
+fn full_count(proposals: [Proposal]) -> Size {
+  proposals.find_where(proposal => proposal.is_short) else proposals.size
+}
 
 pub port OldModule {
   // Returns an offer for each point, in order.

@@ -92,15 +92,15 @@ pub proof fn at_most_all_parts(spots: [Spot], tangles: [Collisions]) {
 pub proof fn at_most_every_label(spots: [Spot], labels: [MapEntry<Size, i128>]) {
   require every label in labels { label.value >= 0 }
   require every spot in spots {
-    any label in labels { label.key == spot.point and label.value == spot.worth }
+    any label in labels { label.key == spot.point and label.value >= spot.worth }
   }
 
   decreases labels.size
   claim optimum(spots) <= labels.sum(label => label.value)
 
   last = labels.last() else return
-  own = spots.filter(spot => spot.point == last.key and spot.worth == last.value)
-  others = spots.filter(spot => spot.point != last.key or spot.worth != last.value)
+  own = spots.filter(spot => spot.point == last.key and spot.worth <= last.value)
+  others = spots.filter(spot => spot.point != last.key or spot.worth > last.value)
   at_most_every_label(others, labels[..labels.size - 1])
   at_most_one(own, last.value)
   at_most_both_parts(spots, own, others)

@@ -20,13 +20,15 @@ pub fn best_worth(spots: [Spot]) -> Worth {
   max(best_worth(rest), first.worth + best_worth(rest.filter(spot => not clash(first, spot))))
 }
 
-// Three spots each for eight points, heaped together. The incumbents are a first fit.
+// Three spots each for eight points, heaped together. With an odd seed, each point's last spot is
+// for a short name. The incumbents are a first fit.
 pub fn random_spots(seed: u64) -> List<Spot> {
   var rng = random.new(seed), spots = List<Spot>()
   side = rng.between(15, 40)
   for point in 0..8 {
-    worth = worth_of(rng.below(6))
+    priority = rng.below(6)
     for proposal in 0..3 {
+      worth = worth_of(priority, is_short: proposal == 2 and seed % 2 == 1)
       (left, top) = (rng.below(side), rng.below(side))
       box = rect(left, top, left + rng.between(5, 25), top + rng.between(5, 25))
       var spot = Spot { point, proposal, box, worth, is_incumbent: false }

@@ -9,8 +9,8 @@ import ./optimum { more_spots_never_hurt, none_is_better, optimum }
 import ./safe_choices { Settlement }
 import ./search_spec {
   are_separate, are_sound, are_the_usable_spots, cover_nothing, is_chosen, is_genuine, is_layout_of,
-  is_no_better, is_unbeatable, old_choices, take_first_free, worth_if_chosen, worth_of_choices,
-  worth_of_point, worth_of_spots, worth_to_beat,
+  is_no_better, is_unbeatable, none_moved_back, old_choices, take_first_free, worth_if_chosen,
+  worth_of_choices, worth_of_spots, worth_to_beat,
 }
 import ./store_map { StoreMap }
 import ./tidy
@@ -31,12 +31,12 @@ pub data Progress {
 pub data Outcome { choices: List<Size?>, progress: Progress }
 
 pub fn choose(map: StoreMap, offers: [Offer]) -> Outcome {
-  require offers.size == map.points.size
+  require offers.size == map.points.size, offers.size < 1 << 32
   proved require cover_nothing(old_choices(offers), map, offers)
   claim cover_nothing(result.choices, map, offers)
   claim take_first_free(result.choices, map, offers)
-  claim worth_of_choices(result.choices, map, offers.size)
-    >= worth_of_choices(old_choices(offers), map, offers.size)
+  claim worth_of_choices(result.choices, map, offers, offers.size)
+    >= worth_of_choices(old_choices(offers), map, offers, offers.size)
   claim if result.progress.is_best_possible { is_unbeatable(result.choices, map, offers) }
   claim if result.progress.is_best_possible {
     result.progress.solved_tangles == result.progress.tangles
@@ -54,7 +54,7 @@ pub fn choose(map: StoreMap, offers: [Offer]) -> Outcome {
   spec untidy = choices
   tidy.tidy(spots, edit choices)
   proof from_spots_to_boxes(choices, spots, map, offers)
-  proof more_labels_are_worth_more(untidy, choices, map, offers.size)
+  proof earlier_boxes_are_worth_more(untidy, choices, map, offers)
 
   progress = Progress {
     safe_choices: settlement.settled.size,
@@ -119,7 +119,7 @@ fn choices_of(
 ) -> List<Size?> {
   proved require are_the_usable_spots(spots, map, offers) and is_layout_of(layout, spots)
   claim result.size == offers.size and are_sound(result, spots)
-  claim worth_of_choices(result, map, offers.size) == worth_of_spots(layout)
+  claim worth_of_choices(result, map, offers, offers.size) == worth_of_spots(layout)
 
   prove every spot in layout { is_genuine(spot, map, offers) }
   var choices = List<Size?>.filled(offers.size, none)
@@ -130,7 +130,7 @@ fn choices_of(
       }
     }
 
-    proof one_more_label(choices, spot, map)
+    proof one_more_label(choices, spot, map, offers)
     choices[spot.point] = spot.proposal
   }
 

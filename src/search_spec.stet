@@ -48,37 +48,50 @@ pub spec fn take_first_free(choices: [Size?], map: StoreMap, offers: [Offer]) ->
   }
 }
 
-pub spec fn worth_of_point(point: Int, map: StoreMap) -> Int {
-  priority_of(point, map) * (1 << 48) + 1
+pub spec fn is_shortened(point: Int, choices: [Size?], offers: [Offer]) -> Bool {
+  choices.get(point) is some(some(choice))
+    and offers.get(point) is some(offer)
+    and offer.proposals.get(choice) is some(proposal)
+    and proposal.is_short
 }
 
-pub spec fn worth_if_chosen(point: Int, choices: [Size?], map: StoreMap) -> Int {
-  if choices.get(point) is some(some(_)) { worth_of_point(point, map) } else { 0 }
+pub spec fn worth_of_point(point: Int, map: StoreMap, is_short: Bool) -> Int {
+  priority_of(point, map) * (1 << 64) + (1 << 32) - if is_short { 1 } else { 0 }
+}
+
+pub spec fn worth_if_chosen(point: Int, choices: [Size?], map: StoreMap, offers: [Offer]) -> Int {
+  if choices.get(point) is some(some(_)) {
+    worth_of_point(point, map, is_shortened(point, choices, offers))
+  } else {
+    0
+  }
 }
 
 // The worth of the first `count` points' labels.
-pub spec fn worth_of_choices(choices: [Size?], map: StoreMap, count: Int) -> Int {
-  range_list(0, count).sum(point => worth_if_chosen(point, choices, map))
+pub spec fn worth_of_choices(choices: [Size?], map: StoreMap, offers: [Offer], count: Int) -> Int {
+  range_list(0, count).sum(point => worth_if_chosen(point, choices, map, offers))
 }
 
 // No other choices that keep the rules are worth more.
 pub spec fn is_unbeatable(choices: [Size?], map: StoreMap, offers: [Offer]) -> Bool {
   every other: List<Size?> {
     if cover_nothing(other, map, offers) {
-      worth_of_choices(other, map, offers.size) <= worth_of_choices(choices, map, offers.size)
+      worth_of_choices(other, map, offers, offers.size)
+        <= worth_of_choices(choices, map, offers, offers.size)
     }
   }
 }
 
 // Spots.
 
-// The spot is a usable proposal, with its point's worth.
+// The spot is a usable proposal, with its label's worth.
 pub spec fn is_genuine(spot: Spot, map: StoreMap, offers: [Offer]) -> Bool {
   spot.point < offers.size
     and spot.proposal < offers[spot.point].proposals.size
     and spot.box == offers[spot.point].proposals[spot.proposal].box
     and is_usable(spot.box, map)
-    and spot.worth == worth_of_point(spot.point, map)
+    and spot.worth
+      == worth_of_point(spot.point, map, offers[spot.point].proposals[spot.proposal].is_short)
 }
 
 pub spec fn lists(spots: [Spot], point: Int, proposal: Int) -> Bool {
@@ -105,12 +118,6 @@ pub spec fn are_the_usable_spots(spots: [Spot], map: StoreMap, offers: [Offer]) 
 
 // Whether the two can't both be in a layout.
 pub spec fn clash(a: Spot, b: Spot) -> Bool { a.point == b.point or not are_apart(a.box, b.box) }
-
-pub spec fn have_one_worth_per_point(spots: [Spot]) -> Bool {
-  every a in spots {
-    every b in spots { a.point != b.point or a.worth == b.worth }
-  }
-}
 
 pub spec fn incumbents_agree(spots: [Spot]) -> Bool {
   every i, a in spots {
@@ -171,6 +178,13 @@ pub spec fn blocks(a: Spot, b: Spot) -> Bool { a.point != b.point and not are_ap
 // The spot's point already has it, or one that it prefers.
 pub spec fn is_outdone(spot: Spot, choices: [Size?]) -> Bool {
   choices.get(spot.point) is some(some(chosen)) and chosen <= spot.proposal
+}
+
+// Each label that was shown still is, in the same box or one that it prefers.
+pub spec fn none_moved_back(before: [Size?], after: [Size?]) -> Bool {
+  before.size == after.size and every point, choice in before {
+    if choice is some(was) { after[point] is some(now) and now <= was }
+  }
 }
 
 pub spec fn is_no_better(spot: Spot, spots: [Spot], choices: [Size?]) -> Bool {

@@ -3,7 +3,9 @@
 // omitted one takes any room that's left.
 import ./collisions { Spot }
 import ./rect_index { RectIndex }
-import ./search_spec { are_distinct, are_sound, blocks, is_chosen, is_no_better, is_outdone }
+import ./search_spec {
+  are_distinct, are_sound, blocks, is_chosen, is_no_better, is_outdone, none_moved_back,
+}
 
 part proofs/tidy
 
@@ -20,7 +22,7 @@ type Sheet {
 pub fn tidy(spots: [Spot], edit choices: [Size?]) {
   proved require are_distinct(spots) and are_sound(choices, spots)
   claim are_sound(choices, spots)
-  claim every point, choice in old choices { choice is none or choices[point] is not none }
+  claim none_moved_back(old choices, choices)
   claim every spot in spots { is_no_better(spot, spots, choices) }
 
   // Omitted labels go first, so that none loses its room to a label that only wants a nicer spot.

@@ -1,38 +1,46 @@
 // The lemmas that restate the search's claims in the report's terms.
 part of comparison
 
-// The search compares worth, but the promises are about priority, and then the number of labels.
-proof fn priority_outweighs_count(better: [Size?], worse: [Size?], map: StoreMap) {
-  require better.size <= 1 << 48, worse.size == better.size
-  require worth_of_choices(better, map, better.size) >= worth_of_choices(worse, map, worse.size)
-  claim priority_of_choices(better, map, better.size) >= priority_of_choices(worse, map, worse.size)
-  claim if priority_of_choices(better, map, better.size)
-      == priority_of_choices(worse, map, worse.size) {
-    count_of_choices(better, better.size) >= count_of_choices(worse, worse.size)
+// The search compares worth, but the promises are about priority, then the number of labels, and
+// then the number that are shortened.
+proof fn priority_outweighs_count(better: [Size?], worse: [Size?], map: StoreMap, offers: [Offer]) {
+  require offers.size < 1 << 32
+  require worth_of_choices(better, map, offers, offers.size)
+    >= worth_of_choices(worse, map, offers, offers.size)
+  claim priority_of_choices(better, map, offers.size)
+    >= priority_of_choices(worse, map, offers.size)
+  claim if priority_of_choices(better, map, offers.size)
+      == priority_of_choices(worse, map, offers.size) {
+    count_of_choices(better, offers.size) > count_of_choices(worse, offers.size)
+      or (count_of_choices(better, offers.size) == count_of_choices(worse, offers.size)
+        and count_shortened(better, offers, offers.size)
+          <= count_shortened(worse, offers, offers.size))
   }
 
-  worth_in_parts(better, map, better.size)
-  worth_in_parts(worse, map, worse.size)
+  worth_in_parts(better, map, offers, offers.size)
+  worth_in_parts(worse, map, offers, offers.size)
 }
 
-proof fn worth_in_parts(choices: [Size?], map: StoreMap, count: Int) {
+proof fn worth_in_parts(choices: [Size?], map: StoreMap, offers: [Offer], count: Int) {
   require count >= 0
-  claim worth_of_choices(choices, map, count)
-    == priority_of_choices(choices, map, count) * (1 << 48) + count_of_choices(choices, count)
-  claim priority_of_choices(choices, map, count) >= 0
-  claim priority_of_choices(choices, map, count) == 0 or count_of_choices(choices, count) > 0
+  claim worth_of_choices(choices, map, offers, count)
+    == priority_of_choices(choices, map, count) * (1 << 64)
+      + count_of_choices(choices, count) * (1 << 32)
+      - count_shortened(choices, offers, count)
+  claim count_shortened(choices, offers, count) <= count_of_choices(choices, count)
 }
 
 proof fn from_worth_to_score(labels: [Label], choices: [Size?], map: StoreMap, offers: [Offer]) {
-  require choices.size == offers.size, offers.size <= 1 << 48, is_unbeatable(choices, map, offers)
+  require choices.size == offers.size, offers.size < 1 << 32, is_unbeatable(choices, map, offers)
   require priority_shown(labels, map) == priority_of_choices(choices, map, offers.size)
   require labels.size == count_of_choices(choices, offers.size)
+  require labels.count(label => label.is_short) == count_shortened(choices, offers, offers.size)
   claim is_the_best(labels, map, offers)
 
   prove every other: List<Size?> {
-    if cover_nothing(other, map, offers) { does_no_better(other, labels, map) }
+    if cover_nothing(other, map, offers) { does_no_better(other, offers, labels, map) }
   } by {
-    priority_outweighs_count(choices, other, map)
+    priority_outweighs_count(choices, other, map, offers)
   }
 }
 

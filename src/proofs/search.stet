@@ -8,34 +8,43 @@ proof fn from_spots_to_boxes(choices: [Size?], spots: [Spot], map: StoreMap, off
   claim take_first_free(choices, map, offers)
 }
 
-proof fn more_labels_are_worth_more(before: [Size?], after: [Size?], map: StoreMap, count: Int) {
-  require before.size == after.size
-  require every point, choice in before { choice is none or after[point] is not none }
-  claim worth_of_choices(after, map, count) >= worth_of_choices(before, map, count)
+proof fn earlier_boxes_are_worth_more(
+  before: [Size?],
+  after: [Size?],
+  map: StoreMap,
+  offers: [Offer],
+) {
+  require none_moved_back(before, after)
+  require every point, choice in before {
+    if choice is some(index) { point < offers.size and index < offers[point].proposals.size }
+  }
+
+  claim worth_of_choices(after, map, offers, offers.size)
+    >= worth_of_choices(before, map, offers, offers.size)
 }
 
-proof fn one_more_label(choices: [Size?], spot: Spot, map: StoreMap) {
-  require spot.point < choices.size, choices[spot.point] is none
-  claim worth_of_choices(choices.with_item_at(spot.point, spot.proposal), map, choices.size)
-    == worth_of_choices(choices, map, choices.size) + worth_of_point(spot.point, map)
+proof fn one_more_label(choices: [Size?], spot: Spot, map: StoreMap, offers: [Offer]) {
+  require is_genuine(spot, map, offers), spot.point < choices.size, choices[spot.point] is none
+  claim worth_of_choices(choices.with_item_at(spot.point, spot.proposal), map, offers, choices.size)
+    == worth_of_choices(choices, map, offers, choices.size) + spot.worth
 
   after = choices.with_item_at(spot.point, spot.proposal)
   sum_differs_at(
     range_list(0, choices.size),
     spot.point,
-    point => worth_if_chosen(point, after, map),
-    point => worth_if_chosen(point, choices, map),
+    point => worth_if_chosen(point, after, map, offers),
+    point => worth_if_chosen(point, choices, map, offers),
   )
 }
 
 proof fn optimum_is_unbeatable(choices: [Size?], spots: [Spot], map: StoreMap, offers: [Offer]) {
   require are_the_usable_spots(spots, map, offers)
-  require worth_of_choices(choices, map, offers.size) >= optimum(spots)
+  require worth_of_choices(choices, map, offers, offers.size) >= optimum(spots)
   claim is_unbeatable(choices, map, offers)
 
   prove every other: List<Size?> {
     if cover_nothing(other, map, offers) {
-      worth_of_choices(other, map, offers.size) <= optimum(spots)
+      worth_of_choices(other, map, offers, offers.size) <= optimum(spots)
     }
   } by {
     none_is_better(layout_of(other, offers.size, spots, map, offers), spots)
@@ -60,7 +69,7 @@ spec fn layout_of(
   }
 
   claim is_layout_of(result, spots)
-  claim worth_of_spots(result) == worth_of_choices(choices, map, count)
+  claim worth_of_spots(result) == worth_of_choices(choices, map, offers, count)
 
   if count == 0 { return [] }
   earlier = layout_of(choices, count - 1, spots, map, offers)
