@@ -1,4 +1,4 @@
-import ./samples { branch, rect }
+import ./samples { branch, rect, with_short }
 
 fn one_branch() -> StoreMap {
   StoreMap { width: 200, height: 100, points: [branch("Soho", 100, 50)] }
@@ -44,4 +44,13 @@ test "a proposal that's too small for its text is the old module's fault, even i
   roomy = Proposal { position: :right, box: rect(106, 45, 146, 55) }
   OldModule.place.answer_next([Offer { proposals: [small, roomy], taken: 1 }])
   expect compare(one_branch()) fails :bad_old_label(BadLabel { point: 0, fault: :too_small })
+}
+
+test "so is a short box that's too small for the short name" {
+  map = StoreMap { ..one_branch(), points: [with_short(branch("Soho", 100, 50), 20, 20)] }
+  full = Proposal { position: :right, box: rect(106, 45, 146, 55) }
+  OldModule.place.answer_next([
+    Offer { proposals: [full, Proposal { ..full, is_short: true }], taken: 0 },
+  ])
+  expect compare(map) fails :bad_old_label(BadLabel { point: 0, fault: :too_small })
 }

@@ -12,8 +12,16 @@ def place(map: StoreMap) -> list[Offer]:
     if len(choices) != len(map.points):
         raise ValueError(f"it answered for {len(choices)} points, and the map has {len(map.points)}")
 
-    return [offer(first_fit.propose(point), taken) for point, taken in zip(map.points, choices)]
+    return [offer(first_fit.propose, point, taken) for point, taken in zip(map.points, choices)]
 
 
-def offer(proposals, taken):
-    return Offer([Proposal(Position[position], Rect(*box)) for position, box in proposals], taken)
+def offer(propose, point, taken):
+    proposals = convert(propose(point), is_short=False)
+    if (short := point.short) is not None:
+        resized = point._replace(text_width=short.text_width, text_height=short.text_height)
+        proposals += convert(propose(resized), is_short=True)
+    return Offer(proposals, taken)
+
+
+def convert(proposals, is_short):
+    return [Proposal(Position[position], Rect(*box), is_short) for position, box in proposals]

@@ -1,7 +1,7 @@
 import random
 
 // These tests call the real Python.
-import ./samples { Sketch, branch, rect, sketched_map }
+import ./samples { Sketch, branch, rect, sketched_map, with_short }
 import ./store_map { Point }
 
 test "eight boxes are proposed, the corners first" {
@@ -19,13 +19,24 @@ test "eight boxes are proposed, the corners first" {
   ]
 }
 
-// First fit with no grid.
+test "a short name's boxes follow the full ones, and are those of a point with its size" {
+  soho = Point { ..branch("Soho", 100, 50), marker_radius: 7 }
+  points = [with_short(soho, 15, 24), soho, Point { ..soho, text_width: 15, text_height: 24 }]
+  [both, full, resized] = OldModule.place(StoreMap { width: 200, height: 100, points })
+    else panic("there are three points")
+  expect both.proposals
+    == full.proposals + resized.proposals.map(proposal => Proposal { ..proposal, is_short: true })
+}
+
+// First fit with no grid, and with full names only.
 fn plain_first_fit(map: StoreMap, offers: [Offer]) -> List<Size?> {
   var taken = map.points.map(point => point.marker())
   var choices = List<Size?>.filled(map.points.size, none)
   for point in List.filled_by(map.points.size, i => i).sorted_by(i => -map.points[i].priority) {
     choices[point] = offers[point].proposals.find_where(proposal => {
-      map.frame().contains(proposal.box) and not taken.any(box => box.overlaps(proposal.box))
+      not proposal.is_short
+        and map.frame().contains(proposal.box)
+        and not taken.any(box => box.overlaps(proposal.box))
     })
 
     if choices[point] is some(choice) { taken.push(offers[point].proposals[choice].box) }

@@ -8,11 +8,13 @@ import ./rect_index { RectIndex }
 import ./search_spec { is_usable }
 import ./store_map { StoreMap }
 
+// The name is the full one, even where a short one is shown.
 pub data Owner { point: Size, name: Text }
 pub type Obstacle = edge | marker(Owner) | label(Owner)
 Obstacle is Json { tag = :member("kind") }
 
-pub data Blocked { position: Position, by: Obstacle }
+pub data Blocked { position: Position, by: Obstacle, is_short: Bool = false }
+pub Blocked is Json { omits_defaults = true }
 
 // `blocked` has an obstacle for each of the point's proposals, in order.
 pub data Omission { point: Size, name: Text, blocked: List<Blocked> }
@@ -23,9 +25,9 @@ spec fn is_in_the_way(obstacle: Obstacle, box: Rect, map: StoreMap, labels: [Lab
     :marker(owner) => owner.point < map.points.size
       and owner.name == map.points[owner.point].name
       and not clears_marker(box, map.points[owner.point])
-    :label(owner) => any label in labels {
-      label.point == owner.point and label.name == owner.name and not are_apart(box, label.box)
-    }
+    :label(owner) => owner.point < map.points.size
+      and owner.name == map.points[owner.point].name
+      and any label in labels { label.point == owner.point and not are_apart(box, label.box) }
   }
 }
 
@@ -50,6 +52,7 @@ pub spec fn is_explained(
     and omission.blocked.size == offers[omission.point].proposals.size
     and every at, proposal in offers[omission.point].proposals {
       omission.blocked[at].position == proposal.position
+        and omission.blocked[at].is_short == proposal.is_short
         and is_in_the_way(omission.blocked[at].by, proposal.box, map, labels)
         and is_first_to_blame(omission.blocked[at].by, proposal.box, map)
     }
@@ -57,6 +60,7 @@ pub spec fn is_explained(
 
 pub fn explain(map: StoreMap, offers: [Offer], layout: Layout) -> List<Omission> {
   require offers.size == map.points.size, every point in layout.omitted { point < offers.size }
+  require every label in layout.labels { label.point < map.points.size }
   proved require omits_only_blocked(layout, map, offers)
   claim never panics
   claim result.map(omission => omission.point) == layout.omitted
@@ -68,7 +72,7 @@ pub fn explain(map: StoreMap, offers: [Offer], layout: Layout) -> List<Omission>
     blocked = offers[point].proposals.map(proposal => {
       by = find_obstacle(proposal.box, map, markers, layout.labels, boxes)
         else panic("the search leaves no label out while it has room")
-      Blocked { position: proposal.position, by }
+      Blocked { position: proposal.position, by, is_short: proposal.is_short }
     })
 
     Omission { point, name: map.points[point].name, blocked }
@@ -99,5 +103,5 @@ fn find_obstacle(
   }
 
   label = labels[try boxes.find_overlap(box)]
-  :label(Owner { point: label.point, name: label.name })
+  :label(Owner { point: label.point, name: map.points[label.point].name })
 }

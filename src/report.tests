@@ -1,6 +1,6 @@
 import random
 import ./old_module { Offer, Proposal }
-import ./samples { Sketch, branch, rect, sketched_map, strip }
+import ./samples { Sketch, branch, rect, sketched_map, strip, with_short }
 import ./store_map { Point }
 
 test "a label steps aside for a neighbor that has no other place" {
@@ -62,6 +62,18 @@ test "one important label takes the room of a minor one, which is told why" {
     .contains(`{"position":"right","by":{"kind":"label","point":1,"name":"Flagship"}}`)
 }
 
+test "a shortened label is gained, and is blamed by its full name" {
+  // Neither full name fits between the markers, and only one short name does.
+  points = [with_short(branch("Kiosk", 5, 5, 1), 20), with_short(branch("Mall", 45, 5, 5), 20)]
+  report = Report.of(StoreMap { width: 50, height: 10, points })
+  expect report.labels
+    == [Label { point: 1, name: "M", position: :left, box: rect(19, 0, 39, 10), is_short: true }]
+  expect report.gained == [1] and report.new_score == Score { labels_shown: 1, total_priority: 5 }
+  expect report.omitted[0].blocked.size == 16
+  expect json.encode(report.omitted[0].blocked[12])
+    == `{"position":"right","by":{"kind":"label","point":1,"name":"Mall"},"is_short":true}`
+}
+
 // Whether the box is on the map, and covers no marker and no other point's label.
 fn is_free_for(point: Size, proposal: Proposal, map: StoreMap, labels: [Label]) -> Bool {
   box = proposal.box
@@ -74,7 +86,8 @@ fn expect_first_free_boxes(map: StoreMap) {
   labels = Report.of(map).labels
   for point, offer in OldModule.place(map) {
     first_free = offer.proposals.first_where(proposal => is_free_for(point, proposal, map, labels))
-    expect labels.first_where(label => label.point == point)?.position == first_free?.position
+    label = labels.first_where(each => each.point == point)
+    expect label?.position == first_free?.position and label?.is_short == first_free?.is_short
   }
 }
 

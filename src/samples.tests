@@ -20,7 +20,10 @@ type Small = Int where 0 <= it <= 15
 
 // Generated points are close together and on a coarse grid, so that they often collide, touch or
 // tie.
-pub data Sketch { column: Small, row: Small, letters: Small, priority: Small }
+pub data Sketch { column: Small, row: Small, letters: Small, priority: Small, short: ShortSketch? }
+
+// It may be wider or taller than the full name.
+pub data ShortSketch { letters: Small, has_two_lines: Bool }
 
 pub fn sketched_map(sketches: [Sketch]) -> StoreMap {
   var points = List<Point>()
@@ -33,6 +36,11 @@ pub fn sketched_map(sketches: [Sketch]) -> StoreMap {
       text_height: 8,
       priority: sketch.priority,
       marker_radius: 2,
+      short: sketch.short.map(short => ShortName {
+        name: "p{index}",
+        text_width: 2 + short.letters * 2,
+        text_height: if short.has_two_lines { 16 } else { 8 },
+      }),
     })
   }
 

@@ -3,18 +3,32 @@ import ./old_module { OldModule, Proposal }
 import ./rect { Rect }
 import ./samples { Sketch, branch, sketched_map }
 
-// Tries every choice for every point, and returns the best (total priority, labels shown).
-fn best_score(map: StoreMap, offers: [Offer], point: Size, taken: [Rect]) -> (Int, Int) {
-  if point == offers.size { return (0, 0) }
+// Tries every choice for every point, and returns the best (total priority, labels shown, labels
+// shown in full).
+fn best_score(map: StoreMap, offers: [Offer], point: Size, taken: [Rect]) -> (Int, Int, Int) {
+  if point == offers.size { return (0, 0, 0) }
   var best = best_score(map, offers, point + 1, taken)
-  for Proposal { box, .. } in offers[point].proposals {
+  for Proposal { box, is_short, .. } in offers[point].proposals {
     if not map.frame().contains(box) or taken.any(other => other.overlaps(box)) { continue }
-    (priority, count) = best_score(map, offers, point + 1, taken + [box])
-    score = (priority + map.points[point].priority, count + 1)
+    (priority, count, in_full) = best_score(map, offers, point + 1, taken + [box])
+    score =
+      (priority + map.points[point].priority, count + 1, in_full + if is_short { 0 } else { 1 })
     if score > best { best = score }
   }
 
   best
+}
+
+fn score_of(choices: [Size?], map: StoreMap, offers: [Offer]) -> (Int, Int, Int) {
+  var priority = 0, count = 0, in_full = 0
+  for point, choice in choices {
+    index = choice else continue
+    priority += map.points[point].priority
+    count += 1
+    if not offers[point].proposals[index].is_short { in_full += 1 }
+  }
+
+  (priority, count, in_full)
 }
 
 type FewSketches = List<Sketch> where it.size <= 6
@@ -23,15 +37,9 @@ test "a small map gets the best layout that there is" (sketches: FewSketches) {
   map = sketched_map(sketches)
   offers = OldModule.place(map)
   Outcome { choices, progress } = choose(map, offers)
-  var priority = 0, count = 0
-  for point, choice in choices {
-    if choice is none { continue }
-    priority += map.points[point].priority
-    count += 1
-  }
-
   expect progress.is_best_possible
-  expect (priority, count) == best_score(map, offers, 0, map.points.map(point => point.marker()))
+  expect score_of(choices, map, offers)
+    == best_score(map, offers, 0, map.points.map(point => point.marker()))
 }
 
 test "with hundreds of branches at one address, the most important are shown" {

@@ -19,19 +19,20 @@ POINTS = [
     dict(name="Soho", x=100, y=50, text_width=40, text_height=10, priority=1),
     dict(name="Camden", x=300, y=50, text_width=40, text_height=10, priority=2),
 ]
+WITH_SHORT_NAMES = [point | dict(short=dict(name="X", text_width=9, text_height=10)) for point in POINTS]
 
 
-def run(change):
+def run(change, points=POINTS):
     """Adds some code to the end of the old module, and labels the map."""
     shutil.rmtree(module.parent / "__pycache__", ignore_errors=True)
     module.write_text(f"{original}\nimport os, sys\n{change}\n")
-    source = json.dumps(dict(width=400, height=100, points=POINTS))
+    source = json.dumps(dict(width=400, height=100, points=points))
     return subprocess.run([program], input=source, capture_output=True, text=True, timeout=60)
 
 
-def is_blamed(change):
+def is_blamed(change, points=POINTS):
     """Whether the command prints no report, blames the old module and exits with 1."""
-    result = run(change)
+    result = run(change, points)
     blames = "more-labels: the old module" in result.stderr
     if (result.returncode, result.stdout, blames) == (1, "", True):
         return True
@@ -68,6 +69,13 @@ def bad_proposals():
 
 assert run("").returncode == 0
 assert all([is_blamed(change) for change in [*endings(), *bad_choices(), *bad_proposals()]])
+
+# It can't take a short box, and is blamed for what goes wrong as it proposes one.
+assert run("", WITH_SHORT_NAMES).returncode == 0
+assert is_blamed("def place(*_): return [0, 8]", WITH_SHORT_NAMES)
+for fault in ["1 / 0", "os.abort()", "[('top', (0, 0, 8, 10))]"]:
+    change = f"def propose(point, usual=propose): return {fault} if point.text_width == 9 else usual(point)"
+    assert run(change).returncode == 0 and is_blamed(change, WITH_SHORT_NAMES)
 
 raised = run("def place(*_): raise ValueError('out of ink')")
 assert raised.stderr == "more-labels: the old module failed: ValueError: out of ink\n", raised
