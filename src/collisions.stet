@@ -8,7 +8,7 @@ import ./rect { Rect }
 import ./rect_index { RectIndex }
 import ./search_spec {
   are_among, are_distinct, are_parts_of, are_the_usable_spots, clash, cover_nothing,
-  incumbents_agree, is_among, is_genuine, is_same, is_usable, lists, old_choices, worth_if_chosen,
+  incumbents_agree, is_among, is_genuine, is_same, is_usable, lists, worth_if_chosen,
   worth_if_incumbent, worth_of_choices, worth_to_beat, worth_to_beat_in,
 }
 import ./store_map { Priority, StoreMap }
@@ -27,18 +27,19 @@ pub data Spot {
   proposal: Size,  // its index among the point's proposals
   box: Rect,
   worth: Worth where it > 0,
-  is_incumbent: Bool,  // whether it's in the layout to beat, which starts as the old module's
+  is_incumbent: Bool,  // whether it's in the layout to beat
 }
 
 pub fn total_worth(spots: [Spot]) -> Worth { spots.sum(spot => spot.worth) }
 
 // The proposals that are on the map and clear of every marker, in order of point and then proposal.
-pub fn usable_spots(map: StoreMap, offers: [Offer]) -> List<Spot> {
+// The incumbents are the choices in `start`.
+pub fn usable_spots(map: StoreMap, offers: [Offer], start: [Size?]) -> List<Spot> {
   require offers.size == map.points.size
-  proved require cover_nothing(old_choices(offers), map, offers)
+  proved require cover_nothing(start, map, offers)
   claim are_the_usable_spots(result, map, offers)
   claim incumbents_agree(result)
-  claim worth_to_beat(result) == worth_of_choices(old_choices(offers), map, offers, offers.size)
+  claim worth_to_beat(result) == worth_of_choices(start, map, offers, offers.size)
 
   markers = map.markers()
   var spots = List<Spot>()
@@ -51,14 +52,14 @@ pub fn usable_spots(map: StoreMap, offers: [Offer]) -> List<Spot> {
       }
     }
 
-    invariant worth_to_beat(spots) == worth_of_choices(old_choices(offers), map, offers, point)
+    invariant worth_to_beat(spots) == worth_of_choices(start, map, offers, point)
 
     spec before = spots
     for proposal, Proposal { box, is_short, .. } in offer.proposals {
       invariant every spot in spots {
         (spot.point < point or (spot.point == point and spot.proposal < proposal))
           and is_genuine(spot, map, offers)
-          and spot.is_incumbent == (offers[spot.point].taken == spot.proposal)
+          and spot.is_incumbent == (start[spot.point] == spot.proposal)
       }
 
       invariant every index in 0..proposal {
@@ -67,15 +68,15 @@ pub fn usable_spots(map: StoreMap, offers: [Offer]) -> List<Spot> {
 
       invariant worth_to_beat(spots)
         == worth_to_beat(before)
-          + if offer.taken is some(taken) and taken < proposal {
-            worth_if_chosen(point, old_choices(offers), map, offers)
+          + if start[point] is some(taken) and taken < proposal {
+            worth_if_chosen(point, start, map, offers)
           } else {
             0
           }
 
       if has_room(box, map, markers) {
         worth = worth_of(map.points[point].priority, is_short)
-        spots.push(Spot { point, proposal, box, worth, is_incumbent: offer.taken == proposal })
+        spots.push(Spot { point, proposal, box, worth, is_incumbent: start[point] == proposal })
       }
     }
   }

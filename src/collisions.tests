@@ -2,10 +2,15 @@ import ./old_module { OldModule }
 import ./plain_search { span }
 import ./samples { Sketch, branch, sketched_map }
 
+fn spots_of(map: StoreMap) -> List<Spot> {
+  offers = OldModule.place(map)
+  usable_spots(map, offers, offers.map(offer => offer.taken))
+}
+
 test "a proposal isn't usable if it's off the map or on a marker" {
   points = [branch("Edge", 10, 50), branch("Neighbor", 30, 38)]
   map = StoreMap { width: 200, height: 100, points }
-  spots = usable_spots(map, OldModule.place(map)).filter(spot => spot.point == 0)
+  spots = spots_of(map).filter(spot => spot.point == 0)
   expect spots.map(spot => (spot.proposal, spot.is_incumbent)) == [(2, true), (4, false)]
 }
 
@@ -44,7 +49,7 @@ test "spots are rivals just if they overlap or share a point, however the graph 
   sketches: List<Sketch>,
 ) {
   map = sketched_map(sketches)
-  graph = Collisions.of(usable_spots(map, OldModule.place(map)))
+  graph = Collisions.of(spots_of(map))
   expect_exact_edges(graph)
 
   corners = graph.only(graph.spots.map(spot => spot.proposal < 4))
@@ -60,7 +65,7 @@ test "spots are rivals just if they overlap or share a point, however the graph 
 test "branches that are far apart are in separate tangles" {
   points = [branch("A", 50, 50), branch("Far", 300, 50), branch("B", 120, 50)]
   map = StoreMap { width: 400, height: 100, points }
-  tangles = Collisions.of(usable_spots(map, OldModule.place(map))).tangles()
+  tangles = Collisions.of(spots_of(map)).tangles()
   expect tangles.map(tangle => Set.of(tangle.spots.map(spot => spot.point)).keys()) == [[0, 2], [1]]
 }
 

@@ -22,6 +22,14 @@ fn full_count(proposals: [Proposal]) -> Size {
   proposals.find_where(proposal => proposal.is_short) else proposals.size
 }
 
+// The answer for the same map with its short names removed.
+pub fn without_short_boxes(offers: [Offer]) -> List<Offer> {
+  offers.map(offer => Offer {
+    proposals: offer.proposals[..full_count(offer.proposals)],
+    taken: offer.taken,
+  })
+}
+
 pub port OldModule {
   // Returns an offer for each point, in order.
   place(map: StoreMap) readonly -> List<Offer> fails glue.LibraryError

@@ -4,7 +4,7 @@ import parallel
 import ./chains
 import ./collisions { Collisions, Spot }
 import ./exhaustive
-import ./old_module { Offer }
+import ./old_module { Offer, without_short_boxes }
 import ./optimum { more_spots_never_hurt, none_is_better, optimum }
 import ./safe_choices { Settlement }
 import ./search_spec {
@@ -42,7 +42,29 @@ pub fn choose(map: StoreMap, offers: [Offer]) -> Outcome {
     result.progress.solved_tangles == result.progress.tangles
   }
 
-  spots = collisions.usable_spots(map, offers)
+  taken = offers.map(offer => offer.taken)
+  if not map.has_short_names() { return improve(map, offers, taken) }
+
+  // More boxes can lead the search astray in a crowd. So the layout to beat is the very one that
+  // the map gets without its short names.
+  in_full = improve(map.without_short_names(), without_short_boxes(offers), taken)
+  improve(map, offers, in_full.choices)
+}
+
+// Searches among all the proposals, for choices that are worth at least as much as `start`.
+fn improve(map: StoreMap, offers: [Offer], start: [Size?]) -> Outcome {
+  require offers.size == map.points.size, offers.size < 1 << 32
+  proved require cover_nothing(start, map, offers)
+  claim cover_nothing(result.choices, map, offers)
+  claim take_first_free(result.choices, map, offers)
+  claim worth_of_choices(result.choices, map, offers, offers.size)
+    >= worth_of_choices(start, map, offers, offers.size)
+  claim if result.progress.is_best_possible { is_unbeatable(result.choices, map, offers) }
+  claim if result.progress.is_best_possible {
+    result.progress.solved_tangles == result.progress.tangles
+  }
+
+  spots = collisions.usable_spots(map, offers, start)
   contenders = collisions.without_long_shots(spots, max_better_rivals)
   is_complete = contenders.size == spots.size
   spec shortlist = contenders

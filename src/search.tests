@@ -1,7 +1,7 @@
 import random
 import ./old_module { OldModule, Proposal }
 import ./rect { Rect }
-import ./samples { Sketch, branch, sketched_map }
+import ./samples { Sketch, branch, sketched_map, with_short }
 
 // Tries every choice for every point, and returns the best (total priority, labels shown, labels
 // shown in full).
@@ -76,9 +76,24 @@ test "one unsolved tangle is enough for doubt, however many others are solved" {
 
   map = StoreMap { width: 2800, height: 400, points: city + villages }
   offers = OldModule.place(map)
-  spots = collisions.usable_spots(map, offers)
+  spots = collisions.usable_spots(map, offers, offers.map(offer => offer.taken))
   expect collisions.without_long_shots(spots, max_better_rivals) == spots
 
   progress = choose(map, offers).progress
   expect 0 < progress.solved_tangles < progress.tangles and not progress.is_best_possible
+}
+
+// These short names add many boxes and no room, since they're as large as the full ones.
+test "short names never make a crowd worse, though it's too large to solve" {
+  var rng = random.new(u64(each(0..10)))
+  points = List.filled_by(150, _ => branch("Street", rng.below(600), 50, rng.below(10)))
+  plain = StoreMap { width: 600, height: 100, points }
+  map = StoreMap { ..plain, points: points.map(point => with_short(point, 40, 10)) }
+  (plain_offers, offers) = (OldModule.place(plain), OldModule.place(map))
+  expect map.without_short_names() == plain and without_short_boxes(offers) == plain_offers
+
+  Outcome { choices, progress } = choose(map, offers)
+  expect not progress.is_best_possible
+  expect score_of(choices, map, offers)
+    >= score_of(choose(plain, plain_offers).choices, plain, plain_offers)
 }

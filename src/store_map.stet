@@ -30,6 +30,16 @@ pub fn StoreMap.frame(self) -> Rect { Rect { left: 0, top: 0, right: @width, bot
 // A marker's id is its point's index.
 pub fn StoreMap.markers(self) -> RectIndex { RectIndex.of(@points.map(point => point.marker())) }
 
+pub fn StoreMap.has_short_names(self) -> Bool { @points.any(point => point.short is not none) }
+
+pub fn StoreMap.without_short_names(self) -> StoreMap {
+  StoreMap {
+    width: @width,
+    height: @height,
+    points: @points.map(point => Point { ..point, short: none }),
+  }
+}
+
 // The square around the point's marker, whatever shape is drawn there.
 pub fn Point.marker(self) -> Rect {
   Rect {
