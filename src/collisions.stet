@@ -30,6 +30,8 @@ pub data Spot {
   is_incumbent: Bool,  // whether it's in the layout to beat
 }
 
+fn Spot.priority(self) -> i128 { @worth >> 64 }
+
 pub fn total_worth(spots: [Spot]) -> Worth { spots.sum(spot => spot.worth) }
 
 // The proposals that are on the map and clear of every marker, in order of point and then proposal.
@@ -93,7 +95,8 @@ fn has_room(box: Rect, map: StoreMap, markers: RectIndex) -> Bool {
 
 // Where thousands of branches share an address or a street, nearly all their spots collide, and the
 // graph would be quadratic. Only a few of those labels can be shown. So this leaves out each spot
-// that overlaps `limit` better ones, which are worth more or else are smaller. It keeps the
+// that overlaps `limit` better ones, which have more priority or else are smaller. By worth, every
+// short spot would lose to the full ones, though it's the short ones that make room. It keeps the
 // incumbents.
 pub fn without_long_shots(spots: [Spot], limit: Size) -> List<Spot> {
   claim every spot in result { spots.has(spot) }
@@ -101,7 +104,7 @@ pub fn without_long_shots(spots: [Spot], limit: Size) -> List<Spot> {
   claim worth_to_beat(result) == worth_to_beat(spots)
   claim if result.size == spots.size { are_among(spots, result) }
 
-  ranked = spots.sorted_by(spot => (-spot.worth, spot.box.area()))
+  ranked = spots.sorted_by(spot => (-spot.priority(), spot.box.area()))
   boxes = RectIndex.of(ranked.map(spot => spot.box))
   is_kept = parallel.filled_by(ranked.size, rank => {
     spot = ranked[rank]

@@ -97,3 +97,12 @@ test "short names never make a crowd worse, though it's too large to solve" {
   expect score_of(choices, map, offers)
     >= score_of(choose(plain, plain_offers).choices, plain, plain_offers)
 }
+
+test "short names make room along a packed street, where all have the same priority" {
+  var rng = random.new(1)
+  points = List.filled_by(600, _ => with_short(branch("Street", rng.below(400), 50), 20))
+  map = StoreMap { width: 400, height: 100, points }
+
+  // The two sides have room for 20 full names, or 40 short ones.
+  expect choose(map, OldModule.place(map)).choices.count(choice => choice is not none) >= 36
+}
