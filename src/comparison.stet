@@ -100,11 +100,16 @@ pub spec fn has_first_free_box(
   }
 }
 
-pub spec fn omits_only_blocked(layout: Layout, map: StoreMap, offers: [Offer]) -> Bool {
-  every point in layout.omitted {
-    point < offers.size and every proposal in offers[point].proposals {
-      is_blocked(proposal.box, point, map, layout.labels)
-    }
+// Every box that's offered to these points is blocked.
+pub spec fn are_crowded_out(
+  points: [Size],
+  map: StoreMap,
+  offers: [Offer],
+  labels: [Label],
+) -> Bool {
+  every point in points {
+    point < offers.size
+      and every proposal in offers[point].proposals { is_blocked(proposal.box, point, map, labels) }
   }
 }
 
@@ -171,7 +176,10 @@ pub fn compare(map: StoreMap) -> Comparison {
     priority_shown(result.new_layout.labels, map) >= priority_taken(result.offers, map)
   }
 
-  claim if succeeds { omits_only_blocked(result.new_layout, map, result.offers) }
+  claim if succeeds {
+    are_crowded_out(result.new_layout.omitted, map, result.offers, result.new_layout.labels)
+  }
+
   claim if succeeds {
     every label in result.new_layout.labels {
       has_first_free_box(label, map, result.offers, result.new_layout.labels)

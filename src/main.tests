@@ -123,3 +123,77 @@ test "if the old module's layout fails its check, none is printed" with scenario
     }
   })
 }
+
+// Joins the lines of some JSON that's been laid out for reading.
+fn json_output(text: Str) -> CommandResult {
+  CommandResult { stdout: text.lines().map(line => line.trim()).join("") + "\n" }
+}
+
+test "a name on two lines is shown where the full one won't fit, and the JSON says why"
+    with scenarios {
+  map = `
+    {"width": 80, "height": 30, "points": [
+      {"name": "Central Station", "text_width": 90, "text_height": 12,
+       "x": 10, "y": 15, "priority": 5,
+       "short": {"name": "Central\nStation", "text_width": 42, "text_height": 24}},
+      {"name": "Harbor Front", "text_width": 72, "text_height": 12,
+       "x": 70, "y": 15, "priority": 2,
+       "short": {"name": "Harbor Fr.", "text_width": 60, "text_height": 12}}
+    ]}
+    `
+  expected = `
+    {"old":{"labels_shown":0,"total_priority":0},
+     "new":{"labels_shown":1,"total_priority":5},
+     "search":{"safe_choices":1,"tangles":0,"solved_tangles":0,"is_best_possible":true},
+     "gained":[0],"lost":[],
+     "labels":[{"point":0,"name":"Central\nStation","position":"right",
+       "box":{"left":16,"top":3,"right":58,"bottom":27},"is_short":true}],
+     "omitted":[{"point":1,"name":"Harbor Front","blocked":[
+       {"position":"top_right","by":{"kind":"edge"}},
+       {"position":"top_left","by":{"kind":"edge"}},
+       {"position":"bottom_right","by":{"kind":"edge"}},
+       {"position":"bottom_left","by":{"kind":"edge"}},
+       {"position":"right","by":{"kind":"edge"}},
+       {"position":"left","by":{"kind":"edge"}},
+       {"position":"top","by":{"kind":"edge"}},
+       {"position":"bottom","by":{"kind":"edge"}},
+       {"position":"top_right","by":{"kind":"edge"},"is_short":true},
+       {"position":"top_left","by":{"kind":"edge"},"is_short":true},
+       {"position":"bottom_right","by":{"kind":"edge"},"is_short":true},
+       {"position":"bottom_left","by":{"kind":"edge"},"is_short":true},
+       {"position":"right","by":{"kind":"edge"},"is_short":true},
+       {"position":"left","by":{"kind":"marker","point":0,"name":"Central Station"},"is_short":true},
+       {"position":"top","by":{"kind":"edge"},"is_short":true},
+       {"position":"bottom","by":{"kind":"edge"},"is_short":true}]}],
+     "shortened":[{"point":0,"name":"Central Station","blocked":[
+       {"position":"top_right","by":{"kind":"edge"}},
+       {"position":"top_left","by":{"kind":"edge"}},
+       {"position":"bottom_right","by":{"kind":"edge"}},
+       {"position":"bottom_left","by":{"kind":"edge"}},
+       {"position":"right","by":{"kind":"edge"}},
+       {"position":"left","by":{"kind":"edge"}},
+       {"position":"top","by":{"kind":"edge"}},
+       {"position":"bottom","by":{"kind":"edge"}}]}]}
+    `
+  with_tool(() => { expect run_command("", input: map) == json_output(expected) })
+}
+
+test "`shortened` is there, though empty, if a short name wasn't needed" with scenarios {
+  map = `
+    {"width": 200, "height": 100, "points": [
+      {"name": "Market Hall", "text_width": 66, "text_height": 12, "x": 150, "y": 50,
+       "short": {"name": "Market", "text_width": 36, "text_height": 12}}
+    ]}
+    `
+  expected = `
+    {"old":{"labels_shown":1,"total_priority":1},
+     "new":{"labels_shown":1,"total_priority":1},
+     "search":{"safe_choices":1,"tangles":0,"solved_tangles":0,"is_best_possible":true},
+     "gained":[],"lost":[],
+     "labels":[{"point":0,"name":"Market Hall","position":"top_left",
+       "box":{"left":78,"top":32,"right":144,"bottom":44}}],
+     "omitted":[],
+     "shortened":[]}
+    `
+  with_tool(() => { expect run_command("", input: map) == json_output(expected) })
+}

@@ -1,7 +1,7 @@
-// Names what crowded out each missing label.
+// Names what crowded out each missing label, and the full name of each shortened one.
 import json { Json }
-import ./comparison { is_blocked, omits_only_blocked }
-import ./layout { Label, Layout, are_apart, clears_marker, is_on_map }
+import ./comparison { are_crowded_out, is_blocked }
+import ./layout { Label, are_apart, clears_marker, is_ascending, is_on_map }
 import ./old_module { Offer, Position }
 import ./rect { Rect }
 import ./rect_index { RectIndex }
@@ -16,16 +16,25 @@ Obstacle is Json { tag = :member("kind") }
 pub data Blocked { position: Position, by: Obstacle, is_short: Bool = false }
 pub Blocked is Json { omits_defaults = true }
 
-// `blocked` has an obstacle for each of the point's proposals, in order.
+// `blocked` has an obstacle for each of the point's proposals, in order. For a shortened label,
+// those are just the full ones.
 pub data Omission { point: Size, name: Text, blocked: List<Blocked> }
 
-spec fn is_in_the_way(obstacle: Obstacle, box: Rect, map: StoreMap, labels: [Label]) -> Bool {
+// A point's own label is never in its way.
+spec fn is_in_the_way(
+  obstacle: Obstacle,
+  box: Rect,
+  point: Int,
+  map: StoreMap,
+  labels: [Label],
+) -> Bool {
   match obstacle {
     :edge => not is_on_map(box, map)
     :marker(owner) => owner.point < map.points.size
       and owner.name == map.points[owner.point].name
       and not clears_marker(box, map.points[owner.point])
-    :label(owner) => owner.point < map.points.size
+    :label(owner) => owner.point != point
+      and owner.point < map.points.size
       and owner.name == map.points[owner.point].name
       and any label in labels { label.point == owner.point and not are_apart(box, label.box) }
   }
@@ -53,24 +62,25 @@ pub spec fn is_explained(
     and every at, proposal in offers[omission.point].proposals {
       omission.blocked[at].position == proposal.position
         and omission.blocked[at].is_short == proposal.is_short
-        and is_in_the_way(omission.blocked[at].by, proposal.box, map, labels)
+        and is_in_the_way(omission.blocked[at].by, proposal.box, omission.point, map, labels)
         and is_first_to_blame(omission.blocked[at].by, proposal.box, map)
     }
 }
 
-pub fn explain(map: StoreMap, offers: [Offer], layout: Layout) -> List<Omission> {
-  require offers.size == map.points.size, every point in layout.omitted { point < offers.size }
-  require every label in layout.labels { label.point < map.points.size }
-  proved require omits_only_blocked(layout, map, offers)
+pub fn explain(points: [Size], map: StoreMap, offers: [Offer], labels: [Label]) -> List<Omission> {
+  require offers.size == map.points.size, every point in points { point < offers.size }
+  require every label in labels { label.point < map.points.size }
+  proved require is_ascending(labels.map(label => label.point))
+  proved require are_crowded_out(points, map, offers, labels)
   claim never panics
-  claim result.map(omission => omission.point) == layout.omitted
-  claim every omission in result { is_explained(omission, map, offers, layout.labels) }
+  claim result.map(omission => omission.point) == points
+  claim every omission in result { is_explained(omission, map, offers, labels) }
 
   markers = map.markers()
-  boxes = RectIndex.of(layout.labels.map(label => label.box))
-  layout.omitted.map(point => {
+  boxes = RectIndex.of(labels.map(label => label.box))
+  points.map(point => {
     blocked = offers[point].proposals.map(proposal => {
-      by = find_obstacle(proposal.box, map, markers, layout.labels, boxes)
+      by = find_obstacle(proposal.box, point, map, markers, labels, boxes)
         else panic("the search leaves no label out while it has room")
       Blocked { position: proposal.position, by, is_short: proposal.is_short }
     })
@@ -82,26 +92,27 @@ pub fn explain(map: StoreMap, offers: [Offer], layout: Layout) -> List<Omission>
 // The edge and the markers can't move, so they're blamed before a label is.
 fn find_obstacle(
   box: Rect,
+  point: Size,
   map: StoreMap,
   markers: RectIndex,
   labels: [Label],
   boxes: RectIndex,
 ) -> Obstacle? {
-  proved require markers.rects == map.points.map(point => point.marker())
+  proved require markers.rects == map.points.map(each => each.marker())
   proved require boxes.rects == labels.map(label => label.box)
-  claim if result is none {
-    every point: Int { not is_blocked(box, point, map, labels) }
-  }
-
+  proved require is_ascending(labels.map(label => label.point))
+  claim if result is none { not is_blocked(box, point, map, labels) }
   claim if result is some(obstacle) {
-    is_in_the_way(obstacle, box, map, labels) and is_first_to_blame(obstacle, box, map)
+    is_in_the_way(obstacle, box, point, map, labels) and is_first_to_blame(obstacle, box, map)
   }
 
   if not map.frame().contains(box) { return :edge }
-  if markers.find_overlap(box) is some(point) {
-    return :marker(Owner { point, name: map.points[point].name })
-  }
+  if markers.find_overlap(box) is some(other) { return :marker(Owner.of(other, map)) }
 
-  label = labels[try boxes.find_overlap(box)]
-  :label(Owner { point: label.point, name: map.points[label.point].name })
+  // A shortened label may be in one of its own full boxes, but it would make way.
+  var at = try boxes.find_overlap(box)
+  if labels[at].point == point { at = try boxes.find_overlap(box, ignored: at) }
+  :label(Owner.of(labels[at].point, map))
 }
+
+fn Owner.of(point: Size, map: StoreMap) -> Owner { Owner { point, name: map.points[point].name } }

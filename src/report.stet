@@ -6,7 +6,7 @@ import ./comparison {
   was_offered,
 }
 import ./layout { Label, Layout, is_ascending, is_legible, is_shown, priority_shown }
-import ./old_module { OldModule }
+import ./old_module { Offer, OldModule, without_short_boxes }
 import ./omissions { Omission, is_explained }
 import ./search { Progress }
 import ./store_map { StoreMap }
@@ -21,6 +21,7 @@ pub data Report {
   lost: List<Size>,    // and those whose labels only the old one showed
   labels: List<Label>,
   omitted: List<Omission>,
+  shortened: List<Omission>?,  // none if no point has a short name
 }
 
 Report is Json {
@@ -94,6 +95,22 @@ pub fn Report.of(map: StoreMap) -> Report {
     }
   }
 
+  // `shortened` lists just the shortened labels, in order, with something in the way of each full
+  // box. It's there whenever a point has a short name.
+  claim if succeeds {
+    (result.shortened is none) == every point in map.points { point.short is none }
+  }
+
+  claim if succeeds and result.shortened is some(shortened) {
+    shortened.map(entry => entry.point)
+        == result.labels.filter(label => label.is_short).map(label => label.point)
+      and any OldModule.place(asked) returned offers {
+        asked == map and every entry in shortened {
+          is_explained(entry, map, without_short_boxes(offers), result.labels)
+        }
+      }
+  }
+
   // No label could move to a box that the old module prefers.
   claim if succeeds {
     any OldModule.place(asked) returned offers {
@@ -119,8 +136,18 @@ pub fn Report.of(map: StoreMap) -> Report {
     gained: shown_only_in(new_layout, old_layout),
     lost: shown_only_in(old_layout, new_layout),
     labels: new_layout.labels,
-    omitted: omissions.explain(map, offers, new_layout),
+    omitted: omissions.explain(new_layout.omitted, map, offers, new_layout.labels),
+    shortened: if map.has_short_names() {
+      explain_shortened(map, offers, new_layout.labels)
+    } else {
+      none
+    },
   }
+}
+
+fn explain_shortened(map: StoreMap, offers: [Offer], labels: [Label]) -> List<Omission> {
+  points = labels.filter(label => label.is_short).map(label => label.point)
+  omissions.explain(points, map, without_short_boxes(offers), labels)
 }
 
 fn score(layout: Layout, map: StoreMap) -> Score {

@@ -63,6 +63,6 @@ proof fn from_choices_to_labels(
 ) {
   require are_looked_up(proposals, choices, offers), follows(layout, map, proposals)
   require take_first_free(choices, map, offers)
-  claim omits_only_blocked(layout, map, offers)
+  claim are_crowded_out(layout.omitted, map, offers, layout.labels)
   claim every label in layout.labels { has_first_free_box(label, map, offers, layout.labels) }
 }
