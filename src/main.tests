@@ -197,3 +197,141 @@ test "`shortened` is there, though empty, if a short name wasn't needed" with sc
     `
   with_tool(() => { expect run_command("", input: map) == json_output(expected) })
 }
+
+fn expect_summary(map: Str, summary: Str) {
+  with_tool(() => {
+    expect run_command("--summary", input: map) == CommandResult { stdout: summary }
+  })
+}
+
+test "a short name fills the last gap in the old town" with scenarios {
+  map = `
+    {"width": 240, "height": 70, "points": [
+      {"name": "Central Station", "x": 110, "y": 30, "priority": 9,
+       "text_width": 90, "text_height": 12,
+       "short": {"name": "Central", "text_width": 42, "text_height": 12}},
+      {"name": "Market Hall", "x": 170, "y": 40, "priority": 6,
+       "text_width": 66, "text_height": 12},
+      {"name": "Cathedral", "x": 96, "y": 46, "priority": 5, "text_width": 54, "text_height": 12},
+      {"name": "Harbor Front", "x": 215, "y": 28, "priority": 4,
+       "text_width": 72, "text_height": 12},
+      {"name": "Mill Lane", "x": 130, "y": 48, "priority": 3, "text_width": 54, "text_height": 12},
+      {"name": "University", "x": 200, "y": 56, "priority": 2,
+       "text_width": 60, "text_height": 12},
+      {"name": "Ferry Kiosk", "x": 228, "y": 42, "priority": 1,
+       "text_width": 66, "text_height": 12,
+       "short": {"name": "F", "text_width": 6, "text_height": 12}}
+    ]}
+    `
+  expect_summary(map, """
+                 Labels  Priority
+    Old module   3 of 7        17
+    This search  7 of 7        30
+
+    Gained 4 labels and lost 0. No choice of these positions does better.
+
+    Shortened:
+      Ferry Kiosk, shown as F: crowded out by the map's edge, the marker of Harbor Front, the marker of University, the marker of Market Hall
+
+    """)
+}
+
+test "a name that would fit is shortened to make room for a neighbor" with scenarios {
+  map = `
+    {"width": 160, "height": 24, "points": [
+      {"name": "Central Station", "x": 110, "y": 6,
+       "text_width": 90, "text_height": 12, "priority": 2,
+       "short": {"name": "Central", "text_width": 42, "text_height": 12}},
+      {"name": "Market Hall", "x": 86, "y": 4, "text_width": 66, "text_height": 12, "priority": 1}
+    ]}
+    `
+  expect_summary(map, """
+                 Labels  Priority
+    Old module   1 of 2         2
+    This search  2 of 2         3
+
+    Gained 1 label and lost 0. No choice of these positions does better.
+
+    Shortened:
+      Central Station, shown as Central: crowded out by the map's edge, the label of Market Hall, the marker of Market Hall
+
+    """)
+}
+
+test "no name is shortened where moving labels does as well" with scenarios {
+  map = `
+    {"width": 190, "height": 40, "points": [
+      {"name": "Central Station", "x": 128, "y": 18,
+       "text_width": 90, "text_height": 12, "priority": 0,
+       "short": {"name": "Central", "text_width": 42, "text_height": 12}},
+      {"name": "Market Hall", "x": 24, "y": 12,
+       "text_width": 66, "text_height": 12, "priority": 1,
+       "short": {"name": "Market", "text_width": 36, "text_height": 12}},
+      {"name": "Harbor Front", "x": 140, "y": 16,
+       "text_width": 72, "text_height": 12, "priority": 2}
+    ]}
+    `
+  expect_summary(map, """
+                 Labels  Priority
+    Old module   2 of 3         3
+    This search  3 of 3         3
+
+    Gained 1 label and lost 0. No choice of these positions does better.
+
+    """)
+}
+
+test "as few names are shortened as can be" with scenarios {
+  map = `
+    {"width": 170, "height": 40, "points": [
+      {"name": "Central Station", "x": 102, "y": 16,
+       "text_width": 90, "text_height": 12, "priority": 5,
+       "short": {"name": "Central", "text_width": 42, "text_height": 12}},
+      {"name": "Market Hall", "x": 88, "y": 34,
+       "text_width": 66, "text_height": 12, "priority": 9,
+       "short": {"name": "Market", "text_width": 36, "text_height": 12}},
+      {"name": "Harbor Front", "x": 58, "y": 8,
+       "text_width": 72, "text_height": 12, "priority": 0,
+       "short": {"name": "Harbor", "text_width": 36, "text_height": 12}}
+    ]}
+    `
+  expect_summary(map, """
+                 Labels  Priority
+    Old module   1 of 3         9
+    This search  3 of 3        14
+
+    Gained 2 labels and lost 0. No choice of these positions does better.
+
+    Shortened:
+      Central Station, shown as Central: crowded out by the map's edge, the marker of Market Hall, the marker of Harbor Front
+
+    """)
+}
+
+test "a shortened label counts at its whole priority, and is listed before the omissions"
+    with scenarios {
+  map = `
+    {"width": 110, "height": 24, "points": [
+      {"name": "Central Station", "x": 20, "y": 8,
+       "text_width": 90, "text_height": 12, "priority": 9,
+       "short": {"name": "Central", "text_width": 42, "text_height": 12}},
+      {"name": "Market Hall", "x": 32, "y": 20,
+       "text_width": 66, "text_height": 12, "priority": 5,
+       "short": {"name": "Market", "text_width": 36, "text_height": 12}}
+    ]}
+    `
+  expect_summary(map, """
+                 Labels  Priority
+    Old module   1 of 2         5
+    This search  1 of 2         9
+
+    Gained 1 label and lost 1. No choice of these positions does better.
+
+    Shortened:
+      Central Station, shown as Central: crowded out by the map's edge
+
+    Omitted:
+      Market Hall: crowded out by the label of Central Station, the map's edge, the marker of Central Station
+
+    """)
+}

@@ -24,11 +24,27 @@ pub fn summarize(report: Report) -> Text {
     }
   )
 
-  if not report.omitted.is_empty() { text.add("\nOmitted:\n") }
-  for omission in report.omitted {
-    text.add("  {printf.replace_control_chars(explanation(omission))}\n")
+  if report.shortened is some(shortened) {
+    // Both lists are in the order of the input.
+    labels = report.labels.filter(label => label.is_short)
+    text.add(section("Shortened", List.filled_by(shortened.size, at => {
+      reason = crowding(shortened[at]) else "the old module proposed no box for its full name"
+      "{shortened[at].name}, shown as {labels[at].name}: {reason}"
+    })))
   }
 
+  text.add(section("Omitted", report.omitted.map(omission => {
+    reason = crowding(omission) else "the old module proposed no box for it"
+    "{omission.name}: {reason}"
+  })))
+
+  text
+}
+
+fn section(title: Str, lines: [Text]) -> Text {
+  if lines.is_empty() { return "" }
+  var text = "\n{title}:\n"
+  for line in lines { text.add("  {printf.replace_control_chars(line)}\n") }
   text
 }
 
@@ -36,14 +52,13 @@ fn score_row(title: Str, score: Score, point_count: Int) -> List<Text> {
   [title, "{score.labels_shown} of {point_count}", "{score.total_priority}"]
 }
 
-fn explanation(omission: Omission) -> Text {
-  if omission.blocked.is_empty() {
-    return "{omission.name}: the old module proposed no box for it"
-  }
+// Returns none if there was no box to block.
+fn crowding(omission: Omission) -> Text? {
+  if omission.blocked.is_empty() { return none }
 
   var obstacles = List<Obstacle>()
   for blocked in omission.blocked { obstacles.push_unique(blocked.by) }
-  "{omission.name}: crowded out by {obstacles.map(obstacle => describe(obstacle)).join(", ")}"
+  "crowded out by {obstacles.map(obstacle => describe(obstacle)).join(", ")}"
 }
 
 fn describe(obstacle: Obstacle) -> Text {

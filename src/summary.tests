@@ -1,6 +1,6 @@
-import ./old_module { Offer, OldModule }
-import ./samples { Sketch, branch, sketched_map, strip }
-import ./store_map { StoreMap }
+import ./old_module { Offer, OldModule, Proposal }
+import ./samples { Sketch, branch, rect, sketched_map, strip, with_short }
+import ./store_map { Point, ShortName, StoreMap }
 
 test "both results are compared" {
   expect summarize(Report.of(strip())) == """
@@ -55,4 +55,29 @@ test "each omitted label gets a reason, however few boxes it was offered" (sketc
   lines = summarize(report).lines().filter(line => line.starts_with("  point"))
   expect lines.size == report.omitted.size
   for line in lines { expect reasons.any(reason => line.ends_with(reason)) }
+}
+
+test "each shortened name is beside its own short one, which can't control the terminal either" {
+  short = ShortName { name: "Big\nMall", text_width: 10, text_height: 10 }
+  points = [
+    Point { ..branch("Inn", 5, 5), text_width: 5 },
+    with_short(branch("Kiosk", 5, 25), 10),
+    Point { ..branch("Mall", 5, 45), short },
+  ]
+
+  expect summarize(Report.of(StoreMap { width: 30, height: 50, points })).ends_with("""
+
+    Shortened:
+      Kiosk, shown as K: crowded out by the map's edge
+      Mall, shown as Big\u{fffd}Mall: crowded out by the map's edge
+
+    """)
+}
+
+test "a full name that had no box to try isn't said to be crowded out" {
+  short = Proposal { position: :right, box: rect(106, 45, 116, 55), is_short: true }
+  OldModule.place.answer_next([Offer { proposals: [short], taken: none }])
+  points = [with_short(branch("Soho", 100, 50), 10)]
+  expect summarize(Report.of(StoreMap { width: 200, height: 100, points }))
+    .ends_with("Shortened:\n  Soho, shown as S: the old module proposed no box for its full name\n")
 }
