@@ -24,9 +24,10 @@ PLACES = dict(
     address=lambda n, i: (1200, 400, 600, 200),
 )
 
-# The text's width and height, and the marker's radius.
+# The text's width and height, and the marker's radius. Some kinds have a short name's width too.
 SIZES = dict(
     names=lambda i, width: (rng.randint(30, 80), 12, 3),
+    short_names=lambda i, width: (rng.randint(30, 80), 12, 3, rng.randint(12, 30)),
     mixed=lambda i, width: (8, 8, 3) if i % 3 else (400, 60, 3),
     large_markers=lambda i, width: (10, 4, 60),
     banner=lambda i, width: (rng.randint(30, 80), 12, 3) if i else (width * 9 // 10, 12, 3),
@@ -44,7 +45,9 @@ def make_map(count, place, size, priority):
     points = []
     for index in range(count):
         width, height, x, y = PLACES[place](count, index)
-        point = dict(zip(["text_width", "text_height", "marker_radius"], SIZES[size](index, width)))
+        point = dict(zip(["text_width", "text_height", "marker_radius", "short"], SIZES[size](index, width)))
+        if "short" in point:
+            point["short"] = dict(name="Br.", text_width=point["short"], text_height=point["text_height"])
         points.append(point | dict(name="Branch", x=x, y=y, priority=PRIORITIES[priority](index)))
     return json.dumps(dict(width=width, height=height, points=points)).encode()
 

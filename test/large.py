@@ -5,6 +5,7 @@ import json
 import os
 import random
 import subprocess
+import time
 from collections import defaultdict
 
 rng = random.Random(1)
@@ -16,10 +17,10 @@ def branch(x, y, **fields):
     return dict(name="Branch", x=int(x), y=int(y), priority=rng.randint(1, 10), **sizes) | fields
 
 
-def country():
-    towns = [(rng.uniform(0, 19_000), rng.uniform(0, 13_000), rng.uniform(20, 90)) for _ in range(2000)]
-    homes = rng.choices(towns, k=50_000)
-    return 19_000, 13_000, [branch(rng.gauss(x, spread), rng.gauss(y, spread)) for x, y, spread in homes]
+def country(width=19_000, height=13_000, count=50_000):
+    towns = [(rng.uniform(0, width), rng.uniform(0, height), rng.uniform(20, 90)) for _ in range(count // 25)]
+    homes = rng.choices(towns, k=count)
+    return width, height, [branch(rng.gauss(x, spread), rng.gauss(y, spread)) for x, y, spread in homes]
 
 
 def one_address():
@@ -62,12 +63,23 @@ def output_for(width, height, points):
     return subprocess.run([os.environ["PROGRAM"]], input=source, stdout=subprocess.PIPE, check=True, timeout=120).stdout
 
 
-def check(width, height, points):
-    """Returns how many more labels are shown, as a ratio."""
+def checked_report(width, height, points):
     report = json.loads(output_for(width, height, points))
 
     assert sorted(entry["point"] for entry in report["labels"] + report["omitted"]) == list(range(len(points)))
-    assert all(len(omission["blocked"]) == 8 for omission in report["omitted"])
+    for omission in report["omitted"]:
+        assert len(omission["blocked"]) == (16 if "short" in points[omission["point"]] else 8)
+    shortened = [label["point"] for label in report["labels"] if "is_short" in label]
+    assert [entry["point"] for entry in report.get("shortened", [])] == shortened
+    for entry in report.get("shortened", []):
+        assert len(entry["blocked"]) == 8
+        assert not any(b["by"]["kind"] == "label" and b["by"]["point"] == entry["point"] for b in entry["blocked"])
+    for label in report["labels"]:
+        point, box = points[label["point"]], label["box"]
+        text = point["short"] if "is_short" in label else point
+        shown = label["name"], box["right"] - box["left"], box["bottom"] - box["top"]
+        assert shown == (text["name"], text["text_width"], text["text_height"])
+
     priority = sum(points[label["point"]]["priority"] for label in report["labels"])
     assert priority == report["new"]["total_priority"] >= report["old"]["total_priority"]
 
@@ -75,7 +87,32 @@ def check(width, height, points):
     assert all(0 <= left and 0 <= top and right <= width and bottom <= height for left, top, right, bottom in labels)
     markers = [(p["x"] - (r := p["marker_radius"]), p["y"] - r, p["x"] + r, p["y"] + r) for p in points]
     assert_labels_cover_nothing(labels, markers, cell_size=width // 200)
-    return len(labels) / report["old"]["labels_shown"]
+    return report
+
+
+def check(width, height, points):
+    """Returns how many more labels are shown, as a ratio."""
+    report = checked_report(width, height, points)
+    return len(report["labels"]) / report["old"]["labels_shown"]
+
+
+def with_short_name(point):
+    """One in four is on two lines."""
+    lines = rng.choice([1, 1, 1, 2])
+    width, height = max(point["text_width"] // rng.randint(2, 3), 1), min(point["text_height"] * lines, LIMIT)
+    return point | dict(short=dict(name="Br.", text_width=width, text_height=height))
+
+
+def score(report):
+    return report["new"]["total_priority"], len(report["labels"]), -len(report.get("shortened", []))
+
+
+def check_short_names(width, height, points):
+    """Returns how many more labels are shown once each point has a short name, as a ratio."""
+    before = checked_report(width, height, points)
+    after = checked_report(width, height, [with_short_name(point) for point in points])
+    assert score(after) >= score(before) and after["old"] == before["old"]
+    return len(after["labels"]) / len(before["labels"])
 
 
 assert check(*country()) > 1.1
@@ -87,3 +124,12 @@ check(*icons_and_titles())
 # The search draws random numbers and uses several cores, but the same map gets the same output.
 city = 1500, 1500, [branch(rng.uniform(0, 1500), rng.uniform(0, 1500)) for _ in range(1500)]
 assert output_for(*city) == output_for(*city)
+
+# This takes about a second, for both runs and their checks.
+start = time.monotonic()
+assert check_short_names(*country(4600, 3200, count=3000)) > 1.1
+assert time.monotonic() - start < 15
+
+assert check_short_names(*one_street()) > 1.1
+check_short_names(*one_address())
+check_short_names(*extremes())
