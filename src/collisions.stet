@@ -187,15 +187,17 @@ pub fn Collisions.of(take spots: List<Spot>) -> Collisions {
 
 fn find_rivals(id: Size, spots: [Spot], boxes: RectIndex, siblings: [Size]) -> List<u32> {
   require id < spots.size
-  proved require boxes.rects == spots.map(spot => spot.box)
-  proved require every other in siblings {
-    other < spots.size and spots[other].point == spots[id].point
+  claim if boxes.rects == spots.map(spot => spot.box) and are_siblings(siblings, spots[id], spots) {
+    are_rivals_of(id, result, spots)
   }
 
-  proved require every other, spot in spots { spot.point != spots[id].point or siblings.has(other) }
-  claim are_rivals_of(id, result, spots)
-
   sorted_without(boxes.overlaps(spots[id].box) + siblings, id)
+}
+
+// The ids are those of all the spots that have this one's point.
+spec fn are_siblings(ids: [Size], of: Spot, spots: [Spot]) -> Bool {
+  (every id in ids { id < spots.size and spots[id].point == of.point })
+    and every id, spot in spots { spot.point != of.point or ids.has(id) }
 }
 
 // The ids in ascending order, with no repeats.

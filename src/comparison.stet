@@ -3,7 +3,7 @@ import ./layout {
   BadLabel, Label, Layout, are_apart, are_legible, fits_text, follows, is_in_order, is_legible,
   is_named_for, is_shown, priority_chosen, priority_of, priority_shown, proposal_of,
 }
-import ./old_module { Offer, OldModule, Proposal }
+import ./old_module { Offer, OldModule, Proposal, without_short_boxes }
 import ./rect { Rect }
 import ./search { Outcome, Progress }
 import ./search_spec {
@@ -148,6 +148,13 @@ pub spec fn does_no_better(
   count_shortened(choices, offers, choices.size) >= labels.count(label => label.is_short)
 }
 
+// The labels have just the priority, the count and the number shortened that these choices do.
+pub spec fn score_as(labels: [Label], choices: [Size?], map: StoreMap, offers: [Offer]) -> Bool {
+  priority_shown(labels, map) == priority_of_choices(choices, map, offers.size)
+    and labels.size == count_of_choices(choices, offers.size)
+    and labels.count(label => label.is_short) == count_shortened(choices, offers, offers.size)
+}
+
 pub fn compare(map: StoreMap) -> Comparison {
   // Only the old module can make it fail.
   claim OldModule.place called
@@ -190,6 +197,14 @@ pub fn compare(map: StoreMap) -> Comparison {
     is_the_best(result.new_layout.labels, map, result.offers)
   }
 
+  claim if succeeds {
+    any search.choose(searched, given) returned outcome {
+      searched == map
+        and given == result.offers
+        and score_as(result.new_layout.labels, outcome.choices, map, given)
+    }
+  }
+
   offers = old_module.ask(map) catch e { fail Failure.old_module_failed(e.message) }
   if offers.size != map.points.size { fail Failure.wrong_offer_count(offers.size) }
   check_sizes(map, offers)
@@ -198,6 +213,7 @@ pub fn compare(map: StoreMap) -> Comparison {
     fail Failure.bad_old_label(bad)
   }
 
+  prove is_old_layout(old_layout, offers)
   Outcome { choices, progress } = search.choose(map, offers)
   proof priority_outweighs_count(choices, old_choices(offers), map, offers)
   new_layout = accept(map, offers, old_layout, choices)

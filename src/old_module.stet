@@ -24,18 +24,22 @@ fn full_count(proposals: [Proposal]) -> Size {
 
 // The answer for the same map with its short names removed.
 pub fn without_short_boxes(offers: [Offer]) -> List<Offer> {
-  claim result.size == offers.size and every point, offer in offers {
-    result[point].taken == offer.taken
-      and result[point].proposals.is_prefix_of(offer.proposals)
-      and every index, proposal in offer.proposals {
-        proposal.is_short == (index >= result[point].proposals.size)
-      }
-  }
+  claim are_full_boxes_of(result, offers)
 
   offers.map(offer => Offer {
     proposals: offer.proposals[..full_count(offer.proposals)],
     taken: offer.taken,
   })
+}
+
+pub spec fn are_full_boxes_of(full: [Offer], offers: [Offer]) -> Bool {
+  full.size == offers.size and every point, offer in offers {
+    full[point].taken == offer.taken
+      and full[point].proposals.is_prefix_of(offer.proposals)
+      and every index, proposal in offer.proposals {
+        proposal.is_short == (index >= full[point].proposals.size)
+      }
+  }
 }
 
 pub port OldModule {

@@ -3,7 +3,7 @@ import json { Json }
 import tasks
 import ./comparison {
   Comparison, has_first_free_box, is_the_best, is_valid_answer, lists_each_once, priority_taken,
-  was_offered,
+  score_as, was_offered,
 }
 import ./layout { Label, Layout, is_ascending, is_legible, is_shown, priority_shown }
 import ./old_module { Offer, OldModule, without_short_boxes }
@@ -126,6 +126,17 @@ pub fn Report.of(map: StoreMap) -> Report {
     }
   }
 
+  // The labels score just as the search's choices do, which `short_names_never_hurt` is about.
+  claim if succeeds {
+    any OldModule.place(asked) returned offers {
+      asked == map and any search.choose(searched, given) returned outcome {
+        searched == map
+          and given == offers
+          and score_as(result.labels, outcome.choices, map, offers)
+      }
+    }
+  }
+
   Comparison { offers, old_layout, new_layout, progress } = comparison.compare(map)
   proof shown_or_omitted(new_layout, map)
 
@@ -146,6 +157,14 @@ pub fn Report.of(map: StoreMap) -> Report {
 }
 
 fn explain_shortened(map: StoreMap, offers: [Offer], labels: [Label]) -> List<Omission> {
+  proved require is_ascending(labels.map(label => label.point))
+  proved require every label in labels { has_first_free_box(label, map, offers, labels) }
+  claim result.map(entry => entry.point)
+    == labels.filter(label => label.is_short).map(label => label.point)
+  claim every entry in result {
+    is_explained(entry, map, without_short_boxes(offers), labels)
+  }
+
   points = labels.filter(label => label.is_short).map(label => label.point)
   omissions.explain(points, map, without_short_boxes(offers), labels)
 }

@@ -4,13 +4,13 @@ import parallel
 import ./chains
 import ./collisions { Collisions, Spot }
 import ./exhaustive
-import ./old_module { Offer, without_short_boxes }
+import ./old_module { Offer, are_full_boxes_of, without_short_boxes }
 import ./optimum { more_spots_never_hurt, none_is_better, optimum }
 import ./safe_choices { Settlement }
 import ./search_spec {
-  are_separate, are_sound, are_the_usable_spots, cover_nothing, is_chosen, is_genuine, is_layout_of,
-  is_no_better, is_unbeatable, none_moved_back, old_choices, take_first_free, worth_if_chosen,
-  worth_of_choices, worth_of_spots, worth_to_beat,
+  are_separate, are_sound, are_the_usable_spots, chosen_box, cover_nothing, is_chosen, is_genuine,
+  is_layout_of, is_no_better, is_shortened, is_unbeatable, none_moved_back, old_choices,
+  take_first_free, worth_if_chosen, worth_of_choices, worth_of_spots, worth_to_beat,
 }
 import ./store_map { StoreMap }
 import ./tidy
@@ -42,12 +42,32 @@ pub fn choose(map: StoreMap, offers: [Offer]) -> Outcome {
     result.progress.solved_tangles == result.progress.tangles
   }
 
+  // What `short_names_never_hurt` needs.
+  claim if map.has_short_names() {
+    cover_nothing(old_choices(offers), map.without_short_names(), without_short_boxes(offers))
+      and worth_of_choices(result.choices, map, offers, offers.size) >= worth_of_choices(
+        improve(
+          map.without_short_names(),
+          without_short_boxes(offers),
+          old_choices(offers),
+        ).choices,
+        map.without_short_names(),
+        without_short_boxes(offers),
+        offers.size,
+      )
+  } else {
+    result == improve(map, offers, old_choices(offers))
+  }
+
   taken = offers.map(offer => offer.taken)
   if not map.has_short_names() { return improve(map, offers, taken) }
 
   // More boxes can lead the search astray in a crowd. So the layout to beat is the very one that
   // the map gets without its short names.
-  in_full = improve(map.without_short_names(), without_short_boxes(offers), taken)
+  (full_map, full_offers) = (map.without_short_names(), without_short_boxes(offers))
+  proof same_with_short_names(taken, full_map, full_offers, map, offers)
+  in_full = improve(full_map, full_offers, taken)
+  proof same_with_short_names(in_full.choices, full_map, full_offers, map, offers)
   improve(map, offers, in_full.choices)
 }
 

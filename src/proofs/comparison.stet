@@ -32,9 +32,7 @@ proof fn worth_in_parts(choices: [Size?], map: StoreMap, offers: [Offer], count:
 
 proof fn from_worth_to_score(labels: [Label], choices: [Size?], map: StoreMap, offers: [Offer]) {
   require choices.size == offers.size, offers.size < 1 << 32, is_unbeatable(choices, map, offers)
-  require priority_shown(labels, map) == priority_of_choices(choices, map, offers.size)
-  require labels.size == count_of_choices(choices, offers.size)
-  require labels.count(label => label.is_short) == count_shortened(choices, offers, offers.size)
+  require score_as(labels, choices, map, offers)
   claim is_the_best(labels, map, offers)
 
   prove every other: List<Size?> {
@@ -65,4 +63,38 @@ proof fn from_choices_to_labels(
   require take_first_free(choices, map, offers)
   claim are_crowded_out(layout.omitted, map, offers, layout.labels)
   claim every label in layout.labels { has_first_free_box(label, map, offers, layout.labels) }
+}
+
+// Short names never make a map worse, whether or not either search finds the best layout. `labels`
+// are its report's, and `plain_map` and `plain_offers` are what's left with the short names
+// removed.
+pub proof fn short_names_never_hurt(
+  labels: [Label],
+  map: StoreMap,
+  offers: [Offer],
+  plain_map: StoreMap,
+  plain_offers: [Offer],
+) {
+  require offers.size < 1 << 32, is_valid_answer(offers, map)
+  require any point in map.points { point.short is not none }
+  require score_as(labels, search.choose(map, offers).choices, map, offers)
+  require plain_map == map.without_short_names(), plain_offers == without_short_boxes(offers)
+  claim is_valid_answer(plain_offers, plain_map)
+    and does_no_better(
+      search.choose(plain_map, plain_offers).choices,
+      plain_offers,
+      labels,
+      plain_map,
+    )
+
+  (best, plain) =
+    (search.choose(map, offers).choices, search.choose(plain_map, plain_offers).choices)
+  prove not plain_map.has_short_names()
+  prove plain_offers.map(offer => offer.taken) == offers.map(offer => offer.taken)
+  prove worth_of_choices(best, map, offers, offers.size)
+    >= worth_of_choices(plain, plain_map, plain_offers, offers.size)
+  prove priority_of_choices(plain, plain_map, offers.size)
+    == priority_of_choices(plain, map, offers.size)
+  worth_in_parts(best, map, offers, offers.size)
+  worth_in_parts(plain, plain_map, plain_offers, offers.size)
 }

@@ -77,3 +77,28 @@ spec fn layout_of(
     else return earlier
   earlier + [last]
 }
+
+// Choices of full boxes are as legible, and worth as much, whether or not there are short names.
+proof fn same_with_short_names(
+  choices: [Size?],
+  full_map: StoreMap,
+  full_offers: [Offer],
+  map: StoreMap,
+  offers: [Offer],
+) {
+  require full_map == map.without_short_names(), are_full_boxes_of(full_offers, offers)
+  require choices.size == offers.size,
+    every point, choice in choices {
+      if choice is some(index) { index < full_offers[point].proposals.size }
+    }
+
+  claim cover_nothing(choices, map, offers) == cover_nothing(choices, full_map, full_offers)
+  claim worth_of_choices(choices, map, offers, offers.size)
+    == worth_of_choices(choices, full_map, full_offers, offers.size)
+
+  prove every point in 0..offers.size {
+    chosen_box(point, choices, offers) == chosen_box(point, choices, full_offers)
+      and worth_if_chosen(point, choices, map, offers)
+        == worth_if_chosen(point, choices, full_map, full_offers)
+  }
+}
