@@ -1,6 +1,6 @@
 # More Labels on the Map
 
-Fits more place names on a map than the old Python module, legacy/first_fit.py, which gives each label the first free box around its point. This command chooses among the same boxes, but follows the consequences of each. It prints checked positions, compares both results and names what crowded out each missing label.
+Fits more place names on a map than the old Python module, legacy/first_fit.py, which gives each label the first free box around its point. This command chooses among the same boxes, but follows the consequences of each. Where a name won't fit, it shows a short one if the point has one. It prints checked positions, compares both results and names what crowded out each missing label.
 
 Building takes Python 3.11 or later and a C compiler. Ship all of out/, which includes a Python.
 
@@ -25,16 +25,21 @@ Without `--summary` it prints JSON, and without a file it reads standard input. 
 
 The origin is the top left corner. Numbers are whole and at most a billion either way, so round text sizes up. Sizes are at least 1. `priority` is at least 0 and defaults to 1, and `marker_radius` defaults to 4. Any other field is refused.
 
+A point may also have a short name, as in `"short": {"name": "Central", "text_width": 42, "text_height": 12}`. It needs just those three fields, and needn't be smaller than the full one. Its boxes are those that the old module proposes for the point with that text size, and every full box is preferred to them. The old module's own result uses full names only.
+
+The best layout has the most total priority, then the most labels, then the fewest shortened. A shortened label counts at its whole priority, so a name that would fit may be shortened to make room for a neighbor. The summary lists these under "Shortened:", as in `Central Station, shown as Central: crowded out by the map's edge`.
+
 ## Output
 A `point` is an index into the input's `points`.
 
 | Field | What it holds |
 |-|-|
-| `labels` | Each label shown: its `point`, `name`, `position` (such as `top_right`) and `box` (`left`, `top`, `right`, `bottom`) |
-| `omitted` | Each missing label: its `point`, `name` and `blocked`, which has an entry for each proposed box, such as `{"position":"left","by":{"kind":"marker","point":1,"name":"Market Hall"}}`. The `kind` is `edge`, `marker` or `label` |
+| `labels` | Each label shown: its `point`, `name`, `position` (such as `top_right`) and `box` (`left`, `top`, `right`, `bottom`). A shortened one has the short `name`, and ends with `"is_short":true` |
+| `omitted` | Each missing label: its `point`, `name` and `blocked`, which has an entry for each proposed box, such as `{"position":"left","by":{"kind":"marker","point":1,"name":"Market Hall"}}`. The `kind` is `edge`, `marker` or `label`. The short boxes come last, and their entries end with `"is_short":true` |
+| `shortened` | Only if a point has a short name. Each shortened label, in the form of an omission, with what blocks each full box. Here, in `omitted` and in every obstacle, names are the full ones |
 | `old`, `new` | Each result's `labels_shown` and `total_priority` |
 | `gained`, `lost` | The points whose labels only the new result shows, and only the old one |
-| `search` | The numbers of `safe_choices`, `tangles` and `solved_tangles`, and `is_best_possible`, which is true if no other choice of the proposed boxes does better |
+| `search` | The numbers of `safe_choices`, `tangles` and `solved_tangles`, and `is_best_possible`, which is true if no other choice of the proposed boxes does better. They describe the choice among all boxes, full and short |
 
 ## How it works
 The old module runs in a sandbox, and gives its proposals and its own layout. src/search.stet then takes these steps.
@@ -45,18 +50,22 @@ The old module runs in a sandbox, and gives its proposals and its own layout. sr
 4. **exhaustive** finds the best layout of each tangle that's small enough.
 5. **tidy** moves each label to its most preferred free box.
 
-On generated maps of crowded towns it shows 12 to 16% more names. With four cores, 3,000 points take a quarter of a second, and 100,000 take 10 to 20 seconds. One unbroken crowd, such as a long street, is searched on one core and can take ten times as long. Time grows about as fast as the map does, except that it's quadratic for thousands of labels that each run across much of the map.
+A map with short names takes these steps twice: first with its full boxes alone, and then with all of them, starting from that layout.
+
+On generated maps of crowded towns it shows 12 to 16% more names. With four cores, 3,000 points take a quarter of a second, and 100,000 take 10 to 20 seconds. With a short name for every point, they take about twice as long. One unbroken crowd, such as a long street, is searched on one core and can take ten times as long. Time grows about as fast as the map does, except that it's quadratic for thousands of labels that each run across much of the map.
 
 ## What's proved
-These are proved of every report, whatever the Python returns. The claims are on `Report.of`, in src/report.stet.
+These are proved of every report, whatever the Python returns. The claims are on `Report.of`, in src/report.stet, and the last one is `short_names_never_hurt`, in src/proofs/comparison.stet.
 
-- No label covers another label, a marker or the map's edge, and each box is large enough for its text.
-- Each label is placed once, in a box that was proposed for it, or is listed as omitted.
+- No label, full or short, covers another label, a marker or the map's edge, and each box is large enough for the text shown in it.
+- Each point is shown once, by its full or its short name, in a box that was proposed for that name, or is listed as omitted.
 - The total priority shown is never lower than the old module achieved.
-- Each label has the first of its proposed boxes that's free, given where the others are. A label is omitted only if all of its boxes are blocked.
-- Whatever is blamed for a missing label really is in the way of that box. The edge is blamed before a marker, and a marker before a label.
+- Each label has the first of its proposed boxes that's free, given where the others are. A name is shortened only if every full box is blocked, and omitted only if every short box is too.
+- `shortened` is there just if a point has a short name, and lists just the shortened labels, in order.
+- Whatever is blamed for a missing or shortened label really is in the way of that box, and is never the point's own label. The edge is blamed before a marker, and a marker before a label.
 - Both totals and both counts are true. `gained` and `lost` hold just the points that only the new result shows, and only the old one. Labels, omissions, `gained` and `lost` are in the order of the input.
-- If `is_best_possible` is true, no choice of the proposed boxes that covers nothing shows more priority, or as much with more labels.
+- If `is_best_possible` is true, no choice of the proposed boxes that covers nothing shows more priority, or as much with more labels, or as much and as many with fewer shortened.
+- By those three measures, the layout is at least as good as the one that the map gets with its short names removed, if the old module gives the same full boxes and choices for both. That it does is only tested.
 
 The search itself is proved to keep these rules, and doesn't rely on a check to catch it. So **a valid answer from the old module always leads to a report**. A valid map is only refused if the Python raises, answers for the wrong number of points, proposes a box that's too small, or covers something itself. If it crashes, or gives something that isn't a box or one of its choices, the command quits on the spot, with 1. All of those are **checked on every run**, since nothing is proved about the Python. The new layout is still checked too, though that check is proved never to fail.
 
@@ -70,5 +79,5 @@ The rest is **only tested**:
 - the numbers of safe choices and tangles, and that the same map gets the same output
 - that a box is beside its own marker, on the side that its `position` names. The proofs take the proposals as given, and nothing checks this as the command runs
 - how time grows with the map, by slow/growth.py, which the gate doesn't run
-- the old module, and the Python that passes on its answer
+- the old module, and the Python that passes on its answer and asks it for the short names' boxes
 - reading the input and its defaults, printing the JSON and the summary, and which code each failure exits with

@@ -12,7 +12,7 @@ import ./summary
 // Fits more place names on a map than the old module does, and compares the two.
 data Options {
   file: cli.File?,  // the map, as JSON, or else standard input is read
-  summary: Bool,    // print the comparison and what was crowded out as text, in place of JSON
+  summary: Bool,    // print the comparison and the omissions as text, in place of the JSON
 }
 
 Options is cli.Cli { file as "FILE" }
