@@ -113,6 +113,35 @@ test "a short name that's null is the same as none" with scenarios {
   })
 }
 
+fn soho_preferring(value: Str) -> Text {
+  soho.replace(`"x"`, `"preferred_position": ` + value + `, "x"`)
+}
+
+test "a preferred position that's null is the same as none" with scenarios {
+  with_tool(() => {
+    expect run_command("", input: soho_preferring("null")) == run_command("soho.json")
+  })
+}
+
+test "a preferred position has to be one of the eight, spelled as in the output" with scenarios {
+  positions = "top_right, top_left, bottom_right, bottom_left, right, left, top or bottom"
+  with_tool(() => {
+    for value in [
+      `"north"`,
+      `"Left"`,
+      `"top-left"`,
+      `""`,
+      "5",
+      "false",
+      `["left"]`,
+      `{"left": {}}`,
+    ] {
+      expect run_command("", input: soho_preferring(value))
+        == refusal(`"points[0].preferred_position": must be ` + positions)
+    }
+  })
+}
+
 test "if the old module's layout fails its check, none is printed" with scenarios {
   on_marker = Proposal { position: :right, box: rect(100, 45, 140, 55) }
   OldModule.place.answer_next([Offer { proposals: [on_marker], taken: 0 }])

@@ -28,6 +28,11 @@ test "a short name's boxes follow the full ones, and are those of a point with i
     == full.proposals + resized.proposals.map(proposal => Proposal { ..proposal, is_short: true })
 }
 
+test "preferences make no difference to the old module's answer" (sketches: List<Sketch>) {
+  plain = sketches.map(sketch => Sketch { ..sketch, preferred_position: none })
+  expect OldModule.place(sketched_map(sketches)) == OldModule.place(sketched_map(plain))
+}
+
 // First fit with no grid, and with full names only.
 fn plain_first_fit(map: StoreMap, offers: [Offer]) -> List<Size?> {
   var taken = map.points.map(point => point.marker())

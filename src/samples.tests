@@ -1,4 +1,5 @@
 // Maps and rectangles for the other tests.
+import ./old_module { Position }
 import ./rect { Rect }
 import ./store_map { Point, Priority, ShortName, StoreMap }
 
@@ -20,7 +21,14 @@ type Small = Int where 0 <= it <= 15
 
 // Generated points are close together and on a coarse grid, so that they often collide, touch or
 // tie.
-pub data Sketch { column: Small, row: Small, letters: Small, priority: Small, short: ShortSketch? }
+pub data Sketch {
+  column: Small,
+  row: Small,
+  letters: Small,
+  priority: Small,
+  short: ShortSketch?,
+  preferred_position: Position?,
+}
 
 // It may be wider or taller than the full name.
 pub data ShortSketch { letters: Small, has_two_lines: Bool }
@@ -41,6 +49,7 @@ pub fn sketched_map(sketches: [Sketch]) -> StoreMap {
         text_width: 2 + short.letters * 2,
         text_height: if short.has_two_lines { 16 } else { 8 },
       }),
+      preferred_position: sketch.preferred_position,
     })
   }
 

@@ -1,5 +1,6 @@
 // The map to be labeled.
 import json { Json }
+import ./old_module { Position }
 import ./rect { Rect }
 import ./rect_index { RectIndex }
 
@@ -20,6 +21,7 @@ pub data Point {
   priority: Priority = 1,
   marker_radius: Length = 4,
   short: ShortName? = none,
+  preferred_position: Position? = none,
 }
 
 // What to show where the full name won't fit. It needn't be smaller.
