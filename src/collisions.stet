@@ -27,10 +27,15 @@ pub data Spot {
   proposal: Size,  // its index among the point's proposals
   box: Rect,
   worth: Worth where it > 0,
-  is_incumbent: Bool,  // whether it's in the layout to beat
+  is_incumbent: Bool,          // whether it's in the layout to beat
+  is_preferred: Bool = false,  // whether it's in its point's preferred position
 }
 
 fn Spot.priority(self) -> i128 { @worth >> 64 }
+
+// Of one point's spots, the lowest is the first choice. Worth leads, so that no name is shortened
+// just to get its preferred position.
+pub fn Spot.rank(self) -> (Worth, Bool, Size) { (-@worth, not @is_preferred, @proposal) }
 
 pub fn total_worth(spots: [Spot]) -> Worth { spots.sum(spot => spot.worth) }
 

@@ -96,7 +96,7 @@ fn improve(map: StoreMap, offers: [Offer], start: [Size?]) -> Outcome {
   spec untidy = choices
   tidy.tidy(spots, edit choices)
   proof from_spots_to_boxes(choices, spots, map, offers)
-  proof earlier_boxes_are_worth_more(untidy, choices, map, offers)
+  proof earlier_boxes_are_worth_more(untidy, choices, spots, map, offers)
 
   progress = Progress {
     safe_choices: settlement.settled.size,

@@ -141,7 +141,11 @@ pub spec fn is_among(spot: Spot, spots: [Spot]) -> Bool {
 }
 
 pub spec fn is_same(a: Spot, b: Spot) -> Bool {
-  a.point == b.point and a.proposal == b.proposal and a.box == b.box and a.worth == b.worth
+  a.point == b.point
+    and a.proposal == b.proposal
+    and a.box == b.box
+    and a.worth == b.worth
+    and a.is_preferred == b.is_preferred
 }
 
 pub spec fn are_among(few: [Spot], spots: [Spot]) -> Bool {
@@ -176,19 +180,21 @@ pub spec fn are_sound(choices: [Size?], spots: [Spot]) -> Bool {
 pub spec fn blocks(a: Spot, b: Spot) -> Bool { a.point != b.point and not are_apart(a.box, b.box) }
 
 // The spot's point already has it, or one that it prefers.
-pub spec fn is_outdone(spot: Spot, choices: [Size?]) -> Bool {
-  choices.get(spot.point) is some(some(chosen)) and chosen <= spot.proposal
+pub spec fn is_outdone(spot: Spot, spots: [Spot], choices: [Size?]) -> Bool {
+  any own in spots {
+    own.point == spot.point and is_chosen(own, choices) and own.rank() <= spot.rank()
+  }
 }
 
 // Each label that was shown still is, in the same box or one that it prefers.
-pub spec fn none_moved_back(before: [Size?], after: [Size?]) -> Bool {
-  before.size == after.size and every point, choice in before {
-    if choice is some(was) { after[point] is some(now) and now <= was }
+pub spec fn none_moved_back(before: [Size?], after: [Size?], spots: [Spot]) -> Bool {
+  before.size == after.size and every spot in spots {
+    if is_chosen(spot, before) { is_outdone(spot, spots, after) }
   }
 }
 
 pub spec fn is_no_better(spot: Spot, spots: [Spot], choices: [Size?]) -> Bool {
-  is_outdone(spot, choices)
+  is_outdone(spot, spots, choices)
     or any other in spots { is_chosen(other, choices) and blocks(other, spot) }
 }
 

@@ -1,6 +1,5 @@
-// The last pass. The search doesn't care which spot a label has, but a reader does, and the old
-// module lists its proposals best first. So each label moves to its first free spot, and each
-// omitted one takes any room that's left.
+// The last pass. The search doesn't care which spot a label has, but a reader does. So each label
+// moves to its first free spot, by `Spot.rank`, and each omitted one takes any room that's left.
 import ./collisions { Spot }
 import ./rect_index { RectIndex }
 import ./search_spec {
@@ -22,11 +21,16 @@ type Sheet {
 pub fn tidy(spots: [Spot], edit choices: [Size?]) {
   proved require are_distinct(spots) and are_sound(choices, spots)
   claim are_sound(choices, spots)
-  claim none_moved_back(old choices, choices)
+  claim none_moved_back(old choices, choices, spots)
   claim every spot in spots { is_no_better(spot, spots, choices) }
 
   // Omitted labels go first, so that none loses its room to a label that only wants a nicer spot.
-  var sheet = Sheet.of(spots.sorted_by(spot => (choices[spot.point] is not none, -spot.worth)))
+  // Of the others, those that want a preferred position go first.
+  var sheet = Sheet.of(spots.sorted_by(spot => {
+    is_shown = choices[spot.point] is not none
+    (is_shown, is_shown and not spot.is_preferred, -spot.worth)
+  }))
+
   spec ranked = sheet.spots
   prove are_distinct(ranked) and are_sound(choices, ranked)
   var placed = List<Size?>.filled(choices.size, none)
@@ -51,7 +55,7 @@ pub fn tidy(spots: [Spot], edit choices: [Size?]) {
     sheet.block_around(id, 1)
   }
 
-  // Each move shows one more label or takes one to an earlier proposal, so this ends.
+  // Each move shows one more label or takes one to a lower rank, so this ends.
   while sheet.to_try.pop((a, b) => a < b) is some(id) {
     invariant sheet.spots == ranked and sheet.counts(placed)
     invariant are_placed(choices, ranked, placed)
@@ -61,13 +65,13 @@ pub fn tidy(spots: [Spot], edit choices: [Size?]) {
 
     // A spot that isn't waiting to be tried is either blocked or no improvement.
     invariant every at, spot in ranked {
-      sheet.to_try.items().has(at) or sheet.blockers[at] > 0 or is_outdone(spot, choices)
+      sheet.to_try.items().has(at) or sheet.blockers[at] > 0 or is_outdone(spot, ranked, choices)
     }
 
     Spot { point, proposal, .. } = sheet.spots[id]
     if sheet.blockers[id] > 0 { continue }
     if placed[point] is some(current) {
-      if sheet.spots[current].proposal <= proposal { continue }
+      if sheet.spots[current].rank() <= sheet.spots[id].rank() { continue }
       sheet.block_around(current, -1)
     }
 

@@ -1,6 +1,9 @@
+import ./collisions { worth_of }
 import ./plain_search { can_coexist, random_spots, span }
 
 fn second(spot: Spot) -> Spot { Spot { ..spot, proposal: 1 } }
+
+fn preferred(spot: Spot) -> Spot { Spot { ..spot, is_preferred: true } }
 
 test "a label's move makes room for another" {
   var choices: List<Size?> = [none, 1]
@@ -15,6 +18,30 @@ test "room goes to an omitted label before one that's shown, and then by priorit
     edit choices,
   )
   expect choices == [1, none, 0]
+}
+
+test "a label moves to its preferred spot, unless that would shorten it" {
+  (first, wanted) = (span(0, 0, 10), preferred(second(span(0, 20, 30))))
+  var choices: List<Size?> = [0]
+  tidy([first, wanted], edit choices)
+  expect choices == [1]
+
+  tidy([first, Spot { ..wanted, worth: worth_of(1, is_short: true) }], edit choices)
+  expect choices == [0]
+}
+
+test "a preferred spot gets room before a more important label's nicer one" {
+  var choices: List<Size?> = [1, 0]
+  important = [span(0, 0, 10, 9), second(span(0, 20, 30, 9))]
+  tidy(important + [span(1, 40, 50), preferred(second(span(1, 0, 10)))], edit choices)
+  expect choices == [1, 1]
+}
+
+test "a preferred spot doesn't get room before an omitted label that's more important" {
+  var choices: List<Size?> = [each(none, some(0)), none]
+  minor = [span(0, 20, 30), preferred(second(span(0, 0, 10)))]
+  tidy(minor + [span(1, 0, 10, 2)], edit choices)
+  expect choices == [0, 0]
 }
 
 test "no label is lost, and none is left with a better spot free" (seed: u64) {

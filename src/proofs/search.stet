@@ -11,14 +11,12 @@ proof fn from_spots_to_boxes(choices: [Size?], spots: [Spot], map: StoreMap, off
 proof fn earlier_boxes_are_worth_more(
   before: [Size?],
   after: [Size?],
+  spots: [Spot],
   map: StoreMap,
   offers: [Offer],
 ) {
-  require none_moved_back(before, after)
-  require every point, choice in before {
-    if choice is some(index) { point < offers.size and index < offers[point].proposals.size }
-  }
-
+  require are_the_usable_spots(spots, map, offers), are_sound(before, spots)
+  require none_moved_back(before, after, spots)
   claim worth_of_choices(after, map, offers, offers.size)
     >= worth_of_choices(before, map, offers, offers.size)
 }

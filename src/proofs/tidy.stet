@@ -8,7 +8,10 @@ proof fn finished(sheet: Sheet, placed: [Size?], choices: [Size?]) {
     if slot is some(id) { sheet.blockers[id] == 0 }
   }
 
-  require every id, spot in sheet.spots { sheet.blockers[id] > 0 or is_outdone(spot, choices) }
+  require every id, spot in sheet.spots {
+    sheet.blockers[id] > 0 or is_outdone(spot, sheet.spots, choices)
+  }
+
   claim are_sound(choices, sheet.spots)
   claim every spot in sheet.spots { is_no_better(spot, sheet.spots, choices) }
 }
