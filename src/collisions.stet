@@ -62,7 +62,7 @@ pub fn usable_spots(map: StoreMap, offers: [Offer], start: [Size?]) -> List<Spot
     invariant worth_to_beat(spots) == worth_of_choices(start, map, offers, point)
 
     spec before = spots
-    for proposal, Proposal { box, is_short, .. } in offer.proposals {
+    for proposal, Proposal { position, box, is_short } in offer.proposals {
       invariant every spot in spots {
         (spot.point < point or (spot.point == point and spot.proposal < proposal))
           and is_genuine(spot, map, offers)
@@ -82,8 +82,14 @@ pub fn usable_spots(map: StoreMap, offers: [Offer], start: [Size?]) -> List<Spot
           }
 
       if has_room(box, map, markers) {
-        worth = worth_of(map.points[point].priority, is_short)
-        spots.push(Spot { point, proposal, box, worth, is_incumbent: start[point] == proposal })
+        spots.push(Spot {
+          point,
+          proposal,
+          box,
+          worth: worth_of(map.points[point].priority, is_short),
+          is_incumbent: start[point] == proposal,
+          is_preferred: map.points[point].preferred_position == position,
+        })
       }
     }
   }

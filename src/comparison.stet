@@ -7,7 +7,7 @@ import ./old_module { Offer, OldModule, Proposal, without_short_boxes }
 import ./rect { Rect }
 import ./search { Outcome, Progress }
 import ./search_spec {
-  cover_nothing, is_shortened, is_unbeatable, is_usable, old_choices, take_first_free,
+  comes_before, cover_nothing, is_shortened, is_unbeatable, is_usable, old_choices, take_first_free,
   worth_of_choices,
 }
 import ./store_map { StoreMap }
@@ -86,16 +86,20 @@ pub spec fn is_blocked(box: Rect, point: Int, map: StoreMap, labels: [Label]) ->
     or any label in labels { label.point != point and not are_apart(box, label.box) }
 }
 
-// Each box that the old module prefers to the label's is blocked.
+// Each box that comes before the label's is blocked.
 pub spec fn has_first_free_box(
   label: Label,
   map: StoreMap,
   offers: [Offer],
   labels: [Label],
 ) -> Bool {
-  label.point < offers.size and any index, proposal in offers[label.point].proposals {
-    proposal == proposal_of(label) and every earlier in 0..index {
-      is_blocked(offers[label.point].proposals[earlier].box, label.point, map, labels)
+  offer = offers.get(label.point) else return false
+  point = map.points.get(label.point) else return false
+  any index, proposal in offer.proposals {
+    proposal == proposal_of(label) and every other, earlier in offer.proposals {
+      if comes_before(other, index, offer, point) {
+        is_blocked(earlier.box, label.point, map, labels)
+      }
     }
   }
 }

@@ -111,7 +111,7 @@ pub fn Report.of(map: StoreMap) -> Report {
       }
   }
 
-  // No label could move to a box that the old module prefers.
+  // No label could move to a box that comes before its own.
   claim if succeeds {
     any OldModule.place(asked) returned offers {
       asked == map

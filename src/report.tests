@@ -1,5 +1,5 @@
 import random
-import ./old_module { Offer, Proposal }
+import ./old_module { Offer, Position, Proposal }
 import ./samples { Sketch, branch, rect, sketched_map, strip, with_short }
 import ./store_map { Point }
 
@@ -85,7 +85,11 @@ fn is_free_for(point: Size, proposal: Proposal, map: StoreMap, labels: [Label]) 
 fn expect_first_free_boxes(map: StoreMap) {
   labels = Report.of(map).labels
   for point, offer in OldModule.place(map) {
-    first_free = offer.proposals.first_where(proposal => is_free_for(point, proposal, map, labels))
+    free = offer.proposals.filter(proposal => is_free_for(point, proposal, map, labels))
+    full = free.filter(proposal => not proposal.is_short)
+    left = if full.is_empty() { free } else { full }
+    wanted = map.points[point].preferred_position
+    first_free = left.first_where(proposal => proposal.position == wanted) else left.first()
     label = labels.first_where(each => each.point == point)
     expect label?.position == first_free?.position and label?.is_short == first_free?.is_short
   }
@@ -98,6 +102,47 @@ test "each label has its most preferred free box" (sketches: List<Sketch>) {
 test "each label has its most preferred free box in a town, and where boxes are left out" {
   var rng = random.new(1)
   town = List.filled_by(60, _ => branch("Town", rng.below(400), rng.below(200), rng.below(10)))
+  positions: List<Position> = each([], copy Position.all[..])
   mall = List.filled_by(each(0, 200), priority => branch("Mall", 200, 100, priority))
-  expect_first_free_boxes(StoreMap { width: 400, height: 200, points: town + mall })
+  points = (town + mall).map(point => Point { ..point, preferred_position: rng.choice(positions) })
+  expect_first_free_boxes(StoreMap { width: 400, height: 200, points })
+}
+
+test "each of the eight positions can be asked for" {
+  preferred_position = each(Position.all)
+  points = [Point { ..branch("Soho", 100, 50), preferred_position }]
+  report = Report.of(StoreMap { width: 200, height: 100, points })
+  expect report.labels.map(label => label.position) == [preferred_position]
+}
+
+test "a name that fits elsewhere isn't shortened to get its preferred position" {
+  points = [Point { ..with_short(branch("Soho", 30, 50), 10), preferred_position: :left }]
+  report = Report.of(StoreMap { width: 200, height: 100, points })
+  expect report.labels
+    == [Label { point: 0, name: "Soho", position: :top_right, box: rect(36, 34, 76, 44) }]
+}
+
+test "where two preferred boxes collide, one wins and the other takes its first free box" {
+  points = [
+    Point { ..branch("West", 100, 50), preferred_position: :bottom_right },
+    Point { ..branch("East", 160, 50), preferred_position: :bottom_left },
+  ]
+
+  positions =
+    Report.of(StoreMap { width: 300, height: 100, points }).labels.map(label => label.position)
+  expect positions == [:bottom_right, :top_right] or positions == [:top_right, :bottom_left]
+}
+
+test "preferences leave a solved map's report as it was, but for where the labels are" (
+  sketches: List<Sketch>,
+) {
+  map = sketched_map(sketches)
+  (report, plain) = (Report.of(map), Report.of(map.without_preferences()))
+  expect report.old_score == plain.old_score and report.search == plain.search
+  if plain.search.is_best_possible {
+    expect report.new_score == plain.new_score
+      and report.gained == plain.gained
+      and report.lost == plain.lost
+      and report.shortened?.size == plain.shortened?.size
+  }
 }

@@ -59,16 +59,30 @@ pub fn choose(map: StoreMap, offers: [Offer]) -> Outcome {
     result == improve(map, offers, old_choices(offers))
   }
 
+  // The search never sees the preferences, so they can't lead it to a worse layout.
+  plain = map.without_preferences()
   taken = offers.map(offer => offer.taken)
-  if not map.has_short_names() { return improve(map, offers, taken) }
+  if not map.has_short_names() {
+    return follow_preferences(map, offers, improve(plain, offers, taken))
+  }
 
   // More boxes can lead the search astray in a crowd. So the layout to beat is the very one that
   // the map gets without its short names.
   (full_map, full_offers) = (map.without_short_names(), without_short_boxes(offers))
   proof same_with_short_names(taken, full_map, full_offers, map, offers)
-  in_full = improve(full_map, full_offers, taken)
+  in_full = improve(full_map.without_preferences(), full_offers, taken)
   proof same_with_short_names(in_full.choices, full_map, full_offers, map, offers)
-  improve(map, offers, in_full.choices)
+  follow_preferences(map, offers, improve(plain, offers, in_full.choices))
+}
+
+// Moves each label to its preferred position if that's free, and lets others use the room it
+// leaves.
+fn follow_preferences(map: StoreMap, offers: [Offer], take outcome: Outcome) -> Outcome {
+  if map.has_preferences() {
+    tidy.tidy(collisions.usable_spots(map, offers, outcome.choices), edit outcome.choices)
+  }
+
+  outcome
 }
 
 // Searches among all the proposals, for choices that are worth at least as much as `start`.

@@ -3,7 +3,7 @@ import ./collisions { Collisions, Spot }
 import ./layout { are_apart, clears_marker, is_on_map, priority_of }
 import ./old_module { Offer }
 import ./rect { Rect }
-import ./store_map { StoreMap }
+import ./store_map { Point, StoreMap }
 
 // Choices. These have the index of the proposal that each point gets, or none if it's omitted.
 
@@ -37,12 +37,23 @@ pub spec fn cover_nothing(choices: [Size?], map: StoreMap, offers: [Offer]) -> B
   }
 }
 
+// Whether the point's proposal at index `a` comes before the one at `b`. Its full boxes come before
+// its short ones. Among each, its preferred position is first, and the rest keep their order.
+pub spec fn comes_before(a: Int, b: Int, offer: Offer, point: Point) -> Bool {
+  first = offer.proposals.get(a) else return false
+  second = offer.proposals.get(b) else return false
+  if first.is_short != second.is_short { return second.is_short }
+  wanted = point.preferred_position
+  if (wanted == first.position) != (wanted == second.position) { return wanted == first.position }
+  a < b
+}
+
 // Each point has its first free box, and is only omitted if none is free.
 pub spec fn take_first_free(choices: [Size?], map: StoreMap, offers: [Offer]) -> Bool {
-  choices.size == offers.size and every point, offer in offers {
+  choices.size == offers.size and offers.size == map.points.size and every point, offer in offers {
     every index, proposal in offer.proposals {
       if is_usable(proposal.box, map) and is_free_for(point, proposal.box, choices, offers) {
-        choices[point] is some(chosen) and chosen <= index
+        choices[point] is some(chosen) and not comes_before(index, chosen, offer, map.points[point])
       }
     }
   }
@@ -87,11 +98,15 @@ pub spec fn is_unbeatable(choices: [Size?], map: StoreMap, offers: [Offer]) -> B
 // The spot is a usable proposal, with its label's worth.
 pub spec fn is_genuine(spot: Spot, map: StoreMap, offers: [Offer]) -> Bool {
   spot.point < offers.size
+    and spot.point < map.points.size
     and spot.proposal < offers[spot.point].proposals.size
     and spot.box == offers[spot.point].proposals[spot.proposal].box
     and is_usable(spot.box, map)
     and spot.worth
       == worth_of_point(spot.point, map, offers[spot.point].proposals[spot.proposal].is_short)
+    and spot.is_preferred
+      == (map.points[spot.point].preferred_position
+        == offers[spot.point].proposals[spot.proposal].position)
 }
 
 pub spec fn lists(spots: [Spot], point: Int, proposal: Int) -> Bool {

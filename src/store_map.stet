@@ -42,6 +42,18 @@ pub fn StoreMap.without_short_names(self) -> StoreMap {
   }
 }
 
+pub fn StoreMap.has_preferences(self) -> Bool {
+  @points.any(point => point.preferred_position is not none)
+}
+
+pub fn StoreMap.without_preferences(self) -> StoreMap {
+  StoreMap {
+    width: @width,
+    height: @height,
+    points: @points.map(point => Point { ..point, preferred_position: none }),
+  }
+}
+
 // The square around the point's marker, whatever shape is drawn there.
 pub fn Point.marker(self) -> Rect {
   Rect {
