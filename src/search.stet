@@ -2,7 +2,7 @@
 // passes the checks in comparison.stet.
 import parallel
 import ./chains
-import ./collisions { Collisions, Spot }
+import ./collisions { Collisions, Spot, Worth, worth_of }
 import ./exhaustive
 import ./old_module { Offer, are_full_boxes_of, without_short_boxes }
 import ./optimum { more_spots_never_hurt, none_is_better, optimum }
@@ -72,7 +72,24 @@ pub fn choose(map: StoreMap, offers: [Offer]) -> Outcome {
   proof same_with_short_names(taken, full_map, full_offers, map, offers)
   in_full = improve(full_map.without_preferences(), full_offers, taken)
   proof same_with_short_names(in_full.choices, full_map, full_offers, map, offers)
-  follow_preferences(map, offers, improve(plain, offers, in_full.choices))
+  var outcome = improve(plain, offers, in_full.choices)
+
+  // That map's preferences can make room for a label that the search had no place for.
+  rival = follow_preferences(full_map, full_offers, in_full).choices
+  if worth(rival, map, offers) > worth(outcome.choices, map, offers) { outcome.choices = rival }
+  follow_preferences(map, offers, outcome)
+}
+
+fn worth(choices: [Size?], map: StoreMap, offers: [Offer]) -> Worth {
+  claim result == worth_of_choices(choices, map, offers, choices.size)
+
+  var total: Worth = 0
+  for point, choice in choices {
+    index = choice else continue
+    total += worth_of(map.points[point].priority, offers[point].proposals[index].is_short)
+  }
+
+  total
 }
 
 // Moves each label to its preferred position if that's free, and lets others use the room it

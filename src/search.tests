@@ -1,7 +1,8 @@
 import random
-import ./old_module { OldModule, Proposal }
+import ./old_module { OldModule, Position, Proposal }
 import ./rect { Rect }
 import ./samples { Sketch, branch, sketched_map, with_short }
+import ./store_map { Point }
 
 // Tries every choice for every point, and returns the best (total priority, labels shown, labels
 // shown in full).
@@ -105,4 +106,58 @@ test "short names make room along a packed street, where all have the same prior
 
   // The two sides have room for 20 full names, or 40 short ones.
   expect choose(map, OldModule.place(map)).choices.count(choice => choice is not none) >= 36
+}
+
+test "preferences never make a crowd worse, nor do short names once there are preferences" {
+  var rng = random.new(u64(each(0..5)))
+  points = List.filled_by(150, _ => Point {
+    ..with_short(branch("Street", rng.below(600), 50, rng.below(10)), 35 + rng.below(10)),
+    preferred_position: rng.choice(Position.all),
+  })
+
+  map = StoreMap { width: 600, height: 100, points }
+  offers = OldModule.place(map)
+  Outcome { choices, progress } = choose(map, offers)
+  expect not progress.is_best_possible
+  for other in [map.without_preferences(), map.without_short_names()] {
+    other_offers = OldModule.place(other)
+    expect score_of(choices, map, offers)
+      >= score_of(choose(other, other_offers).choices, other, other_offers)
+  }
+}
+
+// A point whose marker is off the map, and whose text fits any box.
+fn speck(name: Str, priority: Int) -> Point {
+  Point { name, x: -9, y: -9, text_width: 1, text_height: 1, priority }
+}
+
+fn across(left: Int, right: Int) -> Proposal {
+  Proposal { position: :top, box: Rect { left, top: 0, right, bottom: 1 } }
+}
+
+test "a short name doesn't take the place of a better label that a preference made room for" {
+  // The stalls keep Cafe's box out of the search. It's only free once Bank has moved to the right,
+  // which is where Kiosk's short name would go.
+  points = [
+    Point { ..speck("Bank", 9), preferred_position: :right },
+    speck("Cafe", 5),
+    with_short(speck("Kiosk", 1), 1, 1),
+    speck("Flagship", 1000),
+  ] + List.filled(max_better_rivals, speck("Stall", 6))
+
+  offers = [
+    Offer {
+      proposals: [across(20, 30), Proposal { ..across(40, 50), position: :right }],
+      taken: 0,
+    },
+    Offer { proposals: [across(12, 25)], taken: none },
+    Offer { proposals: [Proposal { ..across(40, 50), is_short: true }], taken: none },
+    Offer { proposals: [across(0, 10)], taken: 0 },
+  ] + List.filled(max_better_rivals, Offer { proposals: [across(5, 15)], taken: none })
+
+  map = StoreMap { width: 50, height: 1, points }
+  expect choose(map.without_preferences(), offers).choices[..4] == [0, none, 0, 0]
+  expect choose(map.without_short_names(), without_short_boxes(offers)).choices[..4]
+    == [1, 0, none, 0]
+  expect choose(map, offers).choices[..4] == [1, 0, none, 0]
 }
