@@ -38,16 +38,22 @@ PRIORITIES = dict(
     ranked=lambda i: rng.randint(1, 10) if i else 1_000_000_000,
 )
 
+PREFERENCES = dict(
+    none=lambda: {},
+    sides=lambda: dict(preferred_position=rng.choice(["top_left", "right", "left", "bottom"])),
+)
+
 rng = random.Random(1)
 
 
-def make_map(count, place, size, priority):
+def make_map(count, place, size, priority, preference):
     points = []
     for index in range(count):
         width, height, x, y = PLACES[place](count, index)
         point = dict(zip(["text_width", "text_height", "marker_radius", "short"], SIZES[size](index, width)))
         if "short" in point:
             point["short"] = dict(name="Br.", text_width=point["short"], text_height=point["text_height"])
+        point |= PREFERENCES[preference]()
         points.append(point | dict(name="Branch", x=x, y=y, priority=PRIORITIES[priority](index)))
     return json.dumps(dict(width=width, height=height, points=points)).encode()
 
@@ -72,5 +78,5 @@ def grows_evenly(kind):
     return all(seconds <= limit for seconds, limit in zip(spent, limits))
 
 
-failed = [kind for kind in itertools.product(PLACES, SIZES, PRIORITIES) if not grows_evenly(kind)]
+failed = [kind for kind in itertools.product(PLACES, SIZES, PRIORITIES, PREFERENCES) if not grows_evenly(kind)]
 assert not failed, failed

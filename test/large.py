@@ -10,6 +10,7 @@ from collections import defaultdict
 
 rng = random.Random(1)
 LIMIT = 1_000_000_000
+POSITIONS = ["top_right", "top_left", "bottom_right", "bottom_left", "right", "left", "top", "bottom"]
 
 
 def branch(x, y, **fields):
@@ -115,6 +116,17 @@ def check_short_names(width, height, points):
     return len(after["labels"]) / len(before["labels"])
 
 
+def check_preferences(width, height, points):
+    """Returns the share of labels that are in their preferred positions, once each point has one."""
+    wanted = rng.choices(POSITIONS, k=len(points))
+    before = checked_report(width, height, points)
+    after = checked_report(width, height, [p | dict(preferred_position=w) for p, w in zip(points, wanted)])
+    assert score(after) >= score(before) and after["old"] == before["old"]
+    for entry in after["omitted"] + after.get("shortened", []):
+        assert [blocked["position"] for blocked in entry["blocked"]] in (POSITIONS, POSITIONS * 2)
+    return sum(label["position"] == wanted[label["point"]] for label in after["labels"]) / len(after["labels"])
+
+
 assert check(*country()) > 1.1
 assert check(*one_street()) > 1.1
 check(*one_address())
@@ -133,3 +145,8 @@ assert time.monotonic() - start < 15
 assert check_short_names(*one_street()) > 1.1
 check_short_names(*one_address())
 check_short_names(*extremes())
+
+# By chance alone, one label in eight would be in its preferred position.
+assert check_preferences(*country(4600, 3200, count=3000)) > 0.3
+for width, height, points in [country(4600, 3200, count=3000), one_address(), extremes()]:
+    check_preferences(width, height, [with_short_name(point) for point in points])
