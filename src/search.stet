@@ -43,41 +43,29 @@ pub fn choose(map: StoreMap, offers: [Offer]) -> Outcome {
   }
 
   // What `short_names_never_hurt` needs.
-  claim if map.has_short_names() {
-    cover_nothing(old_choices(offers), map.without_short_names(), without_short_boxes(offers))
-      and worth_of_choices(result.choices, map, offers, offers.size) >= worth_of_choices(
-        improve(
-          map.without_short_names(),
-          without_short_boxes(offers),
-          old_choices(offers),
-        ).choices,
-        map.without_short_names(),
-        without_short_boxes(offers),
-        offers.size,
-      )
-  } else {
-    result == improve(map, offers, old_choices(offers))
-  }
+  claim if not map.has_preferences() { result == search(map, offers).outcome }
+
+  if not map.has_preferences() { return search(map, offers).outcome }
 
   // The search never sees the preferences, so they can't lead it to a worse layout.
-  plain = map.without_preferences()
-  taken = offers.map(offer => offer.taken)
-  if not map.has_short_names() {
-    return follow_preferences(map, offers, improve(plain, offers, taken))
+  Found { outcome, in_full } = search(map.without_preferences(), offers)
+  var start = outcome.choices
+  if map.has_short_names() {
+    // Following them can make room for another label. So the map without its short names may end
+    // up with a better layout than the search found with them.
+    rival = follow_preferences(map.without_short_names(), without_short_boxes(offers), in_full)
+    if worth(rival, map, offers) > worth(start, map, offers) { start = rival }
   }
 
-  // More boxes can lead the search astray in a crowd. So the layout to beat is the very one that
-  // the map gets without its short names.
-  (full_map, full_offers) = (map.without_short_names(), without_short_boxes(offers))
-  proof same_with_short_names(taken, full_map, full_offers, map, offers)
-  in_full = improve(full_map.without_preferences(), full_offers, taken)
-  proof same_with_short_names(in_full.choices, full_map, full_offers, map, offers)
-  var outcome = improve(plain, offers, in_full.choices)
+  Outcome { choices: follow_preferences(map, offers, start), progress: outcome.progress }
+}
 
-  // That map's preferences can make room for a label that the search had no place for.
-  rival = follow_preferences(full_map, full_offers, in_full).choices
-  if worth(rival, map, offers) > worth(outcome.choices, map, offers) { outcome.choices = rival }
-  follow_preferences(map, offers, outcome)
+// Moves each label to its preferred position if that's free, and lets others use the room it
+// leaves.
+fn follow_preferences(map: StoreMap, offers: [Offer], start: [Size?]) -> List<Size?> {
+  var choices = copy start
+  tidy.tidy(collisions.usable_spots(map, offers, start), edit choices)
+  choices
 }
 
 fn worth(choices: [Size?], map: StoreMap, offers: [Offer]) -> Worth {
@@ -92,14 +80,45 @@ fn worth(choices: [Size?], map: StoreMap, offers: [Offer]) -> Worth {
   total
 }
 
-// Moves each label to its preferred position if that's free, and lets others use the room it
-// leaves.
-fn follow_preferences(map: StoreMap, offers: [Offer], take outcome: Outcome) -> Outcome {
-  if map.has_preferences() {
-    tidy.tidy(collisions.usable_spots(map, offers, outcome.choices), edit outcome.choices)
+// `in_full` has the choices that the map gets with its short names removed.
+data Found { outcome: Outcome, in_full: List<Size?> }
+
+fn search(map: StoreMap, offers: [Offer]) -> Found {
+  require offers.size == map.points.size, offers.size < 1 << 32
+  proved require cover_nothing(old_choices(offers), map, offers)
+  claim cover_nothing(result.outcome.choices, map, offers)
+  claim take_first_free(result.outcome.choices, map, offers)
+  claim worth_of_choices(result.outcome.choices, map, offers, offers.size)
+    >= worth_of_choices(old_choices(offers), map, offers, offers.size)
+  claim if result.outcome.progress.is_best_possible {
+    is_unbeatable(result.outcome.choices, map, offers)
+      and result.outcome.progress.solved_tangles == result.outcome.progress.tangles
   }
 
-  outcome
+  claim if map.has_short_names() {
+    (full_map, full_offers) = (map.without_short_names(), without_short_boxes(offers))
+    cover_nothing(old_choices(offers), full_map, full_offers)
+      and result.in_full == improve(full_map, full_offers, old_choices(offers)).choices
+      and cover_nothing(result.in_full, full_map, full_offers)
+      and worth_of_choices(result.outcome.choices, map, offers, offers.size)
+        >= worth_of_choices(result.in_full, full_map, full_offers, offers.size)
+  } else {
+    result.outcome == improve(map, offers, old_choices(offers))
+  }
+
+  taken = offers.map(offer => offer.taken)
+  if not map.has_short_names() {
+    outcome = improve(map, offers, taken)
+    return Found { in_full: outcome.choices, outcome }
+  }
+
+  // More boxes can lead the search astray in a crowd. So the layout to beat is the very one that
+  // the map gets without its short names.
+  (full_map, full_offers) = (map.without_short_names(), without_short_boxes(offers))
+  proof same_with_short_names(taken, full_map, full_offers, map, offers)
+  in_full = improve(full_map, full_offers, taken).choices
+  proof same_with_short_names(in_full, full_map, full_offers, map, offers)
+  Found { outcome: improve(map, offers, in_full), in_full }
 }
 
 // Searches among all the proposals, for choices that are worth at least as much as `start`.
