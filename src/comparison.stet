@@ -104,6 +104,23 @@ pub spec fn has_first_free_box(
   }
 }
 
+// The label is in its preferred position, or else that's blocked for the name that it shows, and
+// for the full one.
+pub spec fn has_preferred_position_if_free(
+  label: Label,
+  map: StoreMap,
+  offers: [Offer],
+  labels: [Label],
+) -> Bool {
+  offer = offers.get(label.point) else return false
+  point = map.points.get(label.point) else return false
+  point.preferred_position == label.position or every proposal in offer.proposals {
+    if point.preferred_position == proposal.position and (label.is_short or not proposal.is_short) {
+      is_blocked(proposal.box, label.point, map, labels)
+    }
+  }
+}
+
 // Every box that's offered to these points is blocked.
 pub spec fn are_crowded_out(
   points: [Size],

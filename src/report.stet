@@ -2,8 +2,8 @@
 import json { Json }
 import tasks
 import ./comparison {
-  Comparison, has_first_free_box, is_the_best, is_valid_answer, lists_each_once, priority_taken,
-  score_as, was_offered,
+  Comparison, has_first_free_box, has_preferred_position_if_free, is_the_best, is_valid_answer,
+  lists_each_once, priority_taken, score_as, was_offered,
 }
 import ./layout { Label, Layout, is_ascending, is_legible, is_shown, priority_shown }
 import ./old_module { Offer, OldModule, without_short_boxes }
@@ -119,6 +119,15 @@ pub fn Report.of(map: StoreMap) -> Report {
     }
   }
 
+  // A label that could simply move to its preferred position is there.
+  claim if succeeds {
+    any OldModule.place(asked) returned offers {
+      asked == map and every label in result.labels {
+        has_preferred_position_if_free(label, map, offers, result.labels)
+      }
+    }
+  }
+
   // It only says that no choice of these positions does better when that's so.
   claim if succeeds and result.search.is_best_possible {
     any OldModule.place(asked) returned offers {
@@ -126,7 +135,8 @@ pub fn Report.of(map: StoreMap) -> Report {
     }
   }
 
-  // The labels score just as the search's choices do, which `short_names_never_hurt` is about.
+  // The labels score just as the search's choices do, which `short_names_never_hurt` and
+  // `preferences_never_hurt` are about.
   claim if succeeds {
     any OldModule.place(asked) returned offers {
       asked == map and any search.choose(searched, given) returned outcome {

@@ -42,18 +42,43 @@ pub fn choose(map: StoreMap, offers: [Offer]) -> Outcome {
     result.progress.solved_tangles == result.progress.tangles
   }
 
-  // What `short_names_never_hurt` needs.
+  // What `preferences_never_hurt` and `short_names_never_hurt` need.
   claim if not map.has_preferences() { result == search(map, offers).outcome }
+  claim if map.has_preferences() {
+    cover_nothing(old_choices(offers), map.without_preferences(), offers) and {
+      Found { outcome, in_full } = search(map.without_preferences(), offers)
+      (full_map, full_offers) = (map.without_short_names(), without_short_boxes(offers))
+      total = worth_of_choices(result.choices, map, offers, offers.size)
+      total >= worth_of_choices(outcome.choices, map, offers, offers.size)
+        and if map.has_short_names() {
+          cover_nothing(in_full, full_map, full_offers)
+            and total >= worth_of_choices(
+              follow_preferences(full_map, full_offers, in_full),
+              full_map,
+              full_offers,
+              offers.size,
+            )
+        } else {
+          cover_nothing(in_full, map, offers)
+            and result.choices == follow_preferences(map, offers, in_full)
+        }
+    }
+  }
 
   if not map.has_preferences() { return search(map, offers).outcome }
 
   // The search never sees the preferences, so they can't lead it to a worse layout.
-  Found { outcome, in_full } = search(map.without_preferences(), offers)
+  plain = map.without_preferences()
+  proof same_with_preferences(plain, map, offers)
+  Found { outcome, in_full } = search(plain, offers)
   var start = outcome.choices
   if map.has_short_names() {
     // Following them can make room for another label. So the map without its short names may end
     // up with a better layout than the search found with them.
-    rival = follow_preferences(map.without_short_names(), without_short_boxes(offers), in_full)
+    (full_map, full_offers) = (map.without_short_names(), without_short_boxes(offers))
+    proof same_with_preferences(plain.without_short_names(), full_map, full_offers)
+    rival = follow_preferences(full_map, full_offers, in_full)
+    proof same_with_short_names(rival, full_map, full_offers, map, offers)
     if worth(rival, map, offers) > worth(start, map, offers) { start = rival }
   }
 
@@ -63,8 +88,18 @@ pub fn choose(map: StoreMap, offers: [Offer]) -> Outcome {
 // Moves each label to its preferred position if that's free, and lets others use the room it
 // leaves.
 fn follow_preferences(map: StoreMap, offers: [Offer], start: [Size?]) -> List<Size?> {
+  require offers.size == map.points.size
+  proved require cover_nothing(start, map, offers)
+  claim cover_nothing(result, map, offers) and take_first_free(result, map, offers)
+  claim worth_of_choices(result, map, offers, offers.size)
+    >= worth_of_choices(start, map, offers, offers.size)
+
+  spots = collisions.usable_spots(map, offers, start)
+  proof from_boxes_to_spots(start, spots, map, offers)
   var choices = copy start
-  tidy.tidy(collisions.usable_spots(map, offers, start), edit choices)
+  tidy.tidy(spots, edit choices)
+  proof from_spots_to_boxes(choices, spots, map, offers)
+  proof earlier_boxes_are_worth_more(start, choices, spots, map, offers)
   choices
 }
 
@@ -104,6 +139,7 @@ fn search(map: StoreMap, offers: [Offer]) -> Found {
         >= worth_of_choices(result.in_full, full_map, full_offers, offers.size)
   } else {
     result.outcome == improve(map, offers, old_choices(offers))
+      and result.in_full == result.outcome.choices
   }
 
   taken = offers.map(offer => offer.taken)

@@ -91,10 +91,40 @@ pub proof fn short_names_never_hurt(
     (search.choose(map, offers).choices, search.choose(plain_map, plain_offers).choices)
   prove not plain_map.has_short_names()
   prove plain_offers.map(offer => offer.taken) == offers.map(offer => offer.taken)
+  prove plain_map.has_preferences() == map.has_preferences()
+  prove not plain_map.without_preferences().has_short_names()
+  prove map.without_preferences().has_short_names()
+  prove plain_map.without_preferences() == map.without_preferences().without_short_names()
   prove worth_of_choices(best, map, offers, offers.size)
-    >= worth_of_choices(plain, plain_map, plain_offers, offers.size)
+      >= worth_of_choices(plain, plain_map, plain_offers, offers.size) by {
+    cases map.has_preferences()
+  }
+
   prove priority_of_choices(plain, plain_map, offers.size)
     == priority_of_choices(plain, map, offers.size)
   worth_in_parts(best, map, offers, offers.size)
   worth_in_parts(plain, plain_map, plain_offers, offers.size)
+}
+
+// Preferences never cost a name, whether or not the search finds the best layout. `labels` are the
+// map's report's, and `plain_map` is what's left with the preferences removed.
+pub proof fn preferences_never_hurt(
+  labels: [Label],
+  map: StoreMap,
+  offers: [Offer],
+  plain_map: StoreMap,
+) {
+  require offers.size < 1 << 32, is_valid_answer(offers, map)
+  require any point in map.points { point.preferred_position is not none }
+  require score_as(labels, search.choose(map, offers).choices, map, offers)
+  require plain_map == map.without_preferences()
+  claim is_valid_answer(offers, plain_map)
+    and does_no_better(search.choose(plain_map, offers).choices, offers, labels, plain_map)
+
+  search.same_with_preferences(plain_map, map, offers)
+  (best, plain) = (search.choose(map, offers).choices, search.choose(plain_map, offers).choices)
+  prove not plain_map.has_preferences()
+  prove priority_of_choices(plain, plain_map, offers.size)
+    == priority_of_choices(plain, map, offers.size)
+  priority_outweighs_count(best, plain, map, offers)
 }

@@ -3,9 +3,15 @@ part of search
 
 proof fn from_spots_to_boxes(choices: [Size?], spots: [Spot], map: StoreMap, offers: [Offer]) {
   require are_the_usable_spots(spots, map, offers), choices.size == offers.size
+  require offers.size == map.points.size
   require are_sound(choices, spots), every spot in spots { is_no_better(spot, spots, choices) }
   claim cover_nothing(choices, map, offers)
   claim take_first_free(choices, map, offers)
+}
+
+proof fn from_boxes_to_spots(choices: [Size?], spots: [Spot], map: StoreMap, offers: [Offer]) {
+  require are_the_usable_spots(spots, map, offers), cover_nothing(choices, map, offers)
+  claim are_sound(choices, spots)
 }
 
 proof fn earlier_boxes_are_worth_more(
@@ -98,5 +104,16 @@ proof fn same_with_short_names(
     chosen_box(point, choices, offers) == chosen_box(point, choices, full_offers)
       and worth_if_chosen(point, choices, map, offers)
         == worth_if_chosen(point, choices, full_map, full_offers)
+  }
+}
+
+// Choices are as legible, and worth as much, whether or not there are preferences.
+pub proof fn same_with_preferences(plain: StoreMap, map: StoreMap, offers: [Offer]) {
+  require plain == map.without_preferences()
+  claim plain.has_short_names() == map.has_short_names()
+  claim every choices: List<Size?> {
+    cover_nothing(choices, plain, offers) == cover_nothing(choices, map, offers)
+      and worth_of_choices(choices, plain, offers, offers.size)
+        == worth_of_choices(choices, map, offers, offers.size)
   }
 }
