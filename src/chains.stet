@@ -58,6 +58,7 @@ pub fn improve(tangle: Collisions) -> List<Spot> {
   var board = Board.of(tangle), rng = random.new(1), idle_rounds = 0
   ceiling = tangle.worth_of_every_label()
   for _ in 0..max_rounds {
+    // No round ends below the layout to beat.
     invariant board.total >= worth_to_beat(tangle.spots)
 
     before = board.total

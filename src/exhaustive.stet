@@ -103,6 +103,7 @@ fn cover_by_cliques(tangle: Collisions) -> Worth {
   var uncovered: List<Worth> = tangle.spots.map(spot => spot.worth), total: Worth = 0
   order = List<Size>.filled_by(tangle.spots.size, id => id).sorted_by(id => tangle.rivals(id).size)
   for at, id in order {
+    // The total so far, with what's still uncovered of the best layout, is always a bound.
     invariant uncovered.size == tangle.spots.size
       and optimum(tangle.spots) <= total + sum_at(best, uncovered)
     invariant every done in order[..at] { uncovered[done] <= 0 }

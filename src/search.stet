@@ -95,7 +95,6 @@ fn follow_preferences(map: StoreMap, offers: [Offer], start: [Size?]) -> List<Si
     >= worth_of_choices(start, map, offers, offers.size)
 
   spots = collisions.usable_spots(map, offers, start)
-  proof from_boxes_to_spots(start, spots, map, offers)
   var choices = copy start
   tidy.tidy(spots, edit choices)
   proof from_spots_to_boxes(choices, spots, map, offers)

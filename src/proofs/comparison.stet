@@ -121,7 +121,6 @@ pub proof fn preferences_never_hurt(
   claim is_valid_answer(offers, plain_map)
     and does_no_better(search.choose(plain_map, offers).choices, offers, labels, plain_map)
 
-  search.same_with_preferences(plain_map, map, offers)
   (best, plain) = (search.choose(map, offers).choices, search.choose(plain_map, offers).choices)
   prove not plain_map.has_preferences()
   prove priority_of_choices(plain, plain_map, offers.size)

@@ -9,11 +9,6 @@ proof fn from_spots_to_boxes(choices: [Size?], spots: [Spot], map: StoreMap, off
   claim take_first_free(choices, map, offers)
 }
 
-proof fn from_boxes_to_spots(choices: [Size?], spots: [Spot], map: StoreMap, offers: [Offer]) {
-  require are_the_usable_spots(spots, map, offers), cover_nothing(choices, map, offers)
-  claim are_sound(choices, spots)
-}
-
 proof fn earlier_boxes_are_worth_more(
   before: [Size?],
   after: [Size?],
@@ -108,7 +103,7 @@ proof fn same_with_short_names(
 }
 
 // Choices are as legible, and worth as much, whether or not there are preferences.
-pub proof fn same_with_preferences(plain: StoreMap, map: StoreMap, offers: [Offer]) {
+proof fn same_with_preferences(plain: StoreMap, map: StoreMap, offers: [Offer]) {
   require plain == map.without_preferences()
   claim plain.has_short_names() == map.has_short_names()
   claim every choices: List<Size?> {
