@@ -23,7 +23,7 @@
 - A shortened label counts at its whole priority, and as shown, also for `gained` and `lost`.
 - A short name needn't be smaller than the full one, and `"short": null` is the same as no short name.
 - No label moves aside for another's preference, even if it has room elsewhere. Where two preferred boxes collide, either may win.
-- A preference can move other labels, since they may take the room that it leaves. In a crowd that wasn't solved, that can show one more name.
+- A preference can move other labels, since they may take the room that it leaves. In a crowd that wasn't solved, that can show more names.
 - A marker takes up the square around it, `marker_radius` from its point on each side, even if it's drawn round.
 - A label may touch another label, a marker or the edge. For space between labels, add it to the text's size.
 - If any box that the old module proposes is too small for its text, full or short, its whole answer is refused.

@@ -1,6 +1,6 @@
 # More Labels on the Map
 
-Fits more place names on a map than the old Python module, legacy/first_fit.py, which gives each label the first free box around its point. This command chooses among the same boxes, but follows the consequences of each. Where a name won't fit, it shows a short one if the point has one. It prints checked positions, compares both results and names what crowded out each missing label.
+Fits more place names on a map than the old Python module, legacy/first_fit.py, which gives each label the first free box around its point. This command chooses among the same boxes, but follows the consequences of each. Where a name won't fit, it shows a short one if the point has one, and a point may ask for its name on a certain side. It prints checked positions, compares both results and names what crowded out each missing label.
 
 Building takes Python 3.11 or later and a C compiler. Ship all of out/, which includes a Python.
 
@@ -29,13 +29,15 @@ A point may also have a short name, as in `"short": {"name": "Central", "text_wi
 
 The best layout has the most total priority, then the most labels, then the fewest shortened. A shortened label counts at its whole priority, so a name that would fit may be shortened to make room for a neighbor. The summary lists these under "Shortened:", as in `Central Station, shown as Central: crowded out by the map's edge`.
 
+A point may have a `preferred_position`, which is `top_right`, `top_left`, `bottom_right`, `bottom_left`, `right`, `left`, `top` or `bottom`, or `null` for none. Its label goes there if that's free, given the other labels, and otherwise tries the rest in the order above. It's only a preference: no label moves aside for it, and no name is dropped or shortened for it, not even the point's own. So a short name only goes there if the full one has no room anywhere. The old module's result is the same with or without preferences, and the output doesn't mention them.
+
 ## Output
 A `point` is an index into the input's `points`.
 
 | Field | What it holds |
 |-|-|
 | `labels` | Each label shown: its `point`, `name`, `position` (such as `top_right`) and `box` (`left`, `top`, `right`, `bottom`). A shortened one has the short `name`, and ends with `"is_short":true` |
-| `omitted` | Each missing label: its `point`, `name` and `blocked`, which has an entry for each proposed box, such as `{"position":"left","by":{"kind":"marker","point":1,"name":"Market Hall"}}`. The `kind` is `edge`, `marker` or `label`. The short boxes come last, and their entries end with `"is_short":true` |
+| `omitted` | Each missing label: its `point`, `name` and `blocked`, which has an entry for each proposed box, in the old module's order, such as `{"position":"left","by":{"kind":"marker","point":1,"name":"Market Hall"}}`. The `kind` is `edge`, `marker` or `label`. The short boxes come last, and their entries end with `"is_short":true` |
 | `shortened` | Only if a point has a short name. Each shortened label, in the form of an omission, with what blocks each full box. Here, in `omitted` and in every obstacle, names are the full ones |
 | `old`, `new` | Each result's `labels_shown` and `total_priority` |
 | `gained`, `lost` | The points whose labels only the new result shows, and only the old one |
@@ -48,24 +50,25 @@ The old module runs in a sandbox, and gives its proposals and its own layout. sr
 2. **safe_choices** settles what can't be wrong, which leaves separate tangles.
 3. **chains** improves each tangle from the old layout, by moving a label, then those that it displaced, and so on.
 4. **exhaustive** finds the best layout of each tangle that's small enough.
-5. **tidy** moves each label to its most preferred free box.
+5. **tidy** moves each label to its first free box.
 
-A map with short names takes these steps twice: first with its full boxes alone, and then with all of them, starting from that layout.
+A map with short names takes these steps twice: first with its full boxes alone, and then with all of them, starting from that layout. The search doesn't see preferences. If there are any, **tidy** runs again at the end, with each point's preferred position first.
 
-On generated maps of crowded towns it shows 12 to 16% more names. With four cores, 3,000 points take a quarter of a second, and 100,000 take 10 to 20 seconds. With a short name for every point, they take about twice as long. One unbroken crowd, such as a long street, is searched on one core and can take ten times as long. Time grows about as fast as the map does, except that it's quadratic for thousands of labels that each run across much of the map.
+On generated maps of crowded towns it shows 12 to 16% more names. With four cores, 3,000 points take a quarter of a second, and 100,000 take 10 to 20 seconds. With a short name for every point, they take about twice as long, and preferences add up to half as much again. One unbroken crowd, such as a long street, is searched on one core and can take ten times as long. Time grows about as fast as the map does, except that it's quadratic for thousands of labels that each run across much of the map.
 
 ## What's proved
-These are proved of every report, whatever the Python returns. The claims are on `Report.of`, in src/report.stet, and the last one is `short_names_never_hurt`, in src/proofs/comparison.stet.
+These are proved of every report, whatever the Python returns. The claims are on `Report.of`, in src/report.stet, and the last two are `short_names_never_hurt` and `preferences_never_hurt`, in src/proofs/comparison.stet.
 
 - No label, full or short, covers another label, a marker or the map's edge, and each box is large enough for the text shown in it.
 - Each point is shown once, by its full or its short name, in a box that was proposed for that name, or is listed as omitted.
 - The total priority shown is never lower than the old module achieved.
-- Each label has the first of its proposed boxes that's free, given where the others are. A name is shortened only if every full box is blocked, and omitted only if every short box is too.
+- Each label has the first of its proposed boxes that's free, given where the others are. Full boxes come before short ones, and among each the preferred position comes first. So a label that could move to its preferred position without being shortened is there. A name is shortened only if every full box is blocked, and omitted only if every short box is too.
 - `shortened` is there just if a point has a short name, and lists just the shortened labels, in order.
-- Whatever is blamed for a missing or shortened label really is in the way of that box, and is never the point's own label. The edge is blamed before a marker, and a marker before a label.
+- Whatever is blamed for a missing or shortened label really is in the way of that box, and is never the point's own label. The edge is blamed before a marker, and a marker before a label. Each `blocked` list is in the order of the proposals, whatever the point prefers.
 - Both totals and both counts are true. `gained` and `lost` hold just the points that only the new result shows, and only the old one. Labels, omissions, `gained` and `lost` are in the order of the input.
 - If `is_best_possible` is true, no choice of the proposed boxes that covers nothing shows more priority, or as much with more labels, or as much and as many with fewer shortened.
 - By those three measures, the layout is at least as good as the one that the map gets with its short names removed, if the old module gives the same full boxes and choices for both. That it does is only tested.
+- It's also at least as good as the one that the map gets with its preferences removed, if the old module gives the same answer for both. That too is only tested.
 
 The search itself is proved to keep these rules, and doesn't rely on a check to catch it. So **a valid answer from the old module always leads to a report**. A valid map is only refused if the Python raises, answers for the wrong number of points, proposes a box that's too small, or covers something itself. If it crashes, or gives something that isn't a box or one of its choices, the command quits on the spot, with 1. All of those are **checked on every run**, since nothing is proved about the Python. The new layout is still checked too, though that check is proved never to fail.
 
@@ -76,6 +79,7 @@ It's also proved that once it starts to read a map, the command only exits with 
 The rest is **only tested**:
 
 - that the search finishes without a panic, how good a layout is when it isn't called the best possible, and that small maps are called so
+- which label gets room that several could use, such as a preferred box before another label's earlier one
 - the numbers of safe choices and tangles, and that the same map gets the same output
 - that a box is beside its own marker, on the side that its `position` names. The proofs take the proposals as given, and nothing checks this as the command runs
 - how time grows with the map, by slow/growth.py, which the gate doesn't run
