@@ -57,24 +57,34 @@ A map with short names takes these steps twice: first with its full boxes alone,
 On generated maps of crowded towns it shows 12 to 16% more names. With four cores, 3,000 points take a quarter of a second, and 100,000 take 10 to 20 seconds. With a short name for every point, they take about twice as long, and preferences add up to half as much again. One unbroken crowd, such as a long street, is searched on one core and can take ten times as long. Time grows about as fast as the map does, except that it's quadratic for thousands of labels that each run across much of the map.
 
 ## What's proved
-These are proved of every report, whatever the Python returns. The claims are on `Report.of`, in src/report.stet, and the last two are `short_names_never_hurt` and `preferences_never_hurt`, in src/proofs/comparison.stet.
+These are proved of every report, whatever the Python returns. The claims are on `Report.of`, in src/report.stet.
 
-- No label, full or short, covers another label, a marker or the map's edge, and each box is large enough for the text shown in it.
+- No label, full or short, covers another label, a marker or the map's edge. Each box is large enough for the size that the input gives its text.
 - Each point is shown once, by its full or its short name, in a box that was proposed for that name, or is listed as omitted.
-- The total priority shown is never lower than the old module achieved.
-- Each label has the first of its proposed boxes that's free, given where the others are. Full boxes come before short ones, and among each the preferred position comes first. So a label that could move to its preferred position without being shortened is there. A name is shortened only if every full box is blocked, and omitted only if every short box is too.
-- `shortened` is there just if a point has a short name, and lists just the shortened labels, in order.
-- Whatever is blamed for a missing or shortened label really is in the way of that box, and is never the point's own label. The edge is blamed before a marker, and a marker before a label. Each `blocked` list is in the order of the proposals, whatever the point prefers.
-- Both totals and both counts are true. `gained` and `lost` hold just the points that only the new result shows, and only the old one. Labels, omissions, `gained` and `lost` are in the order of the input.
-- If `is_best_possible` is true, no choice of the proposed boxes that covers nothing shows more priority, or as much with more labels, or as much and as many with fewer shortened.
-- By those three measures, the layout is at least as good as the one that the map gets with its short names removed, if the old module gives the same full boxes and choices for both. That it does is only tested.
-- It's also at least as good as the one that the map gets with its preferences removed, if the old module gives the same answer for both. That too is only tested.
+- The total priority shown is never lower than the old module achieved. The number of names may be.
+- Each label has its first free box, given where the others are. Full boxes come before short ones, and among each the preferred position comes first. So a label that could move to its preferred position without being shortened is there.
+- A name is shortened only if every full box is blocked, and omitted only if every short box is too.
+- Whatever is blamed for a missing or shortened label really is in the way of that box, and is never the point's own label. The edge is blamed before a marker, and a marker before a label.
+- Both totals and both counts are true. `gained` and `lost` hold just the points that only the new result shows, and only the old one.
+- `shortened` lists just the shortened labels. It's in the report exactly when some point has a short name.
+- Labels, omissions, `shortened`, `gained` and `lost` are in the order of the input. Each `blocked` list is in the order of the proposals, whatever the point prefers.
+- If `is_best_possible` is true, no legal choice of the proposed boxes is better. Better means more total priority, then more labels, then fewer shortened.
 
-The search itself is proved to keep these rules, and doesn't rely on a check to catch it. So **a valid answer from the old module always leads to a report**. A valid map is only refused if the Python raises, answers for the wrong number of points, proposes a box that's too small, or covers something itself. If it crashes, or gives something that isn't a box or one of its choices, the command quits on the spot, with 1. All of those are **checked on every run**, since nothing is proved about the Python. The new layout is still checked too, though that check is proved never to fail.
+Two more compare a map with a plainer one, by that same meaning of better. They're `short_names_never_hurt` and `preferences_never_hurt`, in src/proofs/comparison.stet.
 
-It's also proved that once it starts to read a map, the command only exits with 0 after it has made a report of that map and its write has succeeded.
+- Removing a map's short names never gives a better layout.
+- Removing its preferences never gives a better layout.
 
-**Where the proofs stop.** They run from the map that was read and the old module's answer, to the report before it's printed. They cover runs that finish, and so not one that panics or quits. That Stet only stops the call of the old module after a crash, an invalid value or a lack of memory is taken on trust. Naming the obstacles is proved never to panic, but the rest still has guards, such as on indexes and overflow, and isn't proved to end. The proofs rely on Stet's standard library.
+Both are about the map's totals, and not about any one name. So **the rule that no name is dropped or shortened for a preference is only proved of the totals**, and REVIEWS.md has a crowded map on which a preference loses one name and gains another. Both also assume that the old module gives the same full boxes and choices for the plainer map, which is only tested.
+
+Two things are proved of how the command ends:
+
+- **A valid answer from the old module is never refused.** The new layout is checked before it's printed, but that check is proved never to fail.
+- Once the command starts to read a map, it only exits with 0 after it has made a report of that map and a write has succeeded. That what it wrote is the report is only tested.
+
+Nothing is proved about the Python, so its answer is **checked on every run**. The command exits with 1 if the Python raises or crashes, answers for the wrong number of points, gives an invalid box or choice, proposes a box that's too small, or covers something itself. It's taken on trust that Stet only stops the Python after a crash, an invalid value or a lack of memory.
+
+**Where the proofs stop.** They begin with the map that was read and the old module's answer, and end with the report before it's printed. They don't show that every run gets that far: the search isn't proved to end, or never to panic, as on a bad index or an overflow. They also rely on Stet's standard library.
 
 The rest is **only tested**:
 
