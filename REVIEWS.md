@@ -53,3 +53,39 @@ README.md or NOTES.md names each of these gaps. I tried them, and each could hur
 - 3,000 crowded maps with and without their preferences, name by name, and 300 maps of 1,000 points with very mixed sizes, for time.
 - Bad values of `preferred_position`, `short` and the numbers, repeated fields, control characters and emoji in names, other encodings, no points, and input that's cut short, doubled, slow to come or the program's own output.
 - Running it through a link, on one core, with a hostile `PYTHONPATH`, with closed input or output, without its Python, and with an old module that prints.
+
+## 2027-01-07, second review, of a49f76f
+One more bug, again with a preference beside a dense crowd. The code is the same as in the first review, so its two bugs are still open. Nothing panicked.
+
+### Bug 3: a label takes its preferred position, and its neighbor loses its name
+    import json
+    def p(name, x, width, priority, **more):
+        return dict(name=name, x=x, y=16, text_width=width, text_height=10, priority=priority, **more)
+    print(json.dumps(dict(width=300, height=20, points=[
+        p("Bank", 160, 40, 8, preferred_position="top_left"),
+        p("ATM", 238, 10, 9, preferred_position="top_left"),
+        p("Cafe", 250, 40, 5),
+        p("Flagship", 300, 40, 10),
+    ] + [p("Stall", 300, 80, 6)] * 100)))
+
+**Right answer:** four labels and a priority of 32, with ATM at `top_right`, and Bank, Cafe and Flagship at `top_left`. The program gives that when ATM has no preference, and also when it has one but there are 90 stalls. The ticket says that a preference "isn't worth a neighbor's name", and README.md that "no name is dropped or shortened for it".
+
+**What it did:** three labels and a priority of 27. ATM goes to `top_left`, and Cafe is "crowded out by the label of Flagship, the label of ATM, the map's edge". Unlike in bug 1, nothing is gained, and the map has no short names. `preferences_never_hurt` and rule 11 still hold, since they compare with the map that has no preferences at all, which also gets 27. They permit any one preference to cost a name that another had made room for. It's rare: I built this map by hand, and a search of 3,300 random ones didn't find it.
+
+### For the owner to decide
+These are new, and none breaks a stated rule.
+
+- **A name that's shown today can be swapped for another, with nothing gained.** On a map of 100 by 30, with names of 40 by 10, put A at (25, 20), B at (95, 25) and C at (75, 10). The old module shows two names, A among them. This shows two as well, but drops A. It happened on 78 of 1,500 tight maps of 2 to 8 points with the default priority.
+- **One more short name can lower the total priority.** Rule 9 only compares with the map that has no short names at all. On crowded maps of 150 points, half with short names, giving one to another point lowered the total in 3 of 300, as from 622 to 620.
+- **Hidden branches at one address can cost a neighbor its name.** This is the limit of 100 in NOTES.md. Take both preferences out of bug 3's map, and Cafe is omitted, though Bank need only move over. With 90 stalls it's shown. On 8 of 500 random maps with 100 branches at one address, removing the hidden ones gave a better layout.
+- **A branch that's off the map can take the room of one that's on it.** On a map of 70 by 20, with names of 40 by 10, Away is at (-5, 16) and Here at (50, 16). Only Away is named, though its marker can't be seen, so the name seems to belong to Here. The old module does the same.
+- **Two names can run together.** On a map of 200 by 100, with names of 40 by 10, Soho at (50, 50) and Camden at (90, 50) read as "SohoCamden". About a third of 300 screens of 150 points had such a pair. NOTES.md says to pad the sizes, but README.md doesn't.
+- **The summary can't tell branches of the same name apart**, as in "Costa: crowded out by the label of Costa, the map's edge, the label of Costa". Only the JSON has their indexes.
+
+### What else I tried, and found right
+- The ticket's "exactly the output it gets today": 200 maps gave the same bytes as a build of 5841ec0, also with `null` preferences and from a release build.
+- 200 maps of about 100 points, built so that every name fits. 199 showed them all, and the other missed one and didn't claim to be the best.
+- Time, on some 40 shapes of map at 16,000 or 32,000 points: many shared addresses, grids, rings, columns, points mostly off the map, and priorities that are sorted or all different. Only one grew much faster than the map, and it looks like bug 2: branches within a pixel of one address, in hundredths of a pixel, took 6 s for 25,000 and 43 s for 100,000. A million points in towns took 198 s and 1.9 GB. These are single runs.
+- A release in folders with odd names, with an empty environment, from a folder with its own first_fit.py, and 40 copies at once.
+- Input from a named pipe, a socket and a link, streams that don't block, and NUL, line separators, a right-to-left override and half a surrogate pair in names.
+- Signals in the middle of a run, which leave no Python running, and killing the Python, which exits with 1 and prints no report.
