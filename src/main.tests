@@ -563,3 +563,67 @@ test "the summary says nothing about preferences" with scenarios {
       == run_command("--summary soho.json")
   })
 }
+
+test "a name that the old module shows isn't swapped for another, where it fits as well"
+    with scenarios {
+  map = `
+    {"width": 180, "height": 20, "points": [
+      {"name": "Soho", "x": 35, "y": 16, "text_width": 40, "text_height": 10},
+      {"name": "Bank", "x": 70, "y": 16, "text_width": 40, "text_height": 10},
+      {"name": "Mill", "x": 25, "y": 16, "text_width": 40, "text_height": 10}
+    ]}
+    `
+  expect_summary(map, """
+                 Labels  Priority
+    Old module   1 of 3         1
+    This search  2 of 3         2
+
+    Gained 1 label and lost 0. No choice of these positions does better.
+
+    Omitted:
+      Mill: crowded out by the label of Soho, the map's edge
+
+    """)
+}
+
+test "where no layout beats the old module's, the same names are shown" with scenarios {
+  map = `
+    {"width": 190, "height": 20, "points": [
+      {"name": "Soho", "x": 10, "y": 16, "text_width": 40, "text_height": 10},
+      {"name": "Bank", "x": 45, "y": 16, "text_width": 30, "text_height": 10},
+      {"name": "Mill", "x": 90, "y": 10, "text_width": 30, "text_height": 10}
+    ]}
+    `
+  expect_summary(map, """
+                 Labels  Priority
+    Old module   2 of 3         2
+    This search  2 of 3         2
+
+    Gained 0 labels and lost 0. No choice of these positions does better.
+
+    Omitted:
+      Bank: crowded out by the label of Soho, the map's edge
+
+    """)
+}
+
+test "a name is still lost where that buys a more important one" with scenarios {
+  map = `
+    {"width": 120, "height": 20, "points": [
+      {"name": "Soho", "x": 105, "y": 16, "text_width": 30, "text_height": 10, "priority": 2},
+      {"name": "Bank", "x": 85, "y": 16, "text_width": 40, "text_height": 10, "priority": 3},
+      {"name": "Mill", "x": 35, "y": 16, "text_width": 40, "text_height": 10, "priority": 3}
+    ]}
+    `
+  expect_summary(map, """
+                 Labels  Priority
+    Old module   2 of 3         5
+    This search  2 of 3         6
+
+    Gained 1 label and lost 1. No choice of these positions does better.
+
+    Omitted:
+      Soho: crowded out by the map's edge, the label of Bank
+
+    """)
+}
