@@ -8,7 +8,7 @@ import ./rect { Rect }
 import ./search { Outcome, Progress }
 import ./search_spec {
   comes_before, cover_nothing, is_shortened, is_unbeatable, is_usable, old_choices, take_first_free,
-  worth_of_choices,
+  was_shown, worth_of_choices,
 }
 import ./store_map { StoreMap }
 
@@ -131,6 +131,20 @@ pub spec fn are_crowded_out(
   every point in points {
     point < offers.size
       and every proposal in offers[point].proposals { is_blocked(proposal.box, point, map, labels) }
+  }
+}
+
+// The point couldn't take a full box from a gained label of no higher priority, since something
+// else is in the way too.
+pub spec fn cannot_take_back(point: Int, map: StoreMap, offers: [Offer], labels: [Label]) -> Bool {
+  offer = offers.get(point) else return false
+  every label in labels {
+    if not was_shown(label.point, offers)
+        and priority_of(label.point, map) <= priority_of(point, map) {
+      every proposal in offer.proposals {
+        proposal.is_short or is_blocked(proposal.box, label.point, map, labels)
+      }
+    }
   }
 }
 

@@ -2,8 +2,8 @@
 import json { Json }
 import tasks
 import ./comparison {
-  Comparison, has_first_free_box, has_preferred_position_if_free, is_the_best, is_valid_answer,
-  lists_each_once, priority_taken, score_as, was_offered,
+  Comparison, cannot_take_back, has_first_free_box, has_preferred_position_if_free, is_the_best,
+  is_valid_answer, lists_each_once, priority_taken, score_as, was_offered,
 }
 import ./layout { Label, Layout, is_ascending, is_legible, is_shown, priority_shown }
 import ./old_module { Offer, OldModule, without_short_boxes }
@@ -125,6 +125,14 @@ pub fn Report.of(map: StoreMap) -> Report {
       asked == map and every label in result.labels {
         has_preferred_position_if_free(label, map, offers, result.labels)
       }
+    }
+  }
+
+  // Without preferences, no name is lost to a single gained label of no higher priority.
+  claim if succeeds and not map.has_preferences() {
+    any OldModule.place(asked) returned offers {
+      asked == map
+        and every point in result.lost { cannot_take_back(point, map, offers, result.labels) }
     }
   }
 

@@ -1,6 +1,6 @@
 import random
 import ./old_module { Offer, Position, Proposal }
-import ./samples { Sketch, branch, rect, sketched_map, strip, with_short }
+import ./samples { Sketch, branch, rect, sketched_map, strip, town, with_short }
 import ./store_map { Point }
 
 test "a label steps aside for a neighbor that has no other place" {
@@ -145,4 +145,23 @@ test "preferences leave a solved map's report as it was, but for where the label
       and report.lost == plain.lost
       and report.shortened?.size == plain.shortened?.size
   }
+}
+
+// The lost points that have a full box with just one label in it, gained and of no higher priority.
+fn lost_for_nothing(map: StoreMap, report: Report) -> List<Size> {
+  offers = OldModule.place(map)
+  report.lost.filter(point => offers[point].proposals.any(proposal => {
+    not proposal.is_short and report.gained.any(gained => {
+      map.points[gained].priority <= map.points[point].priority
+        and is_free_for(gained, proposal, map, report.labels)
+    })
+  }))
+}
+
+test "no name is lost for nothing, and preferences don't change that" {
+  map = town(each(0..45), count: each(8, 60))
+  plain = map.without_preferences()
+  plain_report = Report.of(plain)
+  expect lost_for_nothing(plain, plain_report) == []
+  expect lost_for_nothing(map, Report.of(map)).all(point => plain_report.lost.has(point))
 }

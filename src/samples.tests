@@ -1,4 +1,5 @@
 // Maps and rectangles for the other tests.
+import random
 import ./old_module { Position }
 import ./rect { Rect }
 import ./store_map { Point, Priority, ShortName, StoreMap }
@@ -54,6 +55,24 @@ pub fn sketched_map(sketches: [Sketch]) -> StoreMap {
   }
 
   StoreMap { width: 112, height: 56, points }
+}
+
+// A crowd whose priorities often tie. By the seed, none, a few or all of its points have short
+// names, and the same goes for preferences.
+pub fn town(seed: Int, count: Size) -> StoreMap {
+  var rng = random.new(u64(seed))
+  shares = [0.0, 0.1, 1.0]
+  (short_share, preferring_share) = (shares[seed % 3], shares[seed / 3 % 3])
+  (width, height) = (60 + count * 3, 30 + rng.below(120))
+  points = List.filled_by(count, _ => {
+    var point = branch("Town", rng.below(width), rng.below(height), 1 + rng.below(2))
+    point.text_width = rng.between(20, 60)
+    if rng.chance(short_share) { point = with_short(point, rng.between(10, 40)) }
+    if rng.chance(preferring_share) { point.preferred_position = rng.choice(Position.all) }
+    point
+  })
+
+  StoreMap { width, height, points }
 }
 
 // A strip that only has room beside the markers. First fit puts Flagship's label on its right,

@@ -9,6 +9,11 @@ import ./store_map { Point, StoreMap }
 
 pub spec fn old_choices(offers: [Offer]) -> [Size?] { offers.map(offer => offer.taken) }
 
+// The old module shows the point's name.
+pub spec fn was_shown(point: Int, offers: [Offer]) -> Bool {
+  offers.get(point) is some(offer) and offer.taken is not none
+}
+
 pub spec fn is_usable(box: Rect, map: StoreMap) -> Bool {
   is_on_map(box, map) and every point in map.points { clears_marker(box, point) }
 }
