@@ -15,10 +15,11 @@
 9. Short names never make a map worse. By those three measures, its layout is at least as good as the one that it gets with its short names removed, however crowded it is.
 10. A valid answer from the old module always leads to a report, and a crash of the old module exits with 1.
 11. Preferences never cost a name. By the three measures, a map's layout is at least as good as the one that it gets with its preferences removed, and the old module's result is the same.
-12. A map with no preferences gets exactly the output that it got before there were any, as fast.
+12. Without preferences, no lost name could take a full box back from a single gained label of no higher priority. With them, a name that could is one that's lost without them too.
 
 ## Other rules
 - Priority beats the number of names, so a map can show fewer names than the old module did.
+- A lost name also takes a short box back from a single gained label, where that's no worse by the three measures.
 - The old module's boxes are trusted to be beside their markers, on the side that their `position` names.
 - A shortened label counts at its whole priority, and as shown, also for `gained` and `lost`.
 - A short name needn't be smaller than the full one, and `"short": null` is the same as no short name.

@@ -9,8 +9,8 @@ import ./optimum { more_spots_never_hurt, none_is_better, optimum }
 import ./safe_choices { Settlement }
 import ./search_spec {
   are_separate, are_sound, are_the_usable_spots, chosen_box, cover_nothing, is_chosen, is_genuine,
-  is_layout_of, is_no_better, is_shortened, is_unbeatable, none_moved_back, old_choices,
-  take_first_free, worth_if_chosen, worth_of_choices, worth_of_spots, worth_to_beat,
+  is_layout_of, is_no_better, is_shortened, is_unbeatable, old_choices, take_first_free,
+  total_shown, worth_if_chosen, worth_of_choices, worth_of_spots, worth_to_beat,
 }
 import ./store_map { StoreMap }
 import ./tidy
@@ -53,14 +53,14 @@ pub fn choose(map: StoreMap, offers: [Offer]) -> Outcome {
         and if map.has_short_names() {
           cover_nothing(in_full, full_map, full_offers)
             and total >= worth_of_choices(
-              follow_preferences(full_map, full_offers, in_full),
+              follow_preferences(full_map, full_offers, in_full, in_full),
               full_map,
               full_offers,
               offers.size,
             )
         } else {
           cover_nothing(in_full, map, offers)
-            and result.choices == follow_preferences(map, offers, in_full)
+            and result.choices == follow_preferences(map, offers, in_full, in_full)
         }
     }
   }
@@ -77,28 +77,42 @@ pub fn choose(map: StoreMap, offers: [Offer]) -> Outcome {
     // up with a better layout than the search found with them.
     (full_map, full_offers) = (map.without_short_names(), without_short_boxes(offers))
     proof same_with_preferences(plain.without_short_names(), full_map, full_offers)
-    rival = follow_preferences(full_map, full_offers, in_full)
+    rival = follow_preferences(full_map, full_offers, in_full, in_full)
     proof same_with_short_names(rival, full_map, full_offers, map, offers)
     if worth(rival, map, offers) > worth(start, map, offers) { start = rival }
   }
 
-  Outcome { choices: follow_preferences(map, offers, start), progress: outcome.progress }
+  Outcome {
+    choices: follow_preferences(map, offers, start, outcome.choices),
+    progress: outcome.progress,
+  }
 }
 
 // Moves each label to its preferred position if that's free, and lets others use the room it
-// leaves.
-fn follow_preferences(map: StoreMap, offers: [Offer], start: [Size?]) -> List<Size?> {
-  require offers.size == map.points.size
+// leaves. `plain` has the choices that the map gets with no preferences. A name that those lose
+// isn't owed, since taking its room back would drop another name for a preference.
+fn follow_preferences(
+  map: StoreMap,
+  offers: [Offer],
+  start: [Size?],
+  plain: [Size?],
+) -> List<Size?> {
+  require offers.size == map.points.size, plain.size == offers.size
   proved require cover_nothing(start, map, offers)
   claim cover_nothing(result, map, offers) and take_first_free(result, map, offers)
   claim worth_of_choices(result, map, offers, offers.size)
     >= worth_of_choices(start, map, offers, offers.size)
 
   spots = collisions.usable_spots(map, offers, start)
+  is_owed = List.filled_by(
+    offers.size,
+    point => offers[point].taken is not none and plain[point] is not none,
+  )
   var choices = copy start
-  tidy.tidy(spots, edit choices)
+  tidy.tidy(spots, is_owed, edit choices)
   proof from_spots_to_boxes(choices, spots, map, offers)
-  proof earlier_boxes_are_worth_more(start, choices, spots, map, offers)
+  proof same_worth(start, spots, map, offers)
+  proof same_worth(choices, spots, map, offers)
   choices
 }
 
@@ -179,9 +193,10 @@ fn improve(map: StoreMap, offers: [Offer], start: [Size?]) -> Outcome {
 
   var choices = choices_of(layout, proof_only(map), offers, proof_only(spots))
   spec untidy = choices
-  tidy.tidy(spots, edit choices)
+  tidy.tidy(spots, offers.map(offer => offer.taken is not none), edit choices)
   proof from_spots_to_boxes(choices, spots, map, offers)
-  proof earlier_boxes_are_worth_more(untidy, choices, spots, map, offers)
+  proof same_worth(untidy, spots, map, offers)
+  proof same_worth(choices, spots, map, offers)
 
   progress = Progress {
     safe_choices: settlement.settled.size,

@@ -206,16 +206,41 @@ pub spec fn is_outdone(spot: Spot, spots: [Spot], choices: [Size?]) -> Bool {
   }
 }
 
-// Each label that was shown still is, in the same box or one that it prefers.
-pub spec fn none_moved_back(before: [Size?], after: [Size?], spots: [Spot]) -> Bool {
-  before.size == after.size and every spot in spots {
-    if is_chosen(spot, before) { is_outdone(spot, spots, after) }
-  }
+// The worth of the point's chosen spot, or 0 if it has none.
+pub spec fn worth_shown(point: Int, choices: [Size?], spots: [Spot]) -> Int {
+  spots.first_where(spot => spot.point == point and is_chosen(spot, choices))?.worth else 0
+}
+
+pub spec fn total_shown(choices: [Size?], spots: [Spot]) -> Int {
+  range_list(0, choices.size).sum(point => worth_shown(point, choices, spots))
 }
 
 pub spec fn is_no_better(spot: Spot, spots: [Spot], choices: [Size?]) -> Bool {
   is_outdone(spot, spots, choices)
     or any other in spots { is_chosen(other, choices) and blocks(other, spot) }
+}
+
+// Some label is in the spot's way, and isn't that of the point `ignored`.
+pub spec fn is_blocked_without(ignored: Int, spot: Spot, spots: [Spot], choices: [Size?]) -> Bool {
+  any other in spots {
+    other.point != ignored and is_chosen(other, choices) and blocks(other, spot)
+  }
+}
+
+// If the spot's name is owed but omitted, it couldn't have the spot at the cost of one label that
+// isn't owed, and that's worth no more.
+pub spec fn gets_its_due(spot: Spot, spots: [Spot], is_owed: [Bool], choices: [Size?]) -> Bool {
+  if is_owed.get(spot.point) == true and choices.get(spot.point) is some(none) {
+    every label in spots {
+      if is_chosen(label, choices)
+          and is_owed.get(label.point) == false
+          and label.worth <= spot.worth {
+        is_blocked_without(label.point, spot, spots, choices)
+      }
+    }
+  } else {
+    true
+  }
 }
 
 // Tangles.

@@ -5,12 +5,16 @@ import ./collisions { Spot }
 import ./rect_index { RectIndex }
 import ./search_spec { blocks }
 
+// The labels of other points that overlap a spot. Where there's only one, the sum is its id.
+data Blockers { count: Int = 0, id_sum: Int = 0 }
+
 // A spot's id is its index in `spots`.
 pub type Sheet {
   pub readonly spots: List<Spot>,
   pub readonly placed: List<Size?>,  // the id of each point's spot
   boxes: RectIndex,
-  blockers: List<Int>,  // for each spot, how many labels of other points overlap it
+  ids_by_point: List<List<Size>>,
+  blockers: List<Blockers>,  // for each spot
 }
   claim @boxes.rects == @spots.map(spot => spot.box)
   claim every spot in @spots { spot.point < @placed.size }
@@ -18,11 +22,16 @@ pub type Sheet {
     if slot is some(id) { id < @spots.size and @spots[id].point == point }
   }
   claim @blockers.size == @spots.size and every id, spot in @spots {
-    @blockers[id] == @placed.count(slot => is_blocker(slot, @spots, spot))
+    @blockers[id].count == @placed.count(slot => is_blocker(slot, @spots, spot))
+      and @blockers[id].id_sum == @placed.sum(slot => id_if_blocker(slot, @spots, spot))
   }
 
 pub spec fn is_blocker(slot: Size?, spots: [Spot], spot: Spot) -> Bool {
   slot is some(id) and id < spots.size and blocks(spots[id], spot)
+}
+
+spec fn id_if_blocker(slot: Size?, spots: [Spot], spot: Spot) -> Int {
+  if is_blocker(slot, spots, spot) and slot is some(id) { id } else { 0 }
 }
 
 pub fn Sheet.blank(take spots: List<Spot>, point_count: Size) -> Sheet {
@@ -30,10 +39,14 @@ pub fn Sheet.blank(take spots: List<Spot>, point_count: Size) -> Sheet {
   claim result.spots == old spots and result.placed.size == point_count
   claim every slot in result.placed { slot is none }
 
+  var ids_by_point = List.filled(point_count, List<Size>())
+  for id, spot in spots { ids_by_point[spot.point].push(id) }
+
   Sheet {
     placed: List.filled(point_count, none),
     boxes: RectIndex.of(spots.map(spot => spot.box)),
-    blockers: List.filled(spots.size, 0),
+    ids_by_point,
+    blockers: List.filled(spots.size, Blockers {}),
     spots,
   }
 }
@@ -43,8 +56,17 @@ pub fn Sheet.is_free(self, id: Size) -> Bool {
   require id < @spots.size
   claim result == every slot in @placed { not is_blocker(slot, @spots, @spots[id]) }
 
-  @blockers[id] == 0
+  @blockers[id].count == 0
 }
+
+// Returns the id of the label that's in the spot's way, if there's exactly one.
+pub fn Sheet.only_blocker(self, id: Size) -> Size? {
+  require id < @spots.size
+
+  if @blockers[id].count == 1 { Size(@blockers[id].id_sum) } else { none }
+}
+
+pub fn Sheet.spots_of(self, point: Size) -> [Size] { @ids_by_point[point] }
 
 // The spots that overlap this one, including itself.
 pub fn Sheet.neighbors(self, id: Size) -> List<Size> { @boxes.overlaps(@spots[id].box) }
@@ -68,21 +90,31 @@ pub fn Sheet.lift(edit self, id: Size) {
 }
 
 // Counts a label's arrival or departure.
-fn block_around(id: Size, change: Int, spots: [Spot], boxes: RectIndex, edit blockers: [Int]) {
+fn block_around(id: Size, change: Int, spots: [Spot], boxes: RectIndex, edit blockers: [Blockers]) {
   require id < spots.size, blockers.size == spots.size
   proved require boxes.rects == spots.map(spot => spot.box)
   claim every other, spot in spots {
-    blockers[other] == (old blockers)[other] + if blocks(spots[id], spot) { change } else { 0 }
+    differ_by(
+      if blocks(spots[id], spot) { change } else { 0 },
+      id,
+      (old blockers)[other],
+      blockers[other],
+    )
   }
 
   neighbors = boxes.overlaps(spots[id].box)
   for at, other in neighbors {
     invariant every each, spot in spots {
-      blockers[each]
-        == (old blockers)[each]
-          + if neighbors[..at].has(each) and blocks(spots[id], spot) { change } else { 0 }
+      step = if neighbors[..at].has(each) and blocks(spots[id], spot) { change } else { 0 }
+      differ_by(step, id, (old blockers)[each], blockers[each])
     }
 
-    if spots[other].point != spots[id].point { blockers[other] += change }
+    if spots[other].point == spots[id].point { continue }
+    blockers[other].count += change
+    blockers[other].id_sum += change * id
   }
+}
+
+spec fn differ_by(change: Int, id: Int, before: Blockers, after: Blockers) -> Bool {
+  after.count == before.count + change and after.id_sum == before.id_sum + change * id
 }

@@ -14,6 +14,7 @@ test "it knows what's in the way of each spot, as labels come and go" (seed: u64
       })
 
       expect sheet.is_free(id) == in_the_way.is_empty()
+      expect sheet.only_blocker(id) == if in_the_way is [label] { label } else { none }
     }
   }
 }

@@ -9,17 +9,10 @@ proof fn from_spots_to_boxes(choices: [Size?], spots: [Spot], map: StoreMap, off
   claim take_first_free(choices, map, offers)
 }
 
-proof fn earlier_boxes_are_worth_more(
-  before: [Size?],
-  after: [Size?],
-  spots: [Spot],
-  map: StoreMap,
-  offers: [Offer],
-) {
-  require are_the_usable_spots(spots, map, offers), are_sound(before, spots)
-  require none_moved_back(before, after, spots)
-  claim worth_of_choices(after, map, offers, offers.size)
-    >= worth_of_choices(before, map, offers, offers.size)
+proof fn same_worth(choices: [Size?], spots: [Spot], map: StoreMap, offers: [Offer]) {
+  require are_the_usable_spots(spots, map, offers), are_sound(choices, spots)
+  require choices.size == offers.size
+  claim total_shown(choices, spots) == worth_of_choices(choices, map, offers, offers.size)
 }
 
 proof fn one_more_label(choices: [Size?], spot: Spot, map: StoreMap, offers: [Offer]) {
