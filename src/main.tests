@@ -627,3 +627,80 @@ test "a name is still lost where that buys a more important one" with scenarios 
 
     """)
 }
+
+// Adds 100 stalls at the right edge of a strip, where they're never shown.
+fn strip_with_stalls(width: Int, points: Str) -> Text {
+  stall = `{"name": "Stall", "x": X, "y": 16, "text_width": 80, "text_height": 10, "priority": 6}`
+  stalls = ", {stall.replace("X", "{width}")}".repeat(100)
+  `{"width": ` + "{width}" + `, "height": 20, "points": [` + points + stalls + "]}"
+}
+
+fn omitted_stalls() -> Text {
+  "Omitted:\n" + "  Stall: crowded out by the map's edge, the label of Cafe\n".repeat(100)
+}
+
+test "neither hidden branches at one address nor a preference cost a neighbor its name"
+    with scenarios {
+  points = `
+    {"name": "Bank", "x": 160, "y": 16, "text_width": 40, "text_height": 10, "priority": 8 WISH},
+    {"name": "ATM", "x": 238, "y": 16, "text_width": 10, "text_height": 10, "priority": 9 WISH},
+    {"name": "Cafe", "x": 250, "y": 16, "text_width": 40, "text_height": 10, "priority": 5},
+    {"name": "Flagship", "x": 300, "y": 16, "text_width": 40, "text_height": 10, "priority": 10}
+    `
+  wish = each("", `, "preferred_position": "top_left"`)
+  expect_summary(strip_with_stalls(300, points.replace("WISH", wish)), """
+                   Labels  Priority
+    Old module   3 of 104        27
+    This search  4 of 104        32
+
+    Gained 1 label and lost 0. The map is too crowded to be sure that this is the best.
+
+    {omitted_stalls()}
+    """)
+}
+
+test "a preference doesn't drop a name at the other end of the map" with scenarios {
+  points = `
+    {"name": "Shop", "x": 150, "y": 16, "text_width": 110, "text_height": 10, "priority": 5},
+    {"name": "Kiosk", "x": 200, "y": 16, "text_width": 1100, "text_height": 10, "priority": 4,
+     "short": {"name": "K", "text_width": 30, "text_height": 10}},
+    {"name": "Bank", "x": 860, "y": 16, "text_width": 40, "text_height": 10, "priority": 9,
+     "preferred_position": "top_left"},
+    {"name": "Cafe", "x": 950, "y": 16, "text_width": 40, "text_height": 10, "priority": 5},
+    {"name": "Flagship", "x": 1000, "y": 16, "text_width": 40, "text_height": 10, "priority": 10}
+    `
+  expect_summary(strip_with_stalls(1000, points), """
+                   Labels  Priority
+    Old module   3 of 105        24
+    This search  5 of 105        33
+
+    Gained 2 labels and lost 0. The map is too crowded to be sure that this is the best.
+
+    Shortened:
+      Kiosk, shown as K: crowded out by the map's edge
+
+    {omitted_stalls()}
+    """)
+}
+
+test "a name is never shortened just to get its preferred position" with scenarios {
+  map = `
+    {"width": 200, "height": 100, "points": [
+      {"name": "Central Station", "x": 50, "y": 50, "text_width": 90, "text_height": 10,
+       "preferred_position": "left",
+       "short": {"name": "Central", "text_width": 40, "text_height": 10}}
+    ]}
+    `
+  expected = `
+    {"old":{"labels_shown":1,"total_priority":1},
+     "new":{"labels_shown":1,"total_priority":1},
+     "search":{"safe_choices":1,"tangles":0,"solved_tangles":0,"is_best_possible":true},
+     "gained":[],"lost":[],
+     "labels":[
+       {"point":0,"name":"Central Station","position":"top_right",
+        "box":{"left":56,"top":34,"right":146,"bottom":44}}],
+     "omitted":[],
+     "shortened":[]}
+    `
+  expect_json(map, expected)
+}
