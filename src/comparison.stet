@@ -148,6 +148,37 @@ pub spec fn cannot_take_back(point: Int, map: StoreMap, offers: [Offer], labels:
   }
 }
 
+// The label could move to another free box for the text that it shows, and so leave room for `box`.
+pub spec fn could_make_room(
+  box: Rect,
+  label: Label,
+  map: StoreMap,
+  offers: [Offer],
+  labels: [Label],
+) -> Bool {
+  offer = offers.get(label.point) else return false
+  not is_blocked(box, label.point, map, labels) and any other in offer.proposals {
+    other.is_short == label.is_short
+      and not is_blocked(other.box, label.point, map, labels)
+      and are_apart(other.box, box)
+  }
+}
+
+// No single label could move over for any of the point's boxes, full or short.
+pub spec fn none_could_move_over(
+  point: Int,
+  map: StoreMap,
+  offers: [Offer],
+  labels: [Label],
+) -> Bool {
+  offer = offers.get(point) else return false
+  every proposal in offer.proposals {
+    every label in labels {
+      not could_make_room(proposal.box, label, map, offers, labels)
+    }
+  }
+}
+
 // There's an offer for each point, and each of its boxes is large enough for its text.
 pub spec fn all_fit(offers: [Offer], map: StoreMap) -> Bool {
   offers.size == map.points.size and every point, offer in offers {

@@ -3,7 +3,7 @@ import json { Json }
 import tasks
 import ./comparison {
   Comparison, cannot_take_back, has_first_free_box, has_preferred_position_if_free, is_the_best,
-  is_valid_answer, lists_each_once, priority_taken, score_as, was_offered,
+  is_valid_answer, lists_each_once, none_could_move_over, priority_taken, score_as, was_offered,
 }
 import ./layout { Label, Layout, is_ascending, is_legible, is_shown, priority_shown }
 import ./old_module { Offer, OldModule, without_short_boxes }
@@ -133,6 +133,15 @@ pub fn Report.of(map: StoreMap) -> Report {
     any OldModule.place(asked) returned offers {
       asked == map
         and every point in result.lost { cannot_take_back(point, map, offers, result.labels) }
+    }
+  }
+
+  // No name is omitted where one other label need only move over.
+  claim if succeeds {
+    any OldModule.place(asked) returned offers {
+      asked == map and every omission in result.omitted {
+        none_could_move_over(omission.point, map, offers, result.labels)
+      }
     }
   }
 

@@ -1,6 +1,6 @@
 import random
 import ./old_module { Offer, Position, Proposal }
-import ./samples { Sketch, branch, rect, sketched_map, strip, town, with_short }
+import ./samples { Sketch, branch, rect, sketched_map, street_with_malls, strip, town, with_short }
 import ./store_map { Point }
 
 test "a label steps aside for a neighbor that has no other place" {
@@ -164,4 +164,24 @@ test "no name is lost for nothing, and preferences don't change that" {
   plain_report = Report.of(plain)
   expect lost_for_nothing(plain, plain_report) == []
   expect lost_for_nothing(map, Report.of(map)).all(point => plain_report.lost.has(point))
+}
+
+// The omitted points that would have room once one label moved to another box for the same text.
+fn omitted_for_nothing(map: StoreMap) -> List<Size> {
+  Report { labels, omitted, .. } = Report.of(map)
+  offers = OldModule.place(map)
+  omitted.map(omission => omission.point).filter(point => offers[point].proposals.any(wanted => {
+    label = labels.first_where(each => each.box.overlaps(wanted.box)) else return false
+    is_free_for(label.point, wanted, map, labels) and offers[label.point].proposals.any(other => {
+      other.is_short == label.is_short
+        and not other.box.overlaps(wanted.box)
+        and is_free_for(label.point, other, map, labels)
+    })
+  }))
+}
+
+test "no name is omitted where one label need only move over, however crowded the map" {
+  seed = each(0..36)
+  expect omitted_for_nothing(town(seed, count: 60)) == []
+  expect omitted_for_nothing(street_with_malls(seed)) == []
 }

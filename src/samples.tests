@@ -75,6 +75,20 @@ pub fn town(seed: Int, count: Size) -> StoreMap {
   StoreMap { width, height, points }
 }
 
+// The points of a town, along a street with two malls. Each mall's small sign hides its 100 wide
+// stalls, which still keep the boxes around them out of the search.
+pub fn street_with_malls(seed: Int) -> StoreMap {
+  var rng = random.new(u64(seed) + 1000)
+  var points =
+    town(seed, count: 16).points.map(point => Point { ..point, x: rng.below(600), y: 16 })
+  for x in [0, 600] {
+    points.push(Point { ..branch("Mall", x, 16, 1000), text_width: 5 })
+    points.grow_by(100, Point { ..branch("Stall", x, 16, 3), text_width: 200 })
+  }
+
+  StoreMap { width: 600, height: 20, points }
+}
+
 // A strip that only has room beside the markers. First fit puts Flagship's label on its right,
 // which is the only place for Kiosk's.
 pub fn strip() -> StoreMap {
