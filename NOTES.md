@@ -16,6 +16,7 @@
 10. A valid answer from the old module always leads to a report, and a crash of the old module exits with 1.
 11. Preferences never cost a name. By the three measures, a map's layout is at least as good as the one that it gets with its preferences removed, and the old module's result is the same.
 12. Without preferences, no lost name could take a full box back from a single gained label of no higher priority. With them, a name that could is one that's lost without them too.
+13. No name is omitted if it would have room, full or short, once one other label moved to another free box for the text that it shows, even from its preferred position.
 
 ## Other rules
 - Priority beats the number of names, so a map can show fewer names than the old module did.
@@ -33,5 +34,5 @@
 - Names needn't be unique, and a label with priority 0 is shown if it costs no priority.
 - The same input always gets the same output, since the search counts its work and not its time.
 - Each blocked box names one obstacle, though it may have several: the edge, or else a marker, or else a label.
-- A box that overlaps 100 better ones, as where many branches share an address, is left out of the search, and used only if it's free at the end. `is_best_possible` is then false.
+- A box that overlaps 100 better ones, as where many branches share an address, is left out of the search, and used only if it's free at the end, or by rule 12 or 13. `is_best_possible` is then false.
 - Labels, omissions and shortened points are listed in the order of the input.

@@ -135,11 +135,12 @@ fn across(left: Int, right: Int) -> Proposal {
   Proposal { position: :top, box: Rect { left, top: 0, right, bottom: 1 } }
 }
 
-test "a short name doesn't take the place of a better label that a preference made room for" {
-  // The stalls keep Cafe's box out of the search. It's only free once Bank has moved to the right,
-  // which is where Kiosk's short name would go.
+test "a short name doesn't take the place of a better label that preferences made room for" {
+  // The stalls keep Cafe's box out of the search. It's only free once both Post and Bank have moved
+  // to the right, which is where Kiosk's short name would go.
   points = [
     Point { ..speck("Bank", 9), preferred_position: :right },
+    Point { ..speck("Post", 9), preferred_position: :right },
     speck("Cafe", 5),
     with_short(speck("Kiosk", 1), 1, 1),
     speck("Flagship", 1000),
@@ -150,14 +151,18 @@ test "a short name doesn't take the place of a better label that a preference ma
       proposals: [across(20, 30), Proposal { ..across(40, 50), position: :right }],
       taken: 0,
     },
+    Offer {
+      proposals: [across(16, 20), Proposal { ..across(32, 36), position: :right }],
+      taken: 0,
+    },
     Offer { proposals: [across(12, 25)], taken: none },
     Offer { proposals: [Proposal { ..across(40, 50), is_short: true }], taken: none },
     Offer { proposals: [across(0, 10)], taken: 0 },
   ] + List.filled(max_better_rivals, Offer { proposals: [across(5, 15)], taken: none })
 
   map = StoreMap { width: 50, height: 1, points }
-  expect choose(map.without_preferences(), offers).choices[..4] == [0, none, 0, 0]
-  expect choose(map.without_short_names(), without_short_boxes(offers)).choices[..4]
-    == [1, 0, none, 0]
-  expect choose(map, offers).choices[..4] == [1, 0, none, 0]
+  expect choose(map.without_preferences(), offers).choices[..5] == [0, 0, none, 0, 0]
+  expect choose(map.without_short_names(), without_short_boxes(offers)).choices[..5]
+    == [1, 1, 0, none, 0]
+  expect choose(map, offers).choices[..5] == [1, 1, 0, none, 0]
 }

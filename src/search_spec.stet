@@ -243,6 +243,20 @@ pub spec fn gets_its_due(spot: Spot, spots: [Spot], is_owed: [Bool], choices: [S
   }
 }
 
+// If the spot's name is omitted, no one label could make room for it there by moving to another
+// free spot that's worth as much.
+pub spec fn has_no_way_in(spot: Spot, spots: [Spot], choices: [Size?]) -> Bool {
+  choices.get(spot.point) is not some(none) or every label in spots {
+    every aside in spots {
+      if is_chosen(label, choices) and aside.point == label.point and aside.worth >= label.worth {
+        is_blocked_without(label.point, spot, spots, choices)
+          or is_blocked_without(label.point, aside, spots, choices)
+          or blocks(aside, spot)
+      }
+    }
+  }
+}
+
 // Tangles.
 
 pub spec fn are_separate(these: [Spot], those: [Spot]) -> Bool {

@@ -1,16 +1,21 @@
-// The last pass. The search doesn't care which spot a label has, or which of two equal names is
-// shown, but a reader does. So each label moves to its first free spot, by `Spot.rank`, each
-// omitted one takes any room that's left, and a name that was swapped out for nothing comes back.
+// The last pass, which sees every usable spot, even those that the search left out. An omitted
+// label takes any room that's left, or that one other label can make by moving over. And the search
+// doesn't care which spot a label has, or which of two equal names is shown, but a reader does. So
+// each label moves to its first free spot, by `Spot.rank`, and a name that was swapped out for
+// nothing comes back.
 import ./collisions { Spot, Worth }
-import ./search_spec { are_distinct, are_sound, gets_its_due, is_no_better, total_shown }
+import ./search_spec {
+  are_distinct, are_sound, gets_its_due, has_no_way_in, is_no_better, total_shown,
+}
 import ./sheet { Sheet }
 
 // What a move is for, most urgent first. Omitted labels lead, so that none loses its room to a
 // label that only wants a nicer spot.
 type Aim = show | take_back | follow_preference | improve_rank
 
-// A label goes to the spot `to`, once the one at `lifted` has gone.
-data Move { aim: Aim, to: Size, lifted: Size? = none }
+// A label goes to the spot `to`, once the one at `lifted` has gone. That one goes to `aside`,
+// if it's moving over.
+data Move { aim: Aim, to: Size, lifted: Size? = none, aside: Size? = none }
 
 // `spots` is every usable spot, and `choices` has the proposal that each point gets. A point whose
 // name `is_owed` may take the room of one label that isn't, and that's worth no more.
@@ -21,6 +26,7 @@ pub fn tidy(spots: [Spot], is_owed: [Bool], edit choices: [Size?]) {
   claim total_shown(choices, spots) >= total_shown(old choices, spots)
   claim every spot in spots { is_no_better(spot, spots, choices) }
   claim every spot in spots { gets_its_due(spot, spots, is_owed, choices) }
+  claim every spot in spots { has_no_way_in(spot, spots, choices) }
 
   var sheet = Sheet.blank(spots, choices.size)
   for id, spot in spots {
@@ -48,12 +54,28 @@ fn move_to(id: Size, sheet: Sheet, is_owed: [Bool]) -> Move? {
 
   if sheet.is_free(id) { return Move { aim: :show, to: id } }
   blocker = try sheet.only_blocker(id)
+  if room_beside(spot, blocker, sheet) is some(aside) {
+    return Move { aim: :show, to: id, lifted: blocker, aside }
+  }
+
   Spot { point, worth, .. } = sheet.spots[blocker]
   if is_owed[spot.point] and not is_owed[point] and worth <= spot.worth {
     return Move { aim: :take_back, to: id, lifted: blocker }
   }
 
   none
+}
+
+// The first free spot that a label could move to, to be clear of `wanted` without being shortened.
+fn room_beside(wanted: Spot, label: Size, sheet: Sheet) -> Size? {
+  Spot { point, worth, .. } = sheet.spots[label]
+  sheet.spots_of(point)
+    .filter(
+      id => sheet.is_free(id)
+        and sheet.spots[id].worth >= worth
+        and not sheet.spots[id].box.overlaps(wanted.box)
+    )
+    .min_by(id => sheet.spots[id].rank())
 }
 
 // Makes the moves that still apply when their turn comes, and those that they open up. Each adds
@@ -72,17 +94,33 @@ fn follow_through(moves: [Move], is_owed: [Bool], edit sheet: Sheet) {
   }
 }
 
-// The lowest goes first.
-fn Move.turn(self, sheet: Sheet) -> (Int, Worth, Bool, Size) {
+// The lowest goes first. So no label moves over for a name that has room as it is.
+fn Move.turn(self, sheet: Sheet) -> (Int, Worth, Bool, Bool, Size) {
   spot = sheet.spots[@to]
-  (Int(@aim), -spot.worth, not spot.is_preferred, @to)
+  (Int(@aim), -spot.worth, @aside is not none, not spot.is_preferred, @to)
 }
 
 // Returns the spots that may now have a move to them.
 fn make(move: Move, edit sheet: Sheet) -> List<Size> {
   if move.lifted is some(id) { sheet.lift(id) }
   sheet.put(move.to)
+  if move.aside is some(id) { sheet.put(id) }
 
-  lifted = move.lifted else return []
-  sheet.neighbors(lifted) + sheet.spots_of(sheet.spots[lifted].point)
+  opened_by(move.lifted else return [], sheet)
+}
+
+// When a label leaves a spot, its point may want another, and others may want the room. A label
+// that could use the room may now move over, for any spot that it's in the way of.
+fn opened_by(left: Size, sheet: Sheet) -> List<Size> {
+  neighbors = sheet.neighbors(left)
+  var movable = Set<Size>()
+  for id in neighbors {
+    if sheet.is_free(id) and sheet.placed[sheet.spots[id].point] is some(label) {
+      movable.add(label)
+    }
+  }
+
+  neighbors
+    + sheet.spots_of(sheet.spots[left].point)
+    + movable.keys().flat_map(label => sheet.neighbors(label))
 }

@@ -90,3 +90,43 @@ test "a long row of names comes back, where each has to wait for the one before"
   tidy(spots, choices.map(choice => choice is none), edit choices)
   expect spots.all(spot => (choices[spot.point] == 0) == (spot.point % 2 == 0))
 }
+
+test "a label moves over for an omitted one, even from its preferred spot" {
+  var choices: List<Size?> = [none, 0]
+  tidy_up([span(0, 0, 10), preferred(span(1, 5, 15, 9)), second(span(1, 10, 20, 9))], edit choices)
+  expect choices == [0, 1]
+}
+
+test "but not if that would shorten it, or if the name has room as it is" {
+  (wanted, in_the_way, aside) = (span(0, 0, 10), span(1, 5, 15), second(span(1, 20, 30)))
+  var choices: List<Size?> = [none, 0]
+  tidy_up([wanted, in_the_way, Spot { ..aside, worth: worth_of(1, is_short: true) }], edit choices)
+  expect choices == [none, 0]
+
+  tidy_up([wanted, second(span(0, 40, 50)), in_the_way, aside], edit choices)
+  expect choices == [1, 0]
+}
+
+test "a label moves over for an owed name, and so keeps its own" {
+  var choices: List<Size?> = [none, 0]
+  tidy_up([span(0, 0, 10), span(1, 5, 15), second(span(1, 20, 30))], edit choices, owed: [0])
+  expect choices == [0, 1]
+}
+
+test "a long row of labels moves over, where each has to wait for the one before" {
+  // Each odd point covers the even one's only spot. Its other spot is under the odd one before it.
+  spots = List
+    .filled_by(50_000, pair => {
+      (point, left) = (pair * 2, pair * 20)
+      both: List<Spot> = [
+        span(point + 1, left, left + 20),
+        second(span(point + 1, left - 10, left)),
+      ]
+      both + [span(point, left, left + 10)]
+    })
+    .flat_map(three => three)
+
+  var choices = List<Size?>.filled_by(100_000, point => if point % 2 == 1 { 0 } else { none })
+  tidy_up(spots, edit choices)
+  expect choices.all(choice => choice is not none)
+}
