@@ -71,21 +71,20 @@ pub fn choose(map: StoreMap, offers: [Offer]) -> Outcome {
   plain = map.without_preferences()
   proof same_with_preferences(plain, map, offers)
   Found { outcome, in_full } = search(plain, offers)
-  var start = outcome.choices
+  var choices = follow_preferences(map, offers, outcome.choices, outcome.choices)
   if map.has_short_names() {
     // Following them can make room for another label. So the map without its short names may end
-    // up with a better layout than the search found with them.
+    // up with a better layout than this. Only then do preferences change which names win.
     (full_map, full_offers) = (map.without_short_names(), without_short_boxes(offers))
     proof same_with_preferences(plain.without_short_names(), full_map, full_offers)
     rival = follow_preferences(full_map, full_offers, in_full, in_full)
     proof same_with_short_names(rival, full_map, full_offers, map, offers)
-    if worth(rival, map, offers) > worth(start, map, offers) { start = rival }
+    if worth(rival, map, offers) > worth(choices, map, offers) {
+      choices = follow_preferences(map, offers, rival, outcome.choices)
+    }
   }
 
-  Outcome {
-    choices: follow_preferences(map, offers, start, outcome.choices),
-    progress: outcome.progress,
-  }
+  Outcome { choices, progress: outcome.progress }
 }
 
 // Moves each label to its preferred position if that's free, and lets others use the room it

@@ -135,6 +135,12 @@ fn across(left: Int, right: Int) -> Proposal {
   Proposal { position: :top, box: Rect { left, top: 0, right, bottom: 1 } }
 }
 
+// The old module took the first box. The second is further along, in the position `right`.
+fn first_of_two(left: Int, right: Int, shift: Int) -> Offer {
+  second = Proposal { ..across(left + shift, right + shift), position: :right }
+  Offer { proposals: [across(left, right), second], taken: 0 }
+}
+
 test "a short name doesn't take the place of a better label that preferences made room for" {
   // The stalls keep Cafe's box out of the search. It's only free once both Post and Bank have moved
   // to the right, which is where Kiosk's short name would go.
@@ -147,14 +153,8 @@ test "a short name doesn't take the place of a better label that preferences mad
   ] + List.filled(max_better_rivals, speck("Stall", 6))
 
   offers = [
-    Offer {
-      proposals: [across(20, 30), Proposal { ..across(40, 50), position: :right }],
-      taken: 0,
-    },
-    Offer {
-      proposals: [across(16, 20), Proposal { ..across(32, 36), position: :right }],
-      taken: 0,
-    },
+    first_of_two(20, 30, shift: 20),
+    first_of_two(16, 20, shift: 16),
     Offer { proposals: [across(12, 25)], taken: none },
     Offer { proposals: [Proposal { ..across(40, 50), is_short: true }], taken: none },
     Offer { proposals: [across(0, 10)], taken: 0 },
@@ -165,4 +165,31 @@ test "a short name doesn't take the place of a better label that preferences mad
   expect choose(map.without_short_names(), without_short_boxes(offers)).choices[..5]
     == [1, 1, 0, none, 0]
   expect choose(map, offers).choices[..5] == [1, 1, 0, none, 0]
+}
+
+test "a name that preferences make room for doesn't cost a short one at the other end of the map" {
+  // As above, Cafe needs both Post and Bank to move. Far away, Kiosk needs Shop and Deli to.
+  points = [
+    Point { ..speck("Bank", 9), preferred_position: :right },
+    Point { ..speck("Post", 9), preferred_position: :right },
+    speck("Cafe", 5),
+    with_short(speck("Kiosk", 1), 1, 1),
+    speck("Shop", 9),
+    speck("Deli", 9),
+    speck("Flagship", 1000),
+  ] + List.filled(max_better_rivals, speck("Stall", 6))
+
+  offers = [
+    first_of_two(20, 30, shift: 20),
+    first_of_two(16, 20, shift: 16),
+    Offer { proposals: [across(12, 25)], taken: none },
+    Offer { proposals: [Proposal { ..across(100, 120), is_short: true }], taken: none },
+    first_of_two(100, 110, shift: 20),
+    first_of_two(110, 120, shift: 20),
+    Offer { proposals: [across(0, 10)], taken: 0 },
+  ] + List.filled(max_better_rivals, Offer { proposals: [across(5, 15)], taken: none })
+
+  map = StoreMap { width: 140, height: 1, points }
+  expect choose(map.without_preferences(), offers).choices[..6] == [0, 0, none, 0, 1, 1]
+  expect choose(map, offers).choices[..6] == [1, 1, 0, 0, 1, 1]
 }
