@@ -32,6 +32,16 @@ def one_street():
     return 1200, 400, [branch(rng.uniform(0, 1200), 200) for _ in range(5000)]
 
 
+def long_street(unit):
+    """Every length is in parts of a pixel, and so is each x."""
+    points = [
+        branch(rng.uniform(0, 1200) * unit, 200 * unit, text_width=rng.randint(30, 80) * unit,
+               text_height=12 * unit, marker_radius=3 * unit)
+        for _ in range(60_000)
+    ]
+    return 1200 * unit, 400 * unit, points
+
+
 def icons_and_titles():
     icon, title = dict(text_width=8, text_height=8), dict(text_width=400, text_height=60)
     sizes = rng.choices([icon, icon, title], k=50_000)
@@ -150,3 +160,14 @@ check_short_names(*extremes())
 assert check_preferences(*country(4600, 3200, count=3000)) > 0.3
 for width, height, points in [country(4600, 3200, count=3000), one_address(), extremes()]:
     check_preferences(width, height, [with_short_name(point) for point in points])
+
+
+def seconds_for(width, height, points):
+    start = time.monotonic()
+    output_for(width, height, points)
+    return time.monotonic() - start
+
+
+# A crowded street takes about as long in hundredths of a pixel as in whole ones.
+whole, fine = seconds_for(*long_street(unit=1)), seconds_for(*long_street(unit=100))
+assert fine < 3 * whole, (whole, fine)
