@@ -5,6 +5,8 @@ A point has x, y, marker_radius, text_width, text_height and priority. A box is 
 """
 
 from collections import defaultdict
+from functools import cached_property
+from operator import itemgetter
 
 GAP = 2  # between a marker and its label
 
@@ -39,8 +41,6 @@ def place(width, height, points):
     The highest priority goes first, and ties go in the order given. A label never moves again.
     """
     taken = Taken(points)
-    for point in points:
-        taken.add(marker_box(point))
 
     choices = [None] * len(points)
     for index in sorted(range(len(points)), key=lambda index: -points[index].priority):
@@ -55,14 +55,44 @@ def place(width, height, points):
 
 def overlaps_any(box, others):
     left, top, right, bottom = box
-    return any(l < right and left < r and t < bottom and top < b for l, t, r, b in others)
+    for other in others:
+        l, t, r, b = other
+        if l < right and left < r and t < bottom and top < b:
+            if not isinstance(other, Bundle) or overlaps_any(box, other.parts):
+                return True
+    return False
+
+
+def bundled(boxes):
+    return boxes if len(boxes) <= Bundle.MAX_LOOSE else [Bundle(boxes)]
+
+
+class Bundle(tuple):
+    """The box around many others. One that misses it needn't be compared with any of them."""
+
+    MAX_LOOSE = 16
+
+    def __new__(cls, boxes):
+        lows, highs = zip(*[(min(side), max(side)) for side in zip(*boxes)])
+        bundle = super().__new__(cls, lows[:2] + highs[2:])
+        bundle.boxes = boxes
+        bundle.most_varied_side = max(range(4), key=lambda side: highs[side] - lows[side])
+        return bundle
+
+    @cached_property
+    def parts(self):
+        """The middle box, which often settles it, and then those on each side of that."""
+        boxes = sorted(self.boxes, key=itemgetter(self.most_varied_side))
+        middle = len(boxes) // 2
+        return [boxes[middle], *bundled(boxes[:middle]), *bundled(boxes[middle + 1 :])]
 
 
 class Taken:
-    """The boxes on the map so far, filed in grids.
+    """The markers and the labels so far, filed in grids.
 
     At scale 1 a cell is the size of a typical label. A box belongs to the finest grid in which it
-    spans only a few cells, and is a guest in the coarser ones.
+    spans only a few cells, and is a guest in the coarser ones. Markers may overlap, so a cell can
+    have any number of them, and a crowd's are bundled.
     """
 
     MAX_SPAN = 8  # in cells, either way. It's also the step from one scale to the next.
@@ -73,8 +103,13 @@ class Taken:
         sizes = {(point.text_width, point.text_height) for point in points}
         sizes |= {(2 * point.marker_radius, 2 * point.marker_radius) for point in points}
         self.scales = {self.scale_of((0, 0, width, height)) for width, height in sizes}
-        self.residents = defaultdict(set)
-        self.guests = defaultdict(set)
+        self.residents = defaultdict(list)
+        self.guests = defaultdict(list)
+        for box in {marker_box(point) for point in points}:
+            self.add(box)
+        for grid in self.residents, self.guests:
+            for cell, boxes in grid.items():
+                grid[cell] = bundled(boxes)
 
     def add(self, box):
         home = self.scale_of(box)
@@ -82,7 +117,7 @@ class Taken:
             if scale >= home:
                 grid = self.residents if scale == home else self.guests
                 for cell in self.cells(box, scale):
-                    grid[cell].add(box)
+                    grid[cell].append(box)
 
     def is_free(self, box):
         home = self.scale_of(box)

@@ -83,3 +83,24 @@ test "so does a box of any size, whatever the size of the one that's tried" (see
   offers = OldModule.place(map)
   expect offers.map(offer => offer.taken) == plain_first_fit(map, offers)
 }
+
+test "so does each marker of a crowd, whatever its shape" (seed: u64) {
+  var rng = random.new(seed)
+  (across, down, blur) = (rng.below(60), rng.below(60), 1 + rng.below(8))
+  points = List.filled_by(150, _ => {
+    along = rng.below(100)
+    x = 100 + across * along / 100 + rng.below(blur)
+    y = 100 + down * along / 100 + rng.below(blur)
+    size = if rng.chance(0.6) { 60 } else { 1 + rng.below(4) }
+    Point {
+      ..branch("Crowd", x, y, rng.below(3)),
+      text_width: size,
+      text_height: size,
+      marker_radius: 1 + rng.below(3),
+    }
+  })
+
+  map = StoreMap { width: 300, height: 300, points }
+  offers = OldModule.place(map)
+  expect offers.map(offer => offer.taken) == plain_first_fit(map, offers)
+}
