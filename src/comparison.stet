@@ -7,8 +7,8 @@ import ./old_module { Offer, OldModule, Proposal, without_short_boxes }
 import ./rect { Rect }
 import ./search { Outcome, Progress }
 import ./search_spec {
-  comes_before, cover_nothing, is_shortened, is_unbeatable, is_usable, old_choices, take_first_free,
-  was_shown, worth_of_choices,
+  comes_before, cover_nothing, have_moved_over, is_lost_for_nothing, is_shortened, is_unbeatable,
+  is_usable, old_choices, take_first_free, was_shown, worth_of_choices,
 }
 import ./store_map { StoreMap }
 
@@ -259,6 +259,20 @@ pub fn compare(map: StoreMap) -> Comparison {
     }
   }
 
+  claim if succeeds {
+    every point in result.new_layout.omitted {
+      none_could_move_over(point, map, result.offers, result.new_layout.labels)
+    }
+  }
+
+  claim if succeeds and not map.has_preferences() {
+    every point in result.new_layout.omitted {
+      if was_shown(point, result.offers) {
+        cannot_take_back(point, map, result.offers, result.new_layout.labels)
+      }
+    }
+  }
+
   claim if succeeds and result.progress.is_best_possible {
     is_the_best(result.new_layout.labels, map, result.offers)
   }
@@ -284,6 +298,7 @@ pub fn compare(map: StoreMap) -> Comparison {
   proof priority_outweighs_count(choices, old_choices(offers), map, offers)
   new_layout = accept(map, offers, old_layout, choices)
   proof from_choices_to_labels(new_layout, choices, look_up(offers, choices), map, offers)
+  proof omitted_for_a_reason(new_layout, choices, look_up(offers, choices), map, offers)
   prove if progress.is_best_possible { is_the_best(new_layout.labels, map, offers) } by {
     from_worth_to_score(new_layout.labels, choices, map, offers)
   }

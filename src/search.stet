@@ -8,9 +8,11 @@ import ./old_module { Offer, are_full_boxes_of, without_short_boxes }
 import ./optimum { more_spots_never_hurt, none_is_better, optimum }
 import ./safe_choices { Settlement }
 import ./search_spec {
-  are_separate, are_sound, are_the_usable_spots, chosen_box, cover_nothing, is_chosen, is_genuine,
-  is_layout_of, is_no_better, is_shortened, is_unbeatable, old_choices, take_first_free,
-  total_shown, worth_if_chosen, worth_of_choices, worth_of_spots, worth_to_beat,
+  are_separate, are_sound, are_the_usable_spots, chosen_box, gets_its_due, has_no_way_in,
+  has_room_without, have_moved_over, is_blocked_without, is_lost_for_nothing, was_shown,
+  worth_shown, cover_nothing, is_chosen, is_genuine, is_layout_of, is_no_better, is_shortened,
+  is_unbeatable, old_choices, take_first_free, total_shown, worth_if_chosen, worth_of_choices,
+  worth_of_spots, worth_to_beat,
 }
 import ./store_map { StoreMap }
 import ./tidy
@@ -35,11 +37,16 @@ pub fn choose(map: StoreMap, offers: [Offer]) -> Outcome {
   proved require cover_nothing(old_choices(offers), map, offers)
   claim cover_nothing(result.choices, map, offers)
   claim take_first_free(result.choices, map, offers)
+    and have_moved_over(result.choices, map, offers)
   claim worth_of_choices(result.choices, map, offers, offers.size)
     >= worth_of_choices(old_choices(offers), map, offers, offers.size)
   claim if result.progress.is_best_possible { is_unbeatable(result.choices, map, offers) }
   claim if result.progress.is_best_possible {
     result.progress.solved_tangles == result.progress.tangles
+  }
+
+  claim if not map.has_preferences() {
+    every point in 0..offers.size { not is_lost_for_nothing(point, result.choices, map, offers) }
   }
 
   // What `preferences_never_hurt` and `short_names_never_hurt` need.
@@ -99,6 +106,7 @@ fn follow_preferences(
   require offers.size == map.points.size, plain.size == offers.size
   proved require cover_nothing(start, map, offers)
   claim cover_nothing(result, map, offers) and take_first_free(result, map, offers)
+  claim have_moved_over(result, map, offers)
   claim worth_of_choices(result, map, offers, offers.size)
     >= worth_of_choices(start, map, offers, offers.size)
 
@@ -110,6 +118,7 @@ fn follow_preferences(
   var choices = copy start
   tidy.tidy(spots, is_owed, edit choices)
   proof from_spots_to_boxes(choices, spots, map, offers)
+  proof labels_move_over(choices, spots, map, offers)
   proof same_worth(start, spots, map, offers)
   proof same_worth(choices, spots, map, offers)
   choices
@@ -135,6 +144,11 @@ fn search(map: StoreMap, offers: [Offer]) -> Found {
   proved require cover_nothing(old_choices(offers), map, offers)
   claim cover_nothing(result.outcome.choices, map, offers)
   claim take_first_free(result.outcome.choices, map, offers)
+  claim have_moved_over(result.outcome.choices, map, offers)
+  claim every point in 0..offers.size {
+    not is_lost_for_nothing(point, result.outcome.choices, map, offers)
+  }
+
   claim worth_of_choices(result.outcome.choices, map, offers, offers.size)
     >= worth_of_choices(old_choices(offers), map, offers, offers.size)
   claim if result.outcome.progress.is_best_possible {
@@ -175,8 +189,13 @@ fn improve(map: StoreMap, offers: [Offer], start: [Size?]) -> Outcome {
   proved require cover_nothing(start, map, offers)
   claim cover_nothing(result.choices, map, offers)
   claim take_first_free(result.choices, map, offers)
+    and have_moved_over(result.choices, map, offers)
   claim worth_of_choices(result.choices, map, offers, offers.size)
     >= worth_of_choices(start, map, offers, offers.size)
+  claim every point in 0..offers.size {
+    not is_lost_for_nothing(point, result.choices, map, offers)
+  }
+
   claim if result.progress.is_best_possible { is_unbeatable(result.choices, map, offers) }
   claim if result.progress.is_best_possible {
     result.progress.solved_tangles == result.progress.tangles
@@ -192,8 +211,11 @@ fn improve(map: StoreMap, offers: [Offer], start: [Size?]) -> Outcome {
 
   var choices = choices_of(layout, proof_only(map), offers, proof_only(spots))
   spec untidy = choices
-  tidy.tidy(spots, offers.map(offer => offer.taken is not none), edit choices)
+  is_owed = offers.map(offer => offer.taken is not none)
+  tidy.tidy(spots, is_owed, edit choices)
+  proof owed_names_stay(choices, is_owed, spots, map, offers)
   proof from_spots_to_boxes(choices, spots, map, offers)
+  proof labels_move_over(choices, spots, map, offers)
   proof same_worth(untidy, spots, map, offers)
   proof same_worth(choices, spots, map, offers)
 

@@ -64,6 +64,64 @@ pub spec fn take_first_free(choices: [Size?], map: StoreMap, offers: [Offer]) ->
   }
 }
 
+// The box would be free if this point's label were gone.
+pub spec fn has_room_without(
+  point: Int,
+  box: Rect,
+  choices: [Size?],
+  map: StoreMap,
+  offers: [Offer],
+) -> Bool {
+  is_usable(box, map) and is_free_for(point, box, choices, offers)
+}
+
+// The old module shows the point, and these choices don't. Yet it could take a full box from one
+// gained label of no higher priority.
+pub spec fn is_lost_for_nothing(
+  point: Int,
+  choices: [Size?],
+  map: StoreMap,
+  offers: [Offer],
+) -> Bool {
+  was_shown(point, offers) and choices.get(point) is some(none) and any other, choice in choices {
+    choice is not none
+      and not was_shown(other, offers)
+      and priority_of(other, map) <= priority_of(point, map)
+      and any proposal in offers[point].proposals {
+        not proposal.is_short and has_room_without(other, proposal.box, choices, map, offers)
+      }
+  }
+}
+
+// The point's label could move to another box for the same text, and so leave room for `box`.
+pub spec fn could_move_for(
+  box: Rect,
+  point: Int,
+  choices: [Size?],
+  map: StoreMap,
+  offers: [Offer],
+) -> Bool {
+  offer = offers.get(point) else return false
+  choices.get(point) is some(some(_))
+    and has_room_without(point, box, choices, map, offers)
+    and any aside in offer.proposals {
+      aside.is_short == is_shortened(point, choices, offers)
+        and has_room_without(point, aside.box, choices, map, offers)
+        and are_apart(aside.box, box)
+    }
+}
+
+// No point is omitted where one label need only move over.
+pub spec fn have_moved_over(choices: [Size?], map: StoreMap, offers: [Offer]) -> Bool {
+  choices.size == offers.size and every point, offer in offers {
+    choices[point] is not none or every proposal in offer.proposals {
+      every other in 0..choices.size {
+        not could_move_for(proposal.box, other, choices, map, offers)
+      }
+    }
+  }
+}
+
 pub spec fn is_shortened(point: Int, choices: [Size?], offers: [Offer]) -> Bool {
   choices.get(point) is some(some(choice))
     and offers.get(point) is some(offer)

@@ -6,7 +6,11 @@ test "it knows what's in the way of each spot, as labels come and go" (seed: u64
   var sheet = Sheet.blank(spots, point_count: 8), rng = random.new(seed)
   for _ in 0..20 {
     next = rng.below(spots.size)
-    if sheet.placed[spots[next].point] is some(id) { sheet.lift(id) } else { sheet.put(next) }
+    if sheet.placed[spots[next].point] is some(id) {
+      sheet.lift(id)
+    } else if sheet.is_free(next) {
+      sheet.put(next)
+    }
 
     for id, spot in spots {
       in_the_way = sheet.placed.filter_map(slot => slot).filter(label => {

@@ -4,10 +4,14 @@
 // each label moves to its first free spot, by `Spot.rank`, and a name that was swapped out for
 // nothing comes back.
 import ./collisions { Spot, Worth }
+import ./layout { are_apart }
 import ./search_spec {
-  are_distinct, are_sound, gets_its_due, has_no_way_in, is_no_better, total_shown,
+  are_distinct, are_sound, blocks, is_blocked_without, is_chosen, worth_shown, gets_its_due,
+  has_no_way_in, is_no_better, total_shown,
 }
 import ./sheet { Sheet }
+
+part proofs/tidy
 
 // What a move is for, most urgent first. Omitted labels lead, so that none loses its room to a
 // label that only wants a nicer spot.
@@ -28,23 +32,81 @@ pub fn tidy(spots: [Spot], is_owed: [Bool], edit choices: [Size?]) {
   claim every spot in spots { gets_its_due(spot, spots, is_owed, choices) }
   claim every spot in spots { has_no_way_in(spot, spots, choices) }
 
-  var sheet = Sheet.blank(spots, choices.size)
-  for id, spot in spots {
-    if choices[spot.point] == spot.proposal { sheet.put(id) }
+  // Only an owed name that was omitted can cost another its label.
+  claim if shows_all_owed(old choices, is_owed) {
+    every point in 0..choices.size {
+      worth_shown(point, choices, spots) >= worth_shown(point, old choices, spots)
+    }
   }
+
+  var sheet = sheet_of(spots, choices)
+  spec start = sheet
+  proof same_labels(sheet, choices)
 
   // One round should leave nothing to do, but the claims only rely on the one that finds nothing.
   loop {
-    moves = List<Size>.filled_by(spots.size, id => id).filter_map(id => move_to(id, sheet, is_owed))
+    invariant is_progress(start, sheet, is_owed)
+
+    moves = find_moves(sheet, is_owed)
     if moves.is_empty() { break }
     follow_through(moves, is_owed, edit sheet)
   }
 
-  for point, slot in sheet.placed { choices[point] = slot.map(id => spots[id].proposal) }
+  for point, slot in sheet.placed {
+    invariant every done in 0..point { is_choice_for(sheet.placed[done], choices[done], spots) }
+
+    choices[point] = slot.map(id => spots[id].proposal)
+  }
+
+  proof same_labels(sheet, choices)
+  proof finished(sheet, is_owed, choices)
+}
+
+fn sheet_of(spots: [Spot], choices: [Size?]) -> Sheet {
+  proved require are_distinct(spots) and are_sound(choices, spots)
+  claim result.spots == spots and are_placed(choices, result)
+
+  var sheet = Sheet.blank(spots, choices.size)
+  for id, spot in spots {
+    invariant sheet.spots == spots and sheet.placed.size == choices.size
+    invariant every slot in sheet.placed {
+      if slot is some(at) { at < id and is_chosen(spots[at], choices) }
+    }
+
+    invariant every at in 0..id {
+      if is_chosen(spots[at], choices) { sheet.has_placed(at) }
+    }
+
+    if choices[spot.point] == spot.proposal { sheet.put(id) }
+  }
+
+  sheet
+}
+
+fn find_moves(sheet: Sheet, is_owed: [Bool]) -> List<Move> {
+  require is_owed.size == sheet.placed.size
+  claim if result.is_empty() {
+    every spot in sheet.spots { is_settled(spot, sheet, is_owed) }
+  }
+
+  var moves = List<Move>()
+  for id in 0..sheet.spots.size {
+    invariant if moves.is_empty() {
+      every done in 0..id { is_settled(sheet.spots[done], sheet, is_owed) }
+    }
+
+    if move_to(id, sheet, is_owed) is some(move) { moves.push(move) }
+  }
+
+  moves
 }
 
 // Returns the move that would put a label in this spot, if there's one worth making.
 fn move_to(id: Size, sheet: Sheet, is_owed: [Bool]) -> Move? {
+  require id < sheet.spots.size, is_owed.size == sheet.placed.size
+  claim if result is some(move) { is_sound(move, sheet, is_owed) }
+  claim if result is none { is_settled(sheet.spots[id], sheet, is_owed) }
+
   spot = sheet.spots[id]
   if sheet.placed[spot.point] is some(current) {
     if not sheet.is_free(id) or sheet.spots[current].rank() <= spot.rank() { return none }
@@ -68,6 +130,15 @@ fn move_to(id: Size, sheet: Sheet, is_owed: [Bool]) -> Move? {
 
 // The first free spot that a label could move to, to be clear of `wanted` without being shortened.
 fn room_beside(wanted: Spot, label: Size, sheet: Sheet) -> Size? {
+  require label < sheet.spots.size
+  claim if result is some(id) {
+    id < sheet.spots.size and makes_room(sheet.spots[id], sheet.spots[label], wanted, sheet)
+  }
+
+  claim if result is none {
+    every aside in sheet.spots { not makes_room(aside, sheet.spots[label], wanted, sheet) }
+  }
+
   Spot { point, worth, .. } = sheet.spots[label]
   sheet.spots_of(point)
     .filter(
@@ -81,12 +152,22 @@ fn room_beside(wanted: Spot, label: Size, sheet: Sheet) -> Size? {
 // Makes the moves that still apply when their turn comes, and those that they open up. Each adds
 // worth, or else shows one more owed name, or else takes a label to a lower rank, so this ends.
 fn follow_through(moves: [Move], is_owed: [Bool], edit sheet: Sheet) {
+  require is_owed.size == sheet.placed.size
+  claim is_progress(old sheet, sheet, is_owed)
+
   var queue = Heap<Move>()
   for move in moves { queue.push(move, (a, b) => a.turn(sheet) < b.turn(sheet)) }
 
   while queue.pop((a, b) => a.turn(sheet) < b.turn(sheet)) is some(planned) {
+    invariant is_progress(old sheet, sheet, is_owed)
+
     move = move_to(planned.to, sheet, is_owed) else continue
-    to_try: List<Size> = if move == planned { make(move, edit sheet) } else { [move.to] }
+    to_try: List<Size> = if move == planned {
+      make(move, proof_only(is_owed), edit sheet)
+    } else {
+      [move.to]
+    }
+
     for id in to_try {
       next = move_to(id, sheet, is_owed) else continue
       queue.push(next, (a, b) => a.turn(sheet) < b.turn(sheet))
@@ -101,7 +182,10 @@ fn Move.turn(self, sheet: Sheet) -> (Int, Worth, Bool, Bool, Size) {
 }
 
 // Returns the spots that may now have a move to them.
-fn make(move: Move, edit sheet: Sheet) -> List<Size> {
+fn make(move: Move, is_owed: ProofOnly<List<Bool>>, edit sheet: Sheet) -> List<Size> {
+  proved require is_sound(move, sheet, is_owed)
+  claim is_progress(old sheet, sheet, is_owed)
+
   if move.lifted is some(id) { sheet.lift(id) }
   sheet.put(move.to)
   if move.aside is some(id) { sheet.put(id) }

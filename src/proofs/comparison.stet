@@ -65,6 +65,23 @@ proof fn from_choices_to_labels(
   claim every label in layout.labels { has_first_free_box(label, map, offers, layout.labels) }
 }
 
+proof fn omitted_for_a_reason(
+  layout: Layout,
+  choices: [Size?],
+  proposals: [Proposal?],
+  map: StoreMap,
+  offers: [Offer],
+) {
+  require are_looked_up(proposals, choices, offers), follows(layout, map, proposals)
+  require have_moved_over(choices, map, offers)
+  claim every point in layout.omitted { none_could_move_over(point, map, offers, layout.labels) }
+  claim every point in layout.omitted {
+    is_lost_for_nothing(point, choices, map, offers)
+      or not was_shown(point, offers)
+      or cannot_take_back(point, map, offers, layout.labels)
+  }
+}
+
 // Short names never make a map worse, whether or not either search finds the best layout. `labels`
 // are its report's, and `plain_map` and `plain_offers` are what's left with the short names
 // removed.

@@ -9,6 +9,44 @@ proof fn from_spots_to_boxes(choices: [Size?], spots: [Spot], map: StoreMap, off
   claim take_first_free(choices, map, offers)
 }
 
+proof fn room_is_not_blocked(choices: [Size?], spots: [Spot], map: StoreMap, offers: [Offer]) {
+  require are_the_usable_spots(spots, map, offers), choices.size == offers.size
+  claim every spot in spots {
+    every point in 0..choices.size {
+      if has_room_without(point, spot.box, choices, map, offers) {
+        not is_blocked_without(point, spot, spots, choices)
+      }
+    }
+  }
+}
+
+proof fn labels_move_over(choices: [Size?], spots: [Spot], map: StoreMap, offers: [Offer]) {
+  require are_the_usable_spots(spots, map, offers), choices.size == offers.size
+  require are_sound(choices, spots), every spot in spots { has_no_way_in(spot, spots, choices) }
+  claim have_moved_over(choices, map, offers)
+
+  room_is_not_blocked(choices, spots, map, offers)
+}
+
+proof fn owed_names_stay(
+  choices: [Size?],
+  is_owed: [Bool],
+  spots: [Spot],
+  map: StoreMap,
+  offers: [Offer],
+) {
+  require are_the_usable_spots(spots, map, offers), choices.size == offers.size
+  require is_owed.size == offers.size,
+    every point, owed in is_owed { was_shown(point, offers) or not owed }
+  require are_sound(choices, spots),
+    every spot in spots { gets_its_due(spot, spots, is_owed, choices) }
+  claim every point, owed in is_owed {
+    if owed { not is_lost_for_nothing(point, choices, map, offers) }
+  }
+
+  room_is_not_blocked(choices, spots, map, offers)
+}
+
 proof fn same_worth(choices: [Size?], spots: [Spot], map: StoreMap, offers: [Offer]) {
   require are_the_usable_spots(spots, map, offers), are_sound(choices, spots)
   require choices.size == offers.size

@@ -1,0 +1,107 @@
+// The terms and lemmas that turn the last pass's moves into its claims.
+part of tidy
+
+spec fn shows_all_owed(choices: [Size?], is_owed: [Bool]) -> Bool {
+  every point, choice in choices { choice is not none or is_owed.get(point) != true }
+}
+
+spec fn worth_in(slot: Size?, spots: [Spot]) -> Int {
+  if slot is some(id) and id < spots.size { spots[id].worth } else { 0 }
+}
+
+spec fn worth_placed(sheet: Sheet) -> Int { sheet.placed.sum(slot => worth_in(slot, sheet.spots)) }
+
+// The total hasn't fallen. Nor has any one point's worth, unless an owed name was missing.
+spec fn is_progress(before: Sheet, after: Sheet, is_owed: [Bool]) -> Bool {
+  after.spots == before.spots
+    and after.placed.size == before.placed.size
+    and worth_placed(after) >= worth_placed(before)
+    and if shows_all_owed(before.placed, is_owed) {
+      every point, slot in after.placed {
+        worth_in(slot, after.spots) >= worth_in(before.placed[point], before.spots)
+      }
+    }
+}
+
+// The label could move to `aside` without being shortened, and would then be clear of `wanted`.
+spec fn makes_room(aside: Spot, label: Spot, wanted: Spot, sheet: Sheet) -> Bool {
+  aside.point == label.point
+    and aside.worth >= label.worth
+    and sheet.is_clear(aside)
+    and are_apart(aside.box, wanted.box)
+}
+
+spec fn can_take_from(label: Spot, wanted: Spot, is_owed: [Bool]) -> Bool {
+  is_owed.get(wanted.point) == true
+    and is_owed.get(label.point) == false
+    and label.worth <= wanted.worth
+}
+
+// The move covers nothing, and costs no worth.
+spec fn is_sound(move: Move, sheet: Sheet, is_owed: [Bool]) -> Bool {
+  wanted = sheet.spots.get(move.to) else return false
+  is_omitted = sheet.placed.get(wanted.point) is some(none)
+  lifted = move.lifted else return is_omitted and sheet.is_clear(wanted) and move.aside is none
+  if not sheet.has_placed(lifted) { return false }
+  label = sheet.spots[lifted]
+  if not sheet.is_clear_without(label.point, wanted) { return false }
+  if label.point == wanted.point { return move.aside is none and label.worth <= wanted.worth }
+  is_omitted and match move.aside {
+    some(id) => id < sheet.spots.size and makes_room(sheet.spots[id], label, wanted, sheet)
+    none => can_take_from(label, wanted, is_owed)
+  }
+}
+
+// There's no move to the spot.
+spec fn is_settled(spot: Spot, sheet: Sheet, is_owed: [Bool]) -> Bool {
+  if sheet.placed.get(spot.point) is some(some(current)) {
+    return not sheet.is_clear(spot)
+      or (current < sheet.spots.size and sheet.spots[current].rank() <= spot.rank())
+  }
+
+  not sheet.is_clear(spot) and every id, label in sheet.spots {
+    if sheet.has_placed(id) and sheet.is_clear_without(label.point, spot) {
+      not can_take_from(label, spot, is_owed)
+        and every aside in sheet.spots { not makes_room(aside, label, spot, sheet) }
+    }
+  }
+}
+
+spec fn is_choice_for(slot: Size?, choice: Size?, spots: [Spot]) -> Bool {
+  match slot {
+    some(id) => id < spots.size and choice == spots[id].proposal
+    none => choice is none
+  }
+}
+
+// The sheet has each point's chosen spot.
+spec fn are_placed(choices: [Size?], sheet: Sheet) -> Bool {
+  sheet.placed.size == choices.size
+    and every point, slot in sheet.placed { is_choice_for(slot, choices[point], sheet.spots) }
+}
+
+proof fn same_labels(sheet: Sheet, choices: [Size?]) {
+  require are_distinct(sheet.spots), are_placed(choices, sheet)
+  claim every id, spot in sheet.spots { is_chosen(spot, choices) == sheet.has_placed(id) }
+  claim are_sound(choices, sheet.spots)
+  claim every point, slot in sheet.placed {
+    worth_shown(point, choices, sheet.spots) == worth_in(slot, sheet.spots)
+  }
+
+  claim total_shown(choices, sheet.spots) == worth_placed(sheet)
+}
+
+proof fn finished(sheet: Sheet, is_owed: [Bool], choices: [Size?]) {
+  require are_distinct(sheet.spots), are_placed(choices, sheet)
+  require every spot in sheet.spots { is_settled(spot, sheet, is_owed) }
+  claim every spot in sheet.spots { is_no_better(spot, sheet.spots, choices) }
+  claim every spot in sheet.spots { gets_its_due(spot, sheet.spots, is_owed, choices) }
+  claim every spot in sheet.spots { has_no_way_in(spot, sheet.spots, choices) }
+
+  same_labels(sheet, choices)
+  prove every spot in sheet.spots {
+    every point in 0..choices.size {
+      sheet.is_clear_without(point, spot) or is_blocked_without(point, spot, sheet.spots, choices)
+    }
+  }
+}
