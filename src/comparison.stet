@@ -221,6 +221,16 @@ pub spec fn score_as(labels: [Label], choices: [Size?], map: StoreMap, offers: [
     and labels.count(label => label.is_short) == count_shortened(choices, offers, offers.size)
 }
 
+// The labels are just those that were chosen.
+pub spec fn are_as_chosen(labels: [Label], choices: [Size?], offers: [Offer]) -> Bool {
+  (every point, choice in choices { choice is none or is_shown(point, labels) })
+    and every label in labels {
+      choices.get(label.point) is some(some(index))
+        and offers.get(label.point) is some(offer)
+        and offer.proposals.get(index) == proposal_of(label)
+    }
+}
+
 pub fn compare(map: StoreMap) -> Comparison {
   // Only the old module can make it fail.
   claim OldModule.place called
@@ -282,6 +292,8 @@ pub fn compare(map: StoreMap) -> Comparison {
       searched == map
         and given == result.offers
         and score_as(result.new_layout.labels, outcome.choices, map, given)
+        and are_as_chosen(result.new_layout.labels, outcome.choices, given)
+        and result.progress == outcome.progress
     }
   }
 
@@ -298,7 +310,7 @@ pub fn compare(map: StoreMap) -> Comparison {
   proof priority_outweighs_count(choices, old_choices(offers), map, offers)
   new_layout = accept(map, offers, old_layout, choices)
   proof from_choices_to_labels(new_layout, choices, look_up(offers, choices), map, offers)
-  proof omitted_for_a_reason(new_layout, choices, look_up(offers, choices), map, offers)
+  proof omitted_for_a_reason(new_layout.labels, choices, map, offers)
   prove if progress.is_best_possible { is_the_best(new_layout.labels, map, offers) } by {
     from_worth_to_score(new_layout.labels, choices, map, offers)
   }

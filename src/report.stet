@@ -2,8 +2,9 @@
 import json { Json }
 import tasks
 import ./comparison {
-  Comparison, cannot_take_back, has_first_free_box, has_preferred_position_if_free, is_the_best,
-  is_valid_answer, lists_each_once, none_could_move_over, priority_taken, score_as, was_offered,
+  Comparison, are_as_chosen, cannot_take_back, has_first_free_box, has_preferred_position_if_free,
+  is_the_best, is_valid_answer, lists_each_once, none_could_move_over, priority_taken, score_as,
+  was_offered,
 }
 import ./layout { Label, Layout, is_ascending, is_legible, is_shown, priority_shown }
 import ./old_module { Offer, OldModule, without_short_boxes }
@@ -152,14 +153,15 @@ pub fn Report.of(map: StoreMap) -> Report {
     }
   }
 
-  // The labels score just as the search's choices do, which `short_names_never_hurt` and
-  // `preferences_never_hurt` are about.
+  // The labels are the search's choices, which the lemmas that compare two maps are about.
   claim if succeeds {
     any OldModule.place(asked) returned offers {
       asked == map and any search.choose(searched, given) returned outcome {
         searched == map
           and given == offers
           and score_as(result.labels, outcome.choices, map, offers)
+          and are_as_chosen(result.labels, outcome.choices, offers)
+          and result.search == outcome.progress
       }
     }
   }

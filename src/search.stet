@@ -8,11 +8,11 @@ import ./old_module { Offer, are_full_boxes_of, without_short_boxes }
 import ./optimum { more_spots_never_hurt, none_is_better, optimum }
 import ./safe_choices { Settlement }
 import ./search_spec {
-  are_separate, are_sound, are_the_usable_spots, chosen_box, gets_its_due, has_no_way_in,
-  has_room_without, have_moved_over, is_blocked_without, is_lost_for_nothing, was_shown,
-  worth_shown, cover_nothing, is_chosen, is_genuine, is_layout_of, is_no_better, is_shortened,
-  is_unbeatable, old_choices, take_first_free, total_shown, worth_if_chosen, worth_of_choices,
-  worth_of_spots, worth_to_beat,
+  are_separate, are_sound, are_the_usable_spots, chosen_box, keep_every_name, gets_its_due,
+  has_no_way_in, has_room_without, have_moved_over, is_blocked_without, is_lost_for_nothing,
+  was_shown, worth_shown, cover_nothing, is_chosen, is_genuine, is_layout_of, is_no_better,
+  is_shortened, is_unbeatable, old_choices, take_first_free, total_shown, worth_if_chosen,
+  worth_of_choices, worth_of_spots, worth_to_beat,
 }
 import ./store_map { StoreMap }
 import ./tidy
@@ -49,7 +49,7 @@ pub fn choose(map: StoreMap, offers: [Offer]) -> Outcome {
     every point in 0..offers.size { not is_lost_for_nothing(point, result.choices, map, offers) }
   }
 
-  // What `preferences_never_hurt` and `short_names_never_hurt` need.
+  // What the lemmas that compare a map with a plainer one need.
   claim if not map.has_preferences() { result == search(map, offers).outcome }
   claim if map.has_preferences() {
     cover_nothing(old_choices(offers), map.without_preferences(), offers) and {
@@ -57,6 +57,11 @@ pub fn choose(map: StoreMap, offers: [Offer]) -> Outcome {
       (full_map, full_offers) = (map.without_short_names(), without_short_boxes(offers))
       total = worth_of_choices(result.choices, map, offers, offers.size)
       total >= worth_of_choices(outcome.choices, map, offers, offers.size)
+        and (every point, choice in outcome.choices {
+          choice is none or not is_lost_for_nothing(point, result.choices, map, offers)
+        })
+        and (keep_every_name(outcome.choices, result.choices, offers)
+          or (map.has_short_names() and not result.progress.is_best_possible))
         and if map.has_short_names() {
           cover_nothing(in_full, full_map, full_offers)
             and total >= worth_of_choices(
@@ -107,6 +112,11 @@ fn follow_preferences(
   proved require cover_nothing(start, map, offers)
   claim cover_nothing(result, map, offers) and take_first_free(result, map, offers)
   claim have_moved_over(result, map, offers)
+  claim every point, choice in plain {
+    choice is none or not is_lost_for_nothing(point, result, map, offers)
+  }
+
+  claim if start == plain { keep_every_name(start, result, offers) }
   claim worth_of_choices(result, map, offers, offers.size)
     >= worth_of_choices(start, map, offers, offers.size)
 
@@ -119,6 +129,7 @@ fn follow_preferences(
   tidy.tidy(spots, is_owed, edit choices)
   proof from_spots_to_boxes(choices, spots, map, offers)
   proof labels_move_over(choices, spots, map, offers)
+  proof owed_names_stay(choices, is_owed, spots, map, offers)
   proof same_worth(start, spots, map, offers)
   proof same_worth(choices, spots, map, offers)
   choices

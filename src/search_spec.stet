@@ -146,6 +146,15 @@ pub spec fn worth_of_choices(choices: [Size?], map: StoreMap, offers: [Offer], c
   range_list(0, count).sum(point => worth_if_chosen(point, choices, map, offers))
 }
 
+// Each name that `before` shows is still shown, and is only shortened if it was.
+pub spec fn keep_every_name(before: [Size?], after: [Size?], offers: [Offer]) -> Bool {
+  before.size == after.size and every point, choice in before {
+    choice is none
+      or (after[point] is not none
+        and (is_shortened(point, before, offers) or not is_shortened(point, after, offers)))
+  }
+}
+
 // No other choices that keep the rules are worth more.
 pub spec fn is_unbeatable(choices: [Size?], map: StoreMap, offers: [Offer]) -> Bool {
   every other: List<Size?> {

@@ -61,24 +61,25 @@ proof fn from_choices_to_labels(
 ) {
   require are_looked_up(proposals, choices, offers), follows(layout, map, proposals)
   require take_first_free(choices, map, offers)
+  claim are_as_chosen(layout.labels, choices, offers)
+  claim every point in layout.omitted { choices[point] is none }
   claim are_crowded_out(layout.omitted, map, offers, layout.labels)
   claim every label in layout.labels { has_first_free_box(label, map, offers, layout.labels) }
 }
 
-proof fn omitted_for_a_reason(
-  layout: Layout,
-  choices: [Size?],
-  proposals: [Proposal?],
-  map: StoreMap,
-  offers: [Offer],
-) {
-  require are_looked_up(proposals, choices, offers), follows(layout, map, proposals)
-  require have_moved_over(choices, map, offers)
-  claim every point in layout.omitted { none_could_move_over(point, map, offers, layout.labels) }
-  claim every point in layout.omitted {
-    is_lost_for_nothing(point, choices, map, offers)
-      or not was_shown(point, offers)
-      or cannot_take_back(point, map, offers, layout.labels)
+proof fn omitted_for_a_reason(labels: [Label], choices: [Size?], map: StoreMap, offers: [Offer]) {
+  require choices.size == offers.size, are_as_chosen(labels, choices, offers)
+  claim every point, choice in choices {
+    if choice is none and have_moved_over(choices, map, offers) {
+      none_could_move_over(point, map, offers, labels)
+    }
+  }
+
+  claim every point, choice in choices {
+    if choice is none and was_shown(point, offers) {
+      is_lost_for_nothing(point, choices, map, offers)
+        or cannot_take_back(point, map, offers, labels)
+    }
   }
 }
 
@@ -143,4 +144,53 @@ pub proof fn preferences_never_hurt(
   prove priority_of_choices(plain, plain_map, offers.size)
     == priority_of_choices(plain, map, offers.size)
   priority_outweighs_count(best, plain, map, offers)
+}
+
+// Each name that's shown without preferences is shown with them, and is no shorter. A map with
+// short names is only promised that if its layout is called the best possible.
+pub proof fn preferences_drop_no_name(
+  labels: [Label],
+  map: StoreMap,
+  offers: [Offer],
+  plain_map: StoreMap,
+) {
+  require offers.size < 1 << 32, is_valid_answer(offers, map), map.has_preferences()
+  require are_as_chosen(labels, search.choose(map, offers).choices, offers)
+  require not map.has_short_names() or search.choose(map, offers).progress.is_best_possible
+  require plain_map == map.without_preferences()
+  claim is_valid_answer(offers, plain_map) and {
+    plain = search.choose(plain_map, offers).choices
+    every point, choice in plain {
+      choice is none or any label in labels {
+        label.point == point and (not label.is_short or is_shortened(point, plain, offers))
+      }
+    }
+  }
+
+  prove not plain_map.has_preferences()
+}
+
+// On any map, a name that's shown by the old module, and without preferences too, isn't lost to a
+// single gained label of no higher priority.
+pub proof fn preferences_set_off_no_swap(
+  labels: [Label],
+  map: StoreMap,
+  offers: [Offer],
+  plain_map: StoreMap,
+) {
+  require offers.size < 1 << 32, is_valid_answer(offers, map), map.has_preferences()
+  require are_as_chosen(labels, search.choose(map, offers).choices, offers)
+  require plain_map == map.without_preferences()
+  claim is_valid_answer(offers, plain_map) and {
+    plain = search.choose(plain_map, offers).choices
+    every point, choice in plain {
+      if choice is not none and was_shown(point, offers) and not is_shown(point, labels) {
+        cannot_take_back(point, map, offers, labels)
+      }
+    }
+  }
+
+  prove not plain_map.has_preferences()
+
+  omitted_for_a_reason(labels, search.choose(map, offers).choices, map, offers)
 }

@@ -50,6 +50,10 @@ proof fn owed_names_stay(
 proof fn same_worth(choices: [Size?], spots: [Spot], map: StoreMap, offers: [Offer]) {
   require are_the_usable_spots(spots, map, offers), are_sound(choices, spots)
   require choices.size == offers.size
+  claim every point in 0..choices.size {
+    worth_shown(point, choices, spots) == worth_if_chosen(point, choices, map, offers)
+  }
+
   claim total_shown(choices, spots) == worth_of_choices(choices, map, offers, offers.size)
 }
 
