@@ -8,11 +8,11 @@ import ./old_module { Offer, are_full_boxes_of, without_short_boxes }
 import ./optimum { more_spots_never_hurt, none_is_better, optimum }
 import ./safe_choices { Settlement }
 import ./search_spec {
-  are_separate, are_sound, are_the_usable_spots, chosen_box, keep_every_name, gets_its_due,
-  has_no_way_in, has_room_without, have_moved_over, is_blocked_without, is_lost_for_nothing,
-  was_shown, worth_shown, cover_nothing, is_chosen, is_genuine, is_layout_of, is_no_better,
-  is_shortened, is_unbeatable, old_choices, take_first_free, total_shown, worth_if_chosen,
-  worth_of_choices, worth_of_spots, worth_to_beat,
+  are_separate, are_sound, are_the_usable_spots, chosen_box, cover_nothing, gets_its_due,
+  has_no_way_in, has_room_without, have_moved_over, is_blocked_without, is_chosen, is_genuine,
+  is_layout_of, is_lost_for_nothing, is_no_better, is_shortened, is_unbeatable, keep_every_name,
+  old_choices, take_first_free, total_shown, was_shown, worth_if_chosen, worth_of_choices,
+  worth_of_spots, worth_shown, worth_to_beat,
 }
 import ./store_map { StoreMap }
 import ./tidy

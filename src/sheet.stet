@@ -23,7 +23,10 @@ pub type Sheet {
   claim every point, slot in @placed {
     if slot is some(id) { id < @spots.size and @spots[id].point == point }
   }
-  claim @ids_by_point.size == @placed.size and are_grouped(@ids_by_point, @spots, @spots.size)
+  claim @ids_by_point.size == @placed.size and every point, ids in @ids_by_point {
+    (every id in ids { id < @spots.size and @spots[id].point == point })
+      and every id, spot in @spots { spot.point != point or ids.has(id) }
+  }
   claim every slot in @placed {
     if slot is some(id) {
       every other in @placed { not is_blocker(other, @spots, @spots[id]) }
@@ -40,18 +43,6 @@ pub spec fn is_blocker(slot: Size?, spots: [Spot], spot: Spot) -> Bool {
 
 spec fn id_if_blocker(slot: Size?, spots: [Spot], spot: Spot) -> Int {
   if is_blocker(slot, spots, spot) and slot is some(id) { id } else { 0 }
-}
-
-// Each of the first `count` ids is listed under its point, and nothing else is.
-spec fn are_grouped(ids_by_point: [List<Size>], spots: [Spot], count: Int) -> Bool {
-  (every point, ids in ids_by_point {
-    every id in ids { id < spots.size and spots[id].point == point }
-  })
-    and every id, spot in spots {
-      if id < count {
-        spot.point < ids_by_point.size and ids_by_point[spot.point].has(id)
-      }
-    }
 }
 
 // No label of another point overlaps the spot.
@@ -74,11 +65,7 @@ pub fn Sheet.blank(take spots: List<Spot>, point_count: Size) -> Sheet {
   claim every slot in result.placed { slot is none }
 
   var ids_by_point = List.filled(point_count, List<Size>())
-  for id, spot in spots {
-    invariant ids_by_point.size == point_count and are_grouped(ids_by_point, spots, id)
-
-    ids_by_point[spot.point].push(id)
-  }
+  for id, spot in spots { ids_by_point[spot.point].push(id) }
 
   Sheet {
     placed: List.filled(point_count, none),

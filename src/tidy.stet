@@ -6,8 +6,8 @@
 import ./collisions { Spot, Worth }
 import ./layout { are_apart }
 import ./search_spec {
-  are_distinct, are_sound, blocks, is_blocked_without, is_chosen, worth_shown, gets_its_due,
-  has_no_way_in, is_no_better, total_shown,
+  are_distinct, are_sound, blocks, gets_its_due, has_no_way_in, is_blocked_without, is_chosen,
+  is_no_better, total_shown, worth_shown,
 }
 import ./sheet { Sheet }
 
@@ -52,11 +52,7 @@ pub fn tidy(spots: [Spot], is_owed: [Bool], edit choices: [Size?]) {
     follow_through(moves, is_owed, edit sheet)
   }
 
-  for point, slot in sheet.placed {
-    invariant every done in 0..point { is_choice_for(sheet.placed[done], choices[done], spots) }
-
-    choices[point] = slot.map(id => spots[id].proposal)
-  }
+  for point, slot in sheet.placed { choices[point] = slot.map(id => spots[id].proposal) }
 
   proof same_labels(sheet, choices)
   proof finished(sheet, is_owed, choices)
@@ -68,7 +64,6 @@ fn sheet_of(spots: [Spot], choices: [Size?]) -> Sheet {
 
   var sheet = Sheet.blank(spots, choices.size)
   for id, spot in spots {
-    invariant sheet.spots == spots and sheet.placed.size == choices.size
     invariant every slot in sheet.placed {
       if slot is some(at) { at < id and is_chosen(spots[at], choices) }
     }
@@ -91,10 +86,6 @@ fn find_moves(sheet: Sheet, is_owed: [Bool]) -> List<Move> {
 
   var moves = List<Move>()
   for id in 0..sheet.spots.size {
-    invariant if moves.is_empty() {
-      every done in 0..id { is_settled(sheet.spots[done], sheet, is_owed) }
-    }
-
     if move_to(id, sheet, is_owed) is some(move) { moves.push(move) }
   }
 
@@ -175,7 +166,7 @@ fn follow_through(moves: [Move], is_owed: [Bool], edit sheet: Sheet) {
   }
 }
 
-// The lowest goes first. So no label moves over for a name that has room as it is.
+// The lowest goes first. So no label moves over for a text that has room as it is.
 fn Move.turn(self, sheet: Sheet) -> (Int, Worth, Bool, Bool, Size) {
   spot = sheet.spots[@to]
   (Int(@aim), -spot.worth, @aside is not none, not spot.is_preferred, @to)

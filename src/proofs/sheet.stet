@@ -10,9 +10,5 @@ proof fn sum_is_the_only_one(placed: [Size?], spots: [Spot], spot: Spot) {
           placed.sum(each => id_if_blocker(each, spots, spot)) == id_if_blocker(slot, spots, spot)
         }
     }
-  } by {
-    count_with(placed, point, none, each => is_blocker(each, spots, spot))
-    sum_with(placed, point, none, each => id_if_blocker(each, spots, spot))
-    count_range(placed.with_item_at(point, none), each => is_blocker(each, spots, spot))
   }
 }
