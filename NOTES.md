@@ -1,7 +1,7 @@
 # Notes
 
 ## Open questions
-- **Should a name be shortened just to get its preferred position?** The ticket for `preferred_position` says that a label goes there "whenever the full name or the short one has room there". Where only the short name has room there, and the full one has room elsewhere, that breaks rules 6 and 7, and can break 8 and 9. The ticket doesn't name those, so they're kept: the full name is shown, in another position. To change that, the owner would have to give up those rules, and say what `shortened` blames for a full box that's free.
+None.
 
 ## Rules that must always hold
 1. No label, full or short, covers another label.
@@ -10,22 +10,24 @@
 4. Each point is shown once, by its full or its short name, or is listed as omitted. Its box is one that the old module proposed for that text, and the text fits.
 5. The total priority of the labels shown is never lower than the old module achieved, with full names only.
 6. A name is shortened only if every full box is blocked, and omitted only if every short box is too. What's blamed really is in the way, and is never the point's own label.
-7. Each label has its first box that's free. All of a point's full boxes come before its short ones. Among each, its preferred position comes first, and the rest follow in the old module's order. So a label that could simply move to its preferred position, without being shortened, is there.
+7. Each label has its first box that's free. All of a point's full boxes come before its short ones. Among each, its preferred position comes first, and the rest follow in the old module's order. So a label that could simply move to its preferred position, without being shortened, is there, and a name is never shortened just to get that position.
 8. The comparison is true, and a layout is only called the best possible if no choice of the proposed boxes does better. Better means more total priority, then more labels, then fewer shortened.
 9. Short names never make a map worse. By those three measures, its layout is at least as good as the one that it gets with its short names removed, however crowded it is.
 10. A valid answer from the old module always leads to a report, and a crash of the old module exits with 1.
-11. Preferences never cost a name. By the three measures, a map's layout is at least as good as the one that it gets with its preferences removed, and the old module's result is the same.
+11. Preferences never make a map worse. By the three measures, its layout is at least as good as the one that it gets with all its preferences removed, and the old module's result is the same. No name of that layout is dropped or shortened, unless the map has short names and is too crowded to be sure, where rule 9 can call for it.
 12. Without preferences, no lost name could take a full box back from a single gained label of no higher priority. With them, a name that could is one that's lost without them too.
 13. No name is omitted if it would have room, full or short, once one other label moved to another free box for the text that it shows, even from its preferred position.
 
 ## Other rules
 - Priority beats the number of names, so a map can show fewer names than the old module did.
+- A preference doesn't give a lost name its room back, since that would drop the gained one for a preference.
+- Rule 13 is only for omitted names. In a crowd that wasn't solved, a name may stay shortened though a label could move over for it.
 - A lost name also takes a short box back from a single gained label, where that's no worse by the three measures.
 - The old module's boxes are trusted to be beside their markers, on the side that their `position` names.
 - A shortened label counts at its whole priority, and as shown, also for `gained` and `lost`.
 - A short name needn't be smaller than the full one, and `"short": null` is the same as no short name.
 - No label moves aside for another's preference, even if it has room elsewhere. Where two preferred boxes collide, either may win.
-- A preference can move other labels, since they may take the room that it leaves. In a crowd that wasn't solved, that can show more names.
+- A preference can move other labels, since they may take the room that it leaves.
 - A marker takes up the square around it, `marker_radius` from its point on each side, even if it's drawn round.
 - A label may touch another label, a marker or the edge. For space between labels, add it to the text's size.
 - If any box that the old module proposes is too small for its text, full or short, its whole answer is refused.

@@ -29,7 +29,16 @@ A point may also have a short name, as in `"short": {"name": "Central", "text_wi
 
 The best layout has the most total priority, then the most labels, then the fewest shortened. A shortened label counts at its whole priority, so a name that would fit may be shortened to make room for a neighbor. The summary lists these under "Shortened:", as in `Central Station, shown as Central: crowded out by the map's edge`.
 
-A point may have a `preferred_position`, which is `top_right`, `top_left`, `bottom_right`, `bottom_left`, `right`, `left`, `top` or `bottom`, or `null` for none. Its label goes there if that's free, given the other labels, and otherwise tries the rest in the order above. It's only a preference: no label moves aside for it, and no name is dropped or shortened for it, not even the point's own. So a short name only goes there if the full one has no room anywhere. The old module's result is the same with or without preferences, and the output doesn't mention them.
+However crowded the map, no name is omitted if it would have room, full or short, once one other label moved to another free box for the text that it shows. That label moves even from its preferred position. And on a map without preferences, a name that the old module shows isn't lost where one of its full boxes is blocked only by a single gained label of no higher priority.
+
+A point may have a `preferred_position`, which is `top_right`, `top_left`, `bottom_right`, `bottom_left`, `right`, `left`, `top` or `bottom`, or `null` for none. Its label goes there if that's free, given the other labels, and otherwise tries the rest in the order above. It's only a preference: no label moves aside for it, and the point's own name is never shortened to get it. So a short name only goes there if the full one has no room anywhere. The old module's result is the same with or without preferences, and the output doesn't mention them.
+
+Where the layout is called the best possible, preferences only change where the labels are. **On a map that's too crowded to be sure, they can still change which names win,** in two ways:
+
+- Labels that move can leave room for more names. Who gets it depends on the preferences, so one more preference can cost a name that another had made room for.
+- If the map has short names, that room may be worth more in the layout that was found without them. That layout is then used, and a name anywhere on the map may be dropped or shortened.
+
+Even so, the layout is never worse than with no preferences at all.
 
 ## Output
 A `point` is an index into the input's `points`.
@@ -50,11 +59,11 @@ The old module runs in a sandbox, and gives its proposals and its own layout. sr
 2. **safe_choices** settles what can't be wrong, which leaves separate tangles.
 3. **chains** improves each tangle from the old layout, by moving a label, then those that it displaced, and so on.
 4. **exhaustive** finds the best layout of each tangle that's small enough.
-5. **tidy** moves each label to its first free box.
+5. **tidy** moves a label over where that makes room for an omitted name, gives a lost name its room back where the swap bought nothing, and moves each label to its first free box. It sees every usable box, even those that a dense crowd kept out of the search.
 
-A map with short names takes these steps twice: first with its full boxes alone, and then with all of them, starting from that layout. The search doesn't see preferences. If there are any, **tidy** runs again at the end, with each point's preferred position first.
+A map with short names takes these steps twice: first with its full boxes alone, and then with all of them, starting from that layout. The search doesn't see preferences. If there are any, **tidy** runs again at the end, with each point's preferred position first. It then only gives room back to names that the map shows without preferences.
 
-On generated maps of crowded towns it shows 12 to 16% more names. With four cores, 3,000 points take a quarter of a second, and 100,000 take 10 to 20 seconds. With a short name for every point, they take about twice as long, and preferences add up to half as much again. One unbroken crowd, such as a long street, is searched on one core and can take ten times as long. Time grows about as fast as the map does, except that it's quadratic for thousands of labels that each run across much of the map.
+On generated maps of crowded towns it shows 12 to 16% more names. With four cores, 3,000 points take a quarter of a second, and 100,000 take 10 to 20 seconds. With a short name for every point, they take about twice as long, and preferences add up to half as much again. One unbroken crowd, such as a long street, is searched on one core and can take ten times as long or more. Finer units, such as hundredths of a pixel, take about as long as whole ones, or up to twice as long in a dense crowd. Time grows about as fast as the map does, except that it's quadratic for thousands of labels that each run across much of the map.
 
 ## What's proved
 These are proved of every report, whatever the Python returns. The claims are on `Report.of`, in src/report.stet.
@@ -64,18 +73,22 @@ These are proved of every report, whatever the Python returns. The claims are on
 - The total priority shown is never lower than the old module achieved. The number of names may be.
 - Each label has its first free box, given where the others are. Full boxes come before short ones, and among each the preferred position comes first. So a label that could move to its preferred position without being shortened is there.
 - A name is shortened only if every full box is blocked, and omitted only if every short box is too.
+- No name is omitted if it would have room, full or short, once one other label moved to another free box for the text that it shows.
+- Without preferences, no lost name could take a full box back from a single gained label of no higher priority.
 - Whatever is blamed for a missing or shortened label really is in the way of that box, and is never the point's own label. The edge is blamed before a marker, and a marker before a label.
 - Both totals and both counts are true. `gained` and `lost` hold just the points that only the new result shows, and only the old one.
 - `shortened` lists just the shortened labels. It's in the report exactly when some point has a short name.
 - Labels, omissions, `shortened`, `gained` and `lost` are in the order of the input. Each `blocked` list is in the order of the proposals, whatever the point prefers.
 - If `is_best_possible` is true, no legal choice of the proposed boxes is better. Better means more total priority, then more labels, then fewer shortened.
 
-Two more compare a map with a plainer one, by that same meaning of better. They're `short_names_never_hurt` and `preferences_never_hurt`, in src/proofs/comparison.stet.
+Four more compare a map with a plainer one, and are in src/proofs/comparison.stet.
 
-- Removing a map's short names never gives a better layout.
-- Removing its preferences never gives a better layout.
+- Removing a map's short names never gives a better layout, by that same meaning of better.
+- Removing all its preferences never gives a better layout.
+- Each name that's shown with no preferences is shown with them, and isn't shortened if it wasn't. This leaves out a map that has short names and is too crowded to be sure.
+- On any map, if a name is shown both by the old module and with no preferences, then preferences don't lose it to a single gained label of no higher priority.
 
-Both are about the map's totals, and not about any one name. So **the rule that no name is dropped or shortened for a preference is only proved of the totals**, and REVIEWS.md has a crowded map on which a preference loses one name and gains another. Both also assume that the old module gives the same full boxes and choices for the plainer map, which is only tested.
+The first two are about the map's totals, and not about any one name. None compares a map with one that has only some of its preferences or short names. They all assume that the old module gives the same full boxes and choices for the plainer map, which is only tested.
 
 Two things are proved of how the command ends:
 
@@ -89,9 +102,9 @@ Nothing is proved about the Python, so its answer is **checked on every run**. T
 The rest is **only tested**:
 
 - that the search finishes without a panic, how good a layout is when it isn't called the best possible, and that small maps are called so
-- which label gets room that several could use, such as a preferred box before another label's earlier one
+- which label gets room that several could use, such as a preferred box before another label's earlier one, and that no label moves over for a text that has room as it is
 - the numbers of safe choices and tangles, and that the same map gets the same output
 - that a box is beside its own marker, on the side that its `position` names. The proofs take the proposals as given, and nothing checks this as the command runs
-- how time grows with the map, by slow/growth.py, which the gate doesn't run
+- how time grows with the map and with finer units, by slow/growth.py. The gate doesn't run that, and only times one street in both units
 - the old module, and the Python that passes on its answer and asks it for the short names' boxes
 - reading the input and its defaults, printing the JSON and the summary, and which code each failure exits with

@@ -1,4 +1,5 @@
 # Reviews
+Each describes the commit that it names. Bugs 1 to 3 have since been fixed, as have the swapped name and the hidden branches in the second review.
 
 ## 2027-01-07, of fbc7861
 Two bugs, both on maps with a dense crowd. No label covered anything, and nothing panicked.
