@@ -63,7 +63,7 @@ The old module runs in a sandbox, and gives its proposals and its own layout. sr
 
 A map with short names takes these steps twice: first with its full boxes alone, and then with all of them, starting from that layout. The search doesn't see preferences. If there are any, **tidy** runs again at the end, with each point's preferred position first. It then only gives room back to names that the map shows without preferences.
 
-On generated maps of crowded towns it shows 12 to 16% more names. With four cores, 3,000 points take a quarter of a second, and 100,000 take 10 to 20 seconds. With a short name for every point, they take about twice as long, and preferences add up to half as much again. One unbroken crowd, such as a long street, is searched on one core and can take ten times as long or more. Finer units, such as hundredths of a pixel, take about as long as whole ones, or up to twice as long in a dense crowd. Time grows about as fast as the map does, except that it's quadratic for thousands of labels that each run across much of the map.
+On generated maps of crowded towns it shows 12 to 16% more names. With four cores, 3,000 points take a quarter of a second, and 100,000 take 10 to 20 seconds. With a short name for every point, they take about twice as long, and preferences add up to half as much again. One unbroken crowd, such as a long street, is searched on one core and can take ten times as long or more. Finer units, such as hundredths of a pixel, take about as long as whole ones, or two to three times as long for a dense crowd of large markers. Time grows about as fast as the map does, except that it's quadratic for thousands of labels that each run across much of the map.
 
 ## What's proved
 These are proved of every report, whatever the Python returns. The claims are on `Report.of`, in src/report.stet.
