@@ -65,14 +65,14 @@ pub fn choose(map: StoreMap, offers: [Offer]) -> Outcome {
         and if map.has_short_names() {
           cover_nothing(in_full, full_map, full_offers)
             and total >= worth_of_choices(
-              follow_preferences(full_map, full_offers, in_full, in_full),
+              follow_preferences(full_map, full_offers, in_full),
               full_map,
               full_offers,
               offers.size,
             )
         } else {
           cover_nothing(in_full, map, offers)
-            and result.choices == follow_preferences(map, offers, in_full, in_full)
+            and result.choices == follow_preferences(map, offers, in_full)
         }
     }
   }
@@ -83,16 +83,16 @@ pub fn choose(map: StoreMap, offers: [Offer]) -> Outcome {
   plain = map.without_preferences()
   proof same_with_preferences(plain, map, offers)
   Found { outcome, in_full } = search(plain, offers)
-  var choices = follow_preferences(map, offers, outcome.choices, outcome.choices)
+  var choices = follow_preferences(map, offers, outcome.choices)
   if map.has_short_names() {
     // Following them can make room for another label. So the map without its short names may end
     // up with a better layout than this. Only then do preferences change which names win.
     (full_map, full_offers) = (map.without_short_names(), without_short_boxes(offers))
     proof same_with_preferences(plain.without_short_names(), full_map, full_offers)
-    rival = follow_preferences(full_map, full_offers, in_full, in_full)
+    rival = follow_preferences(full_map, full_offers, in_full)
     proof same_with_short_names(rival, full_map, full_offers, map, offers)
     if worth(rival, map, offers) > worth(choices, map, offers) {
-      choices = follow_preferences(map, offers, rival, outcome.choices)
+      choices = follow_preferences(map, offers, rival, promised: outcome.choices)
     }
   }
 
@@ -100,39 +100,63 @@ pub fn choose(map: StoreMap, offers: [Offer]) -> Outcome {
 }
 
 // Moves each label to its preferred position if that's free, and lets others use the room it
-// leaves. `plain` has the choices that the map gets with no preferences. A name that those lose
-// isn't owed, since taking its room back would drop another name for a preference.
+// leaves. That drops no name, unless a lost one that `promised` shows takes its room back.
 fn follow_preferences(
   map: StoreMap,
   offers: [Offer],
   start: [Size?],
-  plain: [Size?],
+  promised: [Size?] = [],
 ) -> List<Size?> {
-  require offers.size == map.points.size, plain.size == offers.size
+  require offers.size == map.points.size
   proved require cover_nothing(start, map, offers)
-  claim cover_nothing(result, map, offers) and take_first_free(result, map, offers)
-  claim have_moved_over(result, map, offers)
-  claim every point, choice in plain {
-    choice is none or not is_lost_for_nothing(point, result, map, offers)
-  }
+  claim is_tidied(result, start, promised, map, offers)
 
-  claim if start == plain { keep_every_name(start, result, offers) }
-  claim worth_of_choices(result, map, offers, offers.size)
-    >= worth_of_choices(start, map, offers, offers.size)
+  tidied(start, promised, collisions.usable_spots(map, offers, start), proof_only(map), offers)
+}
 
-  spots = collisions.usable_spots(map, offers, start)
+// Runs the last pass. It owes a name its room if both the old module and `promised` show it.
+fn tidied(
+  take choices: List<Size?>,
+  promised: [Size?],
+  spots: [Spot],
+  map: ProofOnly<StoreMap>,
+  offers: [Offer],
+) -> List<Size?> {
+  proved require offers.size == map.points.size and choices.size == offers.size
+  proved require are_the_usable_spots(spots, map, offers) and are_sound(choices, spots)
+  claim is_tidied(result, old choices, promised, map, offers)
+
   is_owed = List.filled_by(
     offers.size,
-    point => offers[point].taken is not none and plain[point] is not none,
+    point => offers[point].taken is not none and promised.get(point) is some(some(_)),
   )
-  var choices = copy start
+
+  proof same_worth(choices, spots, map, offers)
   tidy.tidy(spots, is_owed, edit choices)
+  proof same_worth(choices, spots, map, offers)
   proof from_spots_to_boxes(choices, spots, map, offers)
   proof labels_move_over(choices, spots, map, offers)
   proof owed_names_stay(choices, is_owed, spots, map, offers)
-  proof same_worth(start, spots, map, offers)
-  proof same_worth(choices, spots, map, offers)
   choices
+}
+
+// What the last pass makes of `start`.
+spec fn is_tidied(
+  choices: [Size?],
+  start: [Size?],
+  promised: [Size?],
+  map: StoreMap,
+  offers: [Offer],
+) -> Bool {
+  cover_nothing(choices, map, offers)
+    and take_first_free(choices, map, offers)
+    and have_moved_over(choices, map, offers)
+    and worth_of_choices(choices, map, offers, offers.size)
+      >= worth_of_choices(start, map, offers, offers.size)
+    and (every point, choice in promised {
+      choice is none or not is_lost_for_nothing(point, choices, map, offers)
+    })
+    and if promised.is_empty() { keep_every_name(start, choices, offers) }
 }
 
 fn worth(choices: [Size?], map: StoreMap, offers: [Offer]) -> Worth {
@@ -220,15 +244,8 @@ fn improve(map: StoreMap, offers: [Offer], start: [Size?]) -> Outcome {
   solutions = parallel.map(settlement.tangles, tangle => untangle(tangle))
   layout = join(settlement, solutions, proof_only(shortlist))
 
-  var choices = choices_of(layout, proof_only(map), offers, proof_only(spots))
-  spec untidy = choices
-  is_owed = offers.map(offer => offer.taken is not none)
-  tidy.tidy(spots, is_owed, edit choices)
-  proof owed_names_stay(choices, is_owed, spots, map, offers)
-  proof from_spots_to_boxes(choices, spots, map, offers)
-  proof labels_move_over(choices, spots, map, offers)
-  proof same_worth(untidy, spots, map, offers)
-  proof same_worth(choices, spots, map, offers)
+  untidy = choices_of(layout, proof_only(map), offers, proof_only(spots))
+  choices = tidied(untidy, offers.map(offer => offer.taken), spots, proof_only(map), offers)
 
   progress = Progress {
     safe_choices: settlement.settled.size,
