@@ -10,9 +10,9 @@ import ./safe_choices { Settlement }
 import ./search_spec {
   are_separate, are_sound, are_the_usable_spots, chosen_box, cover_nothing, gets_its_due,
   has_no_way_in, has_room_without, have_moved_over, is_blocked_without, is_chosen, is_genuine,
-  is_layout_of, is_lost_for_nothing, is_no_better, is_shortened, is_unbeatable, keep_every_name,
-  old_choices, take_first_free, total_shown, was_shown, worth_if_chosen, worth_of_choices,
-  worth_of_spots, worth_shown, worth_to_beat,
+  is_layout_of, is_lost_for_nothing, is_no_better, is_shortened, is_tidied, is_unbeatable,
+  keep_every_name, old_choices, take_first_free, total_shown, was_shown, worth_if_chosen,
+  worth_of_choices, worth_of_spots, worth_shown, worth_to_beat,
 }
 import ./store_map { StoreMap }
 import ./tidy
@@ -49,54 +49,88 @@ pub fn choose(map: StoreMap, offers: [Offer]) -> Outcome {
     every point in 0..offers.size { not is_lost_for_nothing(point, result.choices, map, offers) }
   }
 
-  // What the lemmas that compare a map with a plainer one need.
-  claim if not map.has_preferences() { result == search(map, offers).outcome }
-  claim if map.has_preferences() {
-    cover_nothing(old_choices(offers), map.without_preferences(), offers) and {
-      Found { outcome, in_full } = search(map.without_preferences(), offers)
-      (full_map, full_offers) = (map.without_short_names(), without_short_boxes(offers))
-      total = worth_of_choices(result.choices, map, offers, offers.size)
-      total >= worth_of_choices(outcome.choices, map, offers, offers.size)
-        and (every point, choice in outcome.choices {
-          choice is none or not is_lost_for_nothing(point, result.choices, map, offers)
-        })
-        and (keep_every_name(outcome.choices, result.choices, offers)
-          or (map.has_short_names() and not result.progress.is_best_possible))
-        and if map.has_short_names() {
-          cover_nothing(in_full, full_map, full_offers)
-            and total >= worth_of_choices(
-              follow_preferences(full_map, full_offers, in_full),
-              full_map,
-              full_offers,
-              offers.size,
-            )
-        } else {
-          cover_nothing(in_full, map, offers)
-            and result.choices == follow_preferences(map, offers, in_full)
-        }
-    }
+  if not map.has_short_names() {
+    return search(map, offers, offers.map(offer => offer.taken)).outcome
   }
 
-  if not map.has_preferences() { return search(map, offers).outcome }
+  // More boxes can lead the search astray in a crowd. So the layout to beat is the very one that
+  // the map gets without its short names.
+  add_short_names(map, offers, search_in_full(map, offers))
+}
 
-  // The search never sees the preferences, so they can't lead it to a worse layout.
-  plain = map.without_preferences()
-  proof same_with_preferences(plain, map, offers)
-  Found { outcome, in_full } = search(plain, offers)
-  var choices = follow_preferences(map, offers, outcome.choices)
-  if map.has_short_names() {
-    // Following them can make room for another label. So the map without its short names may end
-    // up with a better layout than this. Only then do preferences change which names win.
-    (full_map, full_offers) = (map.without_short_names(), without_short_boxes(offers))
-    proof same_with_preferences(plain.without_short_names(), full_map, full_offers)
-    rival = follow_preferences(full_map, full_offers, in_full)
-    proof same_with_short_names(rival, full_map, full_offers, map, offers)
-    if worth(rival, map, offers) > worth(choices, map, offers) {
-      choices = follow_preferences(map, offers, rival, promised: outcome.choices)
-    }
+// How an outcome compares with the choices that were made `before` any preference was followed.
+pub spec fn Outcome.keeps_up_with(self, before: [Size?], map: StoreMap, offers: [Offer]) -> Bool {
+  may_drop_names = map.has_short_names() and not @progress.is_best_possible
+  is_tidied(@choices, before, before, map, offers)
+    and (may_drop_names or keep_every_name(before, @choices, offers))
+}
+
+// `before_preferences` has the choices that the same search makes if no point has a preference.
+data Found { outcome: Outcome, before_preferences: List<Size?> }
+
+// Searches the map as it would be with no short names.
+fn search_in_full(map: StoreMap, offers: [Offer]) -> Found {
+  require offers.size == map.points.size, offers.size < 1 << 32
+  proved require cover_nothing(old_choices(offers), map, offers)
+  claim cover_nothing(result.before_preferences, map, offers)
+  claim cover_nothing(result.outcome.choices, map, offers)
+  claim worth_of_choices(result.before_preferences, map, offers, offers.size)
+    >= worth_of_choices(old_choices(offers), map, offers, offers.size)
+
+  (full_map, full_offers) = (map.without_short_names(), without_short_boxes(offers))
+  taken = offers.map(offer => offer.taken)
+  proof same_with_short_names(taken, full_map, full_offers, map, offers)
+  found = search(full_map, full_offers, taken)
+  proof same_with_short_names(found.before_preferences, full_map, full_offers, map, offers)
+  proof same_with_short_names(found.outcome.choices, full_map, full_offers, map, offers)
+  found
+}
+
+// Searches again with every box, from what was found with just the full ones.
+fn add_short_names(map: StoreMap, offers: [Offer], in_full: Found) -> Outcome {
+  require offers.size == map.points.size, offers.size < 1 << 32
+  proved require map.has_short_names() and cover_nothing(in_full.before_preferences, map, offers)
+  proved require cover_nothing(in_full.outcome.choices, map, offers)
+  claim take_first_free(result.choices, map, offers)
+  claim worth_of_choices(result.choices, map, offers, offers.size)
+    >= worth_of_choices(in_full.outcome.choices, map, offers, offers.size)
+  claim {
+    found = search(map, offers, in_full.before_preferences)
+    result.keeps_up_with(found.before_preferences, map, offers)
   }
 
+  Found { outcome, before_preferences } = search(map, offers, in_full.before_preferences)
+  rival = in_full.outcome.choices
+  if worth(rival, map, offers) <= worth(outcome.choices, map, offers) { return outcome }
+
+  // Following preferences left room for more names, and that room was worth more in the layout
+  // without short names. So that layout is used, though it may drop or shorten a name far away.
+  choices = follow_preferences(map, offers, rival, promised: before_preferences)
   Outcome { choices, progress: outcome.progress }
+}
+
+// Improves on `start`, and then follows the preferences. `improve` never sees them, so they can't
+// lead it to a worse layout.
+fn search(map: StoreMap, offers: [Offer], start: [Size?]) -> Found {
+  require offers.size == map.points.size, offers.size < 1 << 32
+  proved require cover_nothing(start, map, offers)
+  claim cover_nothing(result.before_preferences, map, offers)
+  claim worth_of_choices(result.before_preferences, map, offers, offers.size)
+    >= worth_of_choices(start, map, offers, offers.size)
+  claim is_tidied(result.outcome.choices, result.before_preferences, [], map, offers)
+
+  if not map.has_preferences() {
+    outcome = improve(map, offers, start)
+    return Found { before_preferences: outcome.choices, outcome }
+  }
+
+  indifferent_map = map.without_preferences()
+  proof same_with_preferences(indifferent_map, map, offers)
+  Outcome { choices, progress } = improve(indifferent_map, offers, start)
+  Found {
+    outcome: Outcome { choices: follow_preferences(map, offers, choices), progress },
+    before_preferences: choices,
+  }
 }
 
 // Moves each label to its preferred position if that's free, and lets others use the room it
@@ -140,25 +174,6 @@ fn tidied(
   choices
 }
 
-// What the last pass makes of `start`.
-spec fn is_tidied(
-  choices: [Size?],
-  start: [Size?],
-  promised: [Size?],
-  map: StoreMap,
-  offers: [Offer],
-) -> Bool {
-  cover_nothing(choices, map, offers)
-    and take_first_free(choices, map, offers)
-    and have_moved_over(choices, map, offers)
-    and worth_of_choices(choices, map, offers, offers.size)
-      >= worth_of_choices(start, map, offers, offers.size)
-    and (every point, choice in promised {
-      choice is none or not is_lost_for_nothing(point, choices, map, offers)
-    })
-    and if promised.is_empty() { keep_every_name(start, choices, offers) }
-}
-
 fn worth(choices: [Size?], map: StoreMap, offers: [Offer]) -> Worth {
   claim result == worth_of_choices(choices, map, offers, choices.size)
 
@@ -169,53 +184,6 @@ fn worth(choices: [Size?], map: StoreMap, offers: [Offer]) -> Worth {
   }
 
   total
-}
-
-// `in_full` has the choices that the map gets with its short names removed.
-data Found { outcome: Outcome, in_full: List<Size?> }
-
-fn search(map: StoreMap, offers: [Offer]) -> Found {
-  require offers.size == map.points.size, offers.size < 1 << 32
-  proved require cover_nothing(old_choices(offers), map, offers)
-  claim cover_nothing(result.outcome.choices, map, offers)
-  claim take_first_free(result.outcome.choices, map, offers)
-  claim have_moved_over(result.outcome.choices, map, offers)
-  claim every point in 0..offers.size {
-    not is_lost_for_nothing(point, result.outcome.choices, map, offers)
-  }
-
-  claim worth_of_choices(result.outcome.choices, map, offers, offers.size)
-    >= worth_of_choices(old_choices(offers), map, offers, offers.size)
-  claim if result.outcome.progress.is_best_possible {
-    is_unbeatable(result.outcome.choices, map, offers)
-      and result.outcome.progress.solved_tangles == result.outcome.progress.tangles
-  }
-
-  claim if map.has_short_names() {
-    (full_map, full_offers) = (map.without_short_names(), without_short_boxes(offers))
-    cover_nothing(old_choices(offers), full_map, full_offers)
-      and result.in_full == improve(full_map, full_offers, old_choices(offers)).choices
-      and cover_nothing(result.in_full, full_map, full_offers)
-      and worth_of_choices(result.outcome.choices, map, offers, offers.size)
-        >= worth_of_choices(result.in_full, full_map, full_offers, offers.size)
-  } else {
-    result.outcome == improve(map, offers, old_choices(offers))
-      and result.in_full == result.outcome.choices
-  }
-
-  taken = offers.map(offer => offer.taken)
-  if not map.has_short_names() {
-    outcome = improve(map, offers, taken)
-    return Found { in_full: outcome.choices, outcome }
-  }
-
-  // More boxes can lead the search astray in a crowd. So the layout to beat is the very one that
-  // the map gets without its short names.
-  (full_map, full_offers) = (map.without_short_names(), without_short_boxes(offers))
-  proof same_with_short_names(taken, full_map, full_offers, map, offers)
-  in_full = improve(full_map, full_offers, taken).choices
-  proof same_with_short_names(in_full, full_map, full_offers, map, offers)
-  Found { outcome: improve(map, offers, in_full), in_full }
 }
 
 // Searches among all the proposals, for choices that are worth at least as much as `start`.

@@ -155,6 +155,26 @@ pub spec fn keep_every_name(before: [Size?], after: [Size?], offers: [Offer]) ->
   }
 }
 
+// What the last pass makes of `start`. No name that `promised` shows is lost for nothing, and if
+// none is promised, then none of `start` is dropped or shortened.
+pub spec fn is_tidied(
+  choices: [Size?],
+  start: [Size?],
+  promised: [Size?],
+  map: StoreMap,
+  offers: [Offer],
+) -> Bool {
+  cover_nothing(choices, map, offers)
+    and take_first_free(choices, map, offers)
+    and have_moved_over(choices, map, offers)
+    and worth_of_choices(choices, map, offers, offers.size)
+      >= worth_of_choices(start, map, offers, offers.size)
+    and (every point, choice in promised {
+      choice is none or not is_lost_for_nothing(point, choices, map, offers)
+    })
+    and if promised.is_empty() { keep_every_name(start, choices, offers) }
+}
+
 // No other choices that keep the rules are worth more.
 pub spec fn is_unbeatable(choices: [Size?], map: StoreMap, offers: [Offer]) -> Bool {
   every other: List<Size?> {

@@ -138,12 +138,65 @@ proof fn same_with_short_names(
 }
 
 // Choices are as legible, and worth as much, whether or not there are preferences.
-proof fn same_with_preferences(plain: StoreMap, map: StoreMap, offers: [Offer]) {
-  require plain == map.without_preferences()
-  claim plain.has_short_names() == map.has_short_names()
+pub proof fn same_with_preferences(indifferent_map: StoreMap, map: StoreMap, offers: [Offer]) {
+  require indifferent_map == map.without_preferences()
+  claim indifferent_map.has_short_names() == map.has_short_names()
   claim every choices: List<Size?> {
-    cover_nothing(choices, plain, offers) == cover_nothing(choices, map, offers)
-      and worth_of_choices(choices, plain, offers, offers.size)
+    cover_nothing(choices, indifferent_map, offers) == cover_nothing(choices, map, offers)
+      and worth_of_choices(choices, indifferent_map, offers, offers.size)
         == worth_of_choices(choices, map, offers, offers.size)
+  }
+}
+
+// Compares two runs of `choose`, on a map and on the same one with no short names.
+pub proof fn keeps_up_without_short_names(
+  choices: [Size?],
+  full_choices: [Size?],
+  map: StoreMap,
+  offers: [Offer],
+  full_map: StoreMap,
+  full_offers: [Offer],
+) {
+  require offers.size == map.points.size, offers.size < 1 << 32, map.has_short_names()
+  require full_map == map.without_short_names(), full_offers == without_short_boxes(offers)
+  require cover_nothing(old_choices(offers), map, offers), choices == choose(map, offers).choices
+  require cover_nothing(old_choices(full_offers), full_map, full_offers),
+    full_choices == choose(full_map, full_offers).choices
+  claim worth_of_choices(choices, map, offers, offers.size)
+    >= worth_of_choices(full_choices, full_map, full_offers, offers.size)
+
+  prove not full_map.has_short_names()
+  prove full_offers.map(offer => offer.taken) == offers.map(offer => offer.taken)
+  prove full_choices == search_in_full(map, offers).outcome.choices
+
+  same_with_short_names(full_choices, full_map, full_offers, map, offers)
+}
+
+// Compares two runs of `choose`, on a map and on the same one with no preferences.
+pub proof fn keeps_up_without_preferences(
+  outcome: Outcome,
+  before: [Size?],
+  map: StoreMap,
+  offers: [Offer],
+  indifferent_map: StoreMap,
+) {
+  require offers.size == map.points.size, offers.size < 1 << 32, map.has_preferences()
+  require indifferent_map == map.without_preferences()
+  require cover_nothing(old_choices(offers), map, offers), outcome == choose(map, offers)
+  require cover_nothing(old_choices(offers), indifferent_map, offers),
+    before == choose(indifferent_map, offers).choices
+  claim outcome.keeps_up_with(before, map, offers)
+
+  prove not indifferent_map.has_preferences()
+  prove map.without_short_names().has_preferences()
+  prove not indifferent_map.without_short_names().has_preferences()
+  prove map.without_short_names().without_preferences() == indifferent_map.without_short_names()
+
+  same_with_preferences(indifferent_map, map, offers)
+  if map.has_short_names() {
+    start = search_in_full(map, offers).before_preferences
+    prove start == search_in_full(indifferent_map, offers).outcome.choices
+    prove start == search_in_full(indifferent_map, offers).before_preferences
+    prove before == search(map, offers, start).before_preferences
   }
 }
