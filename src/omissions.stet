@@ -1,10 +1,10 @@
 // Names what crowded out each missing label, and the full name of each shortened one.
 import json { Json }
-import ./comparison { are_crowded_out, is_blocked }
 import ./layout { Label, are_apart, clears_marker, is_ascending, is_on_map }
 import ./old_module { Offer, Position }
 import ./rect { Rect }
 import ./rect_index { RectIndex }
+import ./report_spec { are_crowded_out, is_blocked }
 import ./search_spec { is_usable }
 import ./store_map { StoreMap }
 

@@ -1,14 +1,14 @@
 // What the command prints.
 import json { Json }
 import tasks
-import ./comparison {
-  Comparison, are_as_chosen, cannot_take_back, has_first_free_box, has_preferred_position_if_free,
-  is_the_best, is_valid_answer, lists_each_once, none_could_move_over, priority_taken, score_as,
-  was_offered,
-}
+import ./comparison { Comparison }
 import ./layout { Label, Layout, is_ascending, is_legible, is_shown, priority_shown }
 import ./old_module { Offer, OldModule, without_short_boxes }
 import ./omissions { Omission, is_explained }
+import ./report_spec {
+  are_as_chosen, cannot_take_back, has_first_free_box, has_preferred_position_if_free, is_the_best,
+  is_valid_answer, lists_each_once, none_could_move_over, priority_taken, score_as, was_offered,
+}
 import ./search { Progress }
 import ./store_map { StoreMap }
 
