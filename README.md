@@ -81,7 +81,7 @@ These are proved of every report, whatever the Python returns. The claims are on
 - Labels, omissions, `shortened`, `gained` and `lost` are in the order of the input. Each `blocked` list is in the order of the proposals, whatever the point prefers.
 - If `is_best_possible` is true, no legal choice of the proposed boxes is better. Better means more total priority, then more labels, then fewer shortened.
 
-Four more compare a map with a plainer one, and are in src/proofs/comparison.stet.
+Four more compare a map with a plainer one, and are in src/promises.stet.
 
 - Removing a map's short names never gives a better layout, by that same meaning of better.
 - Removing all its preferences never gives a better layout.

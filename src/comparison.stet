@@ -1,7 +1,7 @@
 // Lays a map out both ways, and checks both answers.
 import ./layout {
-  BadLabel, Label, Layout, are_apart, are_legible, fits_text, follows, is_in_order, is_legible,
-  is_named_for, is_shown, priority_chosen, priority_of, priority_shown, proposal_of,
+  BadLabel, Label, Layout, are_legible, follows, is_in_order, is_legible, is_shown, priority_chosen,
+  priority_shown,
 }
 import ./old_module { Offer, OldModule, Proposal, without_short_boxes }
 import ./report_spec {
@@ -11,12 +11,12 @@ import ./report_spec {
 }
 import ./search { Outcome, Progress }
 import ./search_spec {
-  comes_before, cover_nothing, have_moved_over, is_lost_for_nothing, is_shortened, is_unbeatable,
-  is_usable, old_choices, take_first_free, was_shown, worth_of_choices,
+  cover_nothing, have_moved_over, is_lost_for_nothing, is_shortened, is_unbeatable, old_choices,
+  take_first_free, was_shown, worth_of_choices,
 }
 import ./store_map { StoreMap }
 
-part proofs/comparison
+part promises, proofs/comparison
 
 pub data Comparison {
   offers: List<Offer>,

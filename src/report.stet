@@ -153,7 +153,7 @@ pub fn Report.of(map: StoreMap) -> Report {
     }
   }
 
-  // The labels are the search's choices, which the lemmas that compare two maps are about.
+  // The labels are the search's choices, which promises.stet compares between two maps.
   claim if succeeds {
     any OldModule.place(asked) returned offers {
       asked == map and any search.choose(searched, given) returned outcome {

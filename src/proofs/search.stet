@@ -138,7 +138,7 @@ proof fn same_with_short_names(
 }
 
 // Choices are as legible, and worth as much, whether or not there are preferences.
-pub proof fn same_with_preferences(indifferent_map: StoreMap, map: StoreMap, offers: [Offer]) {
+proof fn same_with_preferences(indifferent_map: StoreMap, map: StoreMap, offers: [Offer]) {
   require indifferent_map == map.without_preferences()
   claim indifferent_map.has_short_names() == map.has_short_names()
   claim every choices: List<Size?> {
