@@ -5,14 +5,15 @@ import ./layout {
 }
 import ./old_module { Offer, OldModule, Proposal, without_short_boxes }
 import ./report_spec {
-  all_fit, are_as_chosen, are_crowded_out, cannot_take_back, count_of_choices, count_shortened,
-  does_no_better, has_first_free_box, is_old_layout, is_the_best, is_valid_answer, lists_each_once,
-  none_could_move_over, priority_of_choices, priority_taken, score_as, was_offered,
+  all_fit, are_as_chosen, are_crowded_out, cannot_take_back_in_labels, count_of_choices,
+  count_shortened, does_no_better, has_first_free_box, is_old_layout, is_the_best, is_valid_answer,
+  lists_each_once, none_can_move_over_in_labels, priority_of_choices, priority_taken, score_as,
+  was_offered,
 }
 import ./search { Outcome, Progress }
 import ./search_spec {
-  cover_nothing, have_moved_over, is_lost_for_nothing, is_shortened, is_unbeatable, old_choices,
-  take_first_free, was_shown, worth_of_choices,
+  cannot_take_back_in_choices, cover_nothing, is_shortened, is_unbeatable,
+  none_can_move_over_in_choices, old_choices, take_first_free, was_shown, worth_of_choices,
 }
 import ./store_map { StoreMap }
 
@@ -86,14 +87,14 @@ pub fn compare(map: StoreMap) -> Comparison {
 
   claim if succeeds {
     every point in result.new_layout.omitted {
-      none_could_move_over(point, map, result.offers, result.new_layout.labels)
+      none_can_move_over_in_labels(point, map, result.offers, result.new_layout.labels)
     }
   }
 
   claim if succeeds and not map.has_preferences() {
     every point in result.new_layout.omitted {
       if was_shown(point, result.offers) {
-        cannot_take_back(point, map, result.offers, result.new_layout.labels)
+        cannot_take_back_in_labels(point, map, result.offers, result.new_layout.labels)
       }
     }
   }

@@ -95,7 +95,7 @@ pub proof fn preferences_set_off_no_swap(
   claim if search.choose(indifferent_map, offers) returns before {
     every point, choice in before.choices {
       if choice is not none and was_shown(point, offers) and not is_shown(point, labels) {
-        cannot_take_back(point, map, offers, labels)
+        cannot_take_back_in_labels(point, map, offers, labels)
       }
     }
   } by {

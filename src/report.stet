@@ -6,8 +6,9 @@ import ./layout { Label, Layout, is_ascending, is_legible, is_shown, priority_sh
 import ./old_module { Offer, OldModule, without_short_boxes }
 import ./omissions { Omission, is_explained }
 import ./report_spec {
-  are_as_chosen, cannot_take_back, has_first_free_box, has_preferred_position_if_free, is_the_best,
-  is_valid_answer, lists_each_once, none_could_move_over, priority_taken, score_as, was_offered,
+  are_as_chosen, cannot_take_back_in_labels, has_first_free_box, has_preferred_position_if_free,
+  is_the_best, is_valid_answer, lists_each_once, none_can_move_over_in_labels, priority_taken,
+  score_as, was_offered,
 }
 import ./search { Progress }
 import ./store_map { StoreMap }
@@ -132,8 +133,9 @@ pub fn Report.of(map: StoreMap) -> Report {
   // Without preferences, no name is lost to a single gained label of no higher priority.
   claim if succeeds and not map.has_preferences() {
     any OldModule.place(asked) returned offers {
-      asked == map
-        and every point in result.lost { cannot_take_back(point, map, offers, result.labels) }
+      asked == map and every point in result.lost {
+        cannot_take_back_in_labels(point, map, offers, result.labels)
+      }
     }
   }
 
@@ -141,7 +143,7 @@ pub fn Report.of(map: StoreMap) -> Report {
   claim if succeeds {
     any OldModule.place(asked) returned offers {
       asked == map and every omission in result.omitted {
-        none_could_move_over(omission.point, map, offers, result.labels)
+        none_can_move_over_in_labels(omission.point, map, offers, result.labels)
       }
     }
   }

@@ -148,7 +148,7 @@ test "preferences leave a solved map's report as it was, but for where the label
 }
 
 // The lost points that have a full box with just one label in it, gained and of no higher priority.
-fn lost_for_nothing(map: StoreMap, report: Report) -> List<Size> {
+fn able_to_take_back(map: StoreMap, report: Report) -> List<Size> {
   offers = OldModule.place(map)
   report.lost.filter(point => offers[point].proposals.any(proposal => {
     not proposal.is_short and report.gained.any(gained => {
@@ -162,12 +162,12 @@ test "no name is lost for nothing, and preferences don't change that" {
   map = town(each(0..45), count: each(8, 60))
   plain = map.without_preferences()
   plain_report = Report.of(plain)
-  expect lost_for_nothing(plain, plain_report) == []
-  expect lost_for_nothing(map, Report.of(map)).all(point => plain_report.lost.has(point))
+  expect able_to_take_back(plain, plain_report) == []
+  expect able_to_take_back(map, Report.of(map)).all(point => plain_report.lost.has(point))
 }
 
 // The omitted points that would have room once one label moved to another box for the same text.
-fn omitted_for_nothing(map: StoreMap) -> List<Size> {
+fn awaiting_a_move_over(map: StoreMap) -> List<Size> {
   Report { labels, omitted, .. } = Report.of(map)
   offers = OldModule.place(map)
   omitted.map(omission => omission.point).filter(point => offers[point].proposals.any(wanted => {
@@ -182,6 +182,6 @@ fn omitted_for_nothing(map: StoreMap) -> List<Size> {
 
 test "no name is omitted where one label need only move over, however crowded the map" {
   seed = each(0..36)
-  expect omitted_for_nothing(town(seed, count: 60)) == []
-  expect omitted_for_nothing(street_with_malls(seed)) == []
+  expect awaiting_a_move_over(town(seed, count: 60)) == []
+  expect awaiting_a_move_over(street_with_malls(seed)) == []
 }

@@ -134,7 +134,7 @@ pub spec fn are_crowded_out(
 }
 
 // The label could move to another free box for the text that it shows, and so leave room for `box`.
-pub spec fn could_make_room(
+pub spec fn can_move_over_in_labels(
   box: Rect,
   label: Label,
   map: StoreMap,
@@ -150,7 +150,7 @@ pub spec fn could_make_room(
 }
 
 // No single label could move over for any of the point's boxes, full or short.
-pub spec fn none_could_move_over(
+pub spec fn none_can_move_over_in_labels(
   point: Int,
   map: StoreMap,
   offers: [Offer],
@@ -159,14 +159,19 @@ pub spec fn none_could_move_over(
   offer = offers.get(point) else return false
   every proposal in offer.proposals {
     every label in labels {
-      not could_make_room(proposal.box, label, map, offers, labels)
+      not can_move_over_in_labels(proposal.box, label, map, offers, labels)
     }
   }
 }
 
 // The point couldn't take a full box from a gained label of no higher priority, since something
 // else is in the way too.
-pub spec fn cannot_take_back(point: Int, map: StoreMap, offers: [Offer], labels: [Label]) -> Bool {
+pub spec fn cannot_take_back_in_labels(
+  point: Int,
+  map: StoreMap,
+  offers: [Offer],
+  labels: [Label],
+) -> Bool {
   offer = offers.get(point) else return false
   every label in labels {
     if not was_shown(label.point, offers)

@@ -8,11 +8,12 @@ import ./old_module { Offer, are_full_boxes_of, without_short_boxes }
 import ./optimum { more_spots_never_hurt, none_is_better, optimum }
 import ./safe_choices { Settlement }
 import ./search_spec {
-  are_separate, are_sound, are_the_usable_spots, chosen_box, cover_nothing, gets_its_due,
-  has_no_way_in, has_room_without, have_moved_over, is_blocked_without, is_chosen, is_genuine,
-  is_layout_of, is_lost_for_nothing, is_no_better, is_shortened, is_tidied, is_unbeatable,
-  keep_every_name, old_choices, take_first_free, total_shown, was_shown, worth_if_chosen,
-  worth_of_choices, worth_of_spots, worth_shown, worth_to_beat,
+  are_separate, are_sound, are_the_usable_spots, cannot_take_back_in_choices,
+  cannot_take_back_in_spots, chosen_box, cover_nothing, has_room_without, is_blocked_without,
+  is_chosen, is_genuine, is_layout_of, is_no_better, is_tidied, is_unbeatable, keep_every_name,
+  none_can_move_over_in_choices, none_can_move_over_in_spots, old_choices, take_first_free,
+  total_shown, was_shown, worth_if_chosen, worth_of_choices, worth_of_spots, worth_shown,
+  worth_to_beat,
 }
 import ./store_map { StoreMap }
 import ./tidy
@@ -37,7 +38,7 @@ pub fn choose(map: StoreMap, offers: [Offer]) -> Outcome {
   proved require cover_nothing(old_choices(offers), map, offers)
   claim cover_nothing(result.choices, map, offers)
   claim take_first_free(result.choices, map, offers)
-    and have_moved_over(result.choices, map, offers)
+    and none_can_move_over_in_choices(result.choices, map, offers)
   claim worth_of_choices(result.choices, map, offers, offers.size)
     >= worth_of_choices(old_choices(offers), map, offers, offers.size)
   claim if result.progress.is_best_possible { is_unbeatable(result.choices, map, offers) }
@@ -46,7 +47,9 @@ pub fn choose(map: StoreMap, offers: [Offer]) -> Outcome {
   }
 
   claim if not map.has_preferences() {
-    every point in 0..offers.size { not is_lost_for_nothing(point, result.choices, map, offers) }
+    every point in 0..offers.size {
+      cannot_take_back_in_choices(point, result.choices, map, offers)
+    }
   }
 
   if not map.has_short_names() {
@@ -169,8 +172,8 @@ fn tidied(
   tidy.tidy(spots, is_owed, edit choices)
   proof same_worth(choices, spots, map, offers)
   proof from_spots_to_boxes(choices, spots, map, offers)
-  proof labels_move_over(choices, spots, map, offers)
-  proof owed_names_stay(choices, is_owed, spots, map, offers)
+  proof move_over_from_spots_to_choices(choices, spots, map, offers)
+  proof take_back_from_spots_to_choices(choices, is_owed, spots, map, offers)
   choices
 }
 
@@ -192,11 +195,11 @@ fn improve(map: StoreMap, offers: [Offer], start: [Size?]) -> Outcome {
   proved require cover_nothing(start, map, offers)
   claim cover_nothing(result.choices, map, offers)
   claim take_first_free(result.choices, map, offers)
-    and have_moved_over(result.choices, map, offers)
+    and none_can_move_over_in_choices(result.choices, map, offers)
   claim worth_of_choices(result.choices, map, offers, offers.size)
     >= worth_of_choices(start, map, offers, offers.size)
   claim every point in 0..offers.size {
-    not is_lost_for_nothing(point, result.choices, map, offers)
+    cannot_take_back_in_choices(point, result.choices, map, offers)
   }
 
   claim if result.progress.is_best_possible { is_unbeatable(result.choices, map, offers) }

@@ -1,4 +1,9 @@
 // The terms that the search's claims are stated in. None of this is built.
+//
+// Two rules are restated for each form that a layout takes: that a label moves over for an omitted
+// name, and that a lost name takes its room back. Their terms have `move_over` or `take_back` in
+// their names, and end with the form. From the outside in, that's `in_labels` (report_spec.stet),
+// `in_choices` and `in_spots` (here), and `in_sheet` (proofs/tidy.stet).
 import ./collisions { Collisions, Spot }
 import ./layout { are_apart, clears_marker, is_on_map, priority_of }
 import ./old_module { Offer }
@@ -75,26 +80,28 @@ pub spec fn has_room_without(
   is_usable(box, map) and is_free_for(point, box, choices, offers)
 }
 
-// The old module shows the point, and these choices don't. Yet it could take a full box from one
-// gained label of no higher priority.
-pub spec fn is_lost_for_nothing(
+// If the old module shows the point and these choices don't, then it couldn't take a full box from
+// one gained label of no higher priority.
+pub spec fn cannot_take_back_in_choices(
   point: Int,
   choices: [Size?],
   map: StoreMap,
   offers: [Offer],
 ) -> Bool {
-  was_shown(point, offers) and choices.get(point) is some(none) and any other, choice in choices {
-    choice is not none
-      and not was_shown(other, offers)
-      and priority_of(other, map) <= priority_of(point, map)
-      and any proposal in offers[point].proposals {
-        not proposal.is_short and has_room_without(other, proposal.box, choices, map, offers)
+  is_lost = was_shown(point, offers) and choices.get(point) is some(none)
+  not is_lost or every other, choice in choices {
+    if choice is not none
+        and not was_shown(other, offers)
+        and priority_of(other, map) <= priority_of(point, map) {
+      every proposal in offers[point].proposals {
+        proposal.is_short or not has_room_without(other, proposal.box, choices, map, offers)
       }
+    }
   }
 }
 
 // The point's label could move to another box for the same text, and so leave room for `box`.
-pub spec fn could_move_for(
+pub spec fn can_move_over_in_choices(
   box: Rect,
   point: Int,
   choices: [Size?],
@@ -112,11 +119,15 @@ pub spec fn could_move_for(
 }
 
 // No point is omitted where one label need only move over.
-pub spec fn have_moved_over(choices: [Size?], map: StoreMap, offers: [Offer]) -> Bool {
+pub spec fn none_can_move_over_in_choices(
+  choices: [Size?],
+  map: StoreMap,
+  offers: [Offer],
+) -> Bool {
   choices.size == offers.size and every point, offer in offers {
     choices[point] is not none or every proposal in offer.proposals {
       every other in 0..choices.size {
-        not could_move_for(proposal.box, other, choices, map, offers)
+        not can_move_over_in_choices(proposal.box, other, choices, map, offers)
       }
     }
   }
@@ -155,8 +166,8 @@ pub spec fn keep_every_name(before: [Size?], after: [Size?], offers: [Offer]) ->
   }
 }
 
-// What the last pass makes of `start`. No name that `promised` shows is lost for nothing, and if
-// none is promised, then none of `start` is dropped or shortened.
+// What the last pass makes of `start`. No name that `promised` shows can still take its room back,
+// and if none is promised, then no name of `start` is dropped or shortened.
 pub spec fn is_tidied(
   choices: [Size?],
   start: [Size?],
@@ -166,11 +177,11 @@ pub spec fn is_tidied(
 ) -> Bool {
   cover_nothing(choices, map, offers)
     and take_first_free(choices, map, offers)
-    and have_moved_over(choices, map, offers)
+    and none_can_move_over_in_choices(choices, map, offers)
     and worth_of_choices(choices, map, offers, offers.size)
       >= worth_of_choices(start, map, offers, offers.size)
     and (every point, choice in promised {
-      choice is none or not is_lost_for_nothing(point, choices, map, offers)
+      choice is none or cannot_take_back_in_choices(point, choices, map, offers)
     })
     and if promised.is_empty() { keep_every_name(start, choices, offers) }
 }
@@ -316,7 +327,12 @@ pub spec fn is_blocked_without(ignored: Int, spot: Spot, spots: [Spot], choices:
 
 // If the spot's name is owed but omitted, it couldn't have the spot at the cost of one label that
 // isn't owed, and that's worth no more.
-pub spec fn gets_its_due(spot: Spot, spots: [Spot], is_owed: [Bool], choices: [Size?]) -> Bool {
+pub spec fn cannot_take_back_in_spots(
+  spot: Spot,
+  spots: [Spot],
+  is_owed: [Bool],
+  choices: [Size?],
+) -> Bool {
   if is_owed.get(spot.point) == true and choices.get(spot.point) is some(none) {
     every label in spots {
       if is_chosen(label, choices)
@@ -332,7 +348,7 @@ pub spec fn gets_its_due(spot: Spot, spots: [Spot], is_owed: [Bool], choices: [S
 
 // If the spot's name is omitted, no one label could make room for it there by moving to another
 // free spot that's worth as much.
-pub spec fn has_no_way_in(spot: Spot, spots: [Spot], choices: [Size?]) -> Bool {
+pub spec fn none_can_move_over_in_spots(spot: Spot, spots: [Spot], choices: [Size?]) -> Bool {
   choices.get(spot.point) is not some(none) or every label in spots {
     every aside in spots {
       if is_chosen(label, choices) and aside.point == label.point and aside.worth >= label.worth {

@@ -6,8 +6,8 @@
 import ./collisions { Spot, Worth }
 import ./layout { are_apart }
 import ./search_spec {
-  are_distinct, are_sound, blocks, gets_its_due, has_no_way_in, is_blocked_without, is_chosen,
-  is_no_better, total_shown, worth_shown,
+  are_distinct, are_sound, cannot_take_back_in_spots, is_blocked_without, is_chosen, is_no_better,
+  none_can_move_over_in_spots, total_shown, worth_shown,
 }
 import ./sheet { Sheet }
 
@@ -29,8 +29,8 @@ pub fn tidy(spots: [Spot], is_owed: [Bool], edit choices: [Size?]) {
   claim are_sound(choices, spots)
   claim total_shown(choices, spots) >= total_shown(old choices, spots)
   claim every spot in spots { is_no_better(spot, spots, choices) }
-  claim every spot in spots { gets_its_due(spot, spots, is_owed, choices) }
-  claim every spot in spots { has_no_way_in(spot, spots, choices) }
+  claim every spot in spots { cannot_take_back_in_spots(spot, spots, is_owed, choices) }
+  claim every spot in spots { none_can_move_over_in_spots(spot, spots, choices) }
 
   // Only an owed name that was omitted can cost another its label.
   claim if shows_all_owed(old choices, is_owed) {
@@ -123,11 +123,14 @@ fn move_to(id: Size, sheet: Sheet, is_owed: [Bool]) -> Move? {
 fn room_beside(wanted: Spot, label: Size, sheet: Sheet) -> Size? {
   require label < sheet.spots.size
   claim if result is some(id) {
-    id < sheet.spots.size and makes_room(sheet.spots[id], sheet.spots[label], wanted, sheet)
+    id < sheet.spots.size
+      and can_move_over_in_sheet(sheet.spots[id], sheet.spots[label], wanted, sheet)
   }
 
   claim if result is none {
-    every aside in sheet.spots { not makes_room(aside, sheet.spots[label], wanted, sheet) }
+    every aside in sheet.spots {
+      not can_move_over_in_sheet(aside, sheet.spots[label], wanted, sheet)
+    }
   }
 
   Spot { point, worth, .. } = sheet.spots[label]

@@ -70,15 +70,16 @@ proof fn from_choices_to_labels(
 proof fn omitted_for_a_reason(labels: [Label], choices: [Size?], map: StoreMap, offers: [Offer]) {
   require choices.size == offers.size, are_as_chosen(labels, choices, offers)
   claim every point, choice in choices {
-    if choice is none and have_moved_over(choices, map, offers) {
-      none_could_move_over(point, map, offers, labels)
+    if choice is none and none_can_move_over_in_choices(choices, map, offers) {
+      none_can_move_over_in_labels(point, map, offers, labels)
     }
   }
 
   claim every point, choice in choices {
-    if choice is none and was_shown(point, offers) {
-      is_lost_for_nothing(point, choices, map, offers)
-        or cannot_take_back(point, map, offers, labels)
+    if choice is none
+        and was_shown(point, offers)
+        and cannot_take_back_in_choices(point, choices, map, offers) {
+      cannot_take_back_in_labels(point, map, offers, labels)
     }
   }
 }

@@ -20,15 +20,21 @@ proof fn room_is_not_blocked(choices: [Size?], spots: [Spot], map: StoreMap, off
   }
 }
 
-proof fn labels_move_over(choices: [Size?], spots: [Spot], map: StoreMap, offers: [Offer]) {
+proof fn move_over_from_spots_to_choices(
+  choices: [Size?],
+  spots: [Spot],
+  map: StoreMap,
+  offers: [Offer],
+) {
   require are_the_usable_spots(spots, map, offers), choices.size == offers.size
-  require are_sound(choices, spots), every spot in spots { has_no_way_in(spot, spots, choices) }
-  claim have_moved_over(choices, map, offers)
+  require are_sound(choices, spots),
+    every spot in spots { none_can_move_over_in_spots(spot, spots, choices) }
+  claim none_can_move_over_in_choices(choices, map, offers)
 
   room_is_not_blocked(choices, spots, map, offers)
 }
 
-proof fn owed_names_stay(
+proof fn take_back_from_spots_to_choices(
   choices: [Size?],
   is_owed: [Bool],
   spots: [Spot],
@@ -39,9 +45,9 @@ proof fn owed_names_stay(
   require is_owed.size == offers.size,
     every point, owed in is_owed { was_shown(point, offers) or not owed }
   require are_sound(choices, spots),
-    every spot in spots { gets_its_due(spot, spots, is_owed, choices) }
+    every spot in spots { cannot_take_back_in_spots(spot, spots, is_owed, choices) }
   claim every point, owed in is_owed {
-    if owed { not is_lost_for_nothing(point, choices, map, offers) }
+    if owed { cannot_take_back_in_choices(point, choices, map, offers) }
   }
 
   room_is_not_blocked(choices, spots, map, offers)

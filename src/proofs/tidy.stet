@@ -24,14 +24,15 @@ spec fn is_progress(before: Sheet, after: Sheet, is_owed: [Bool]) -> Bool {
 }
 
 // The label could move to `aside` without being shortened, and would then be clear of `wanted`.
-spec fn makes_room(aside: Spot, label: Spot, wanted: Spot, sheet: Sheet) -> Bool {
+spec fn can_move_over_in_sheet(aside: Spot, label: Spot, wanted: Spot, sheet: Sheet) -> Bool {
   aside.point == label.point
     and aside.worth >= label.worth
     and sheet.is_clear(aside)
     and are_apart(aside.box, wanted.box)
 }
 
-spec fn can_take_from(label: Spot, wanted: Spot, is_owed: [Bool]) -> Bool {
+// The name that wants the spot is owed, and the label in its way isn't, nor is it worth more.
+spec fn can_take_back_in_sheet(label: Spot, wanted: Spot, is_owed: [Bool]) -> Bool {
   is_owed.get(wanted.point) == true
     and is_owed.get(label.point) == false
     and label.worth <= wanted.worth
@@ -47,8 +48,9 @@ spec fn is_sound(move: Move, sheet: Sheet, is_owed: [Bool]) -> Bool {
   if not sheet.is_clear_without(label.point, wanted) { return false }
   if label.point == wanted.point { return move.aside is none and label.worth <= wanted.worth }
   is_omitted and match move.aside {
-    some(id) => id < sheet.spots.size and makes_room(sheet.spots[id], label, wanted, sheet)
-    none => can_take_from(label, wanted, is_owed)
+    some(id) =>
+      id < sheet.spots.size and can_move_over_in_sheet(sheet.spots[id], label, wanted, sheet)
+    none => can_take_back_in_sheet(label, wanted, is_owed)
   }
 }
 
@@ -61,8 +63,8 @@ spec fn is_settled(spot: Spot, sheet: Sheet, is_owed: [Bool]) -> Bool {
 
   not sheet.is_clear(spot) and every id, label in sheet.spots {
     if sheet.has_placed(id) and sheet.is_clear_without(label.point, spot) {
-      not can_take_from(label, spot, is_owed)
-        and every aside in sheet.spots { not makes_room(aside, label, spot, sheet) }
+      not can_take_back_in_sheet(label, spot, is_owed)
+        and every aside in sheet.spots { not can_move_over_in_sheet(aside, label, spot, sheet) }
     }
   }
 }
@@ -95,8 +97,11 @@ proof fn finished(sheet: Sheet, is_owed: [Bool], choices: [Size?]) {
   require are_distinct(sheet.spots), are_placed(choices, sheet)
   require every spot in sheet.spots { is_settled(spot, sheet, is_owed) }
   claim every spot in sheet.spots { is_no_better(spot, sheet.spots, choices) }
-  claim every spot in sheet.spots { gets_its_due(spot, sheet.spots, is_owed, choices) }
-  claim every spot in sheet.spots { has_no_way_in(spot, sheet.spots, choices) }
+  claim every spot in sheet.spots {
+    cannot_take_back_in_spots(spot, sheet.spots, is_owed, choices)
+  }
+
+  claim every spot in sheet.spots { none_can_move_over_in_spots(spot, sheet.spots, choices) }
 
   same_labels(sheet, choices)
   prove every spot in sheet.spots {
