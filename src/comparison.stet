@@ -1,14 +1,13 @@
 // Lays a map out both ways, and checks both answers.
 import ./layout {
-  BadLabel, Label, Layout, are_legible, follows, is_in_order, is_legible, is_shown, priority_chosen,
+  BadLabel, Label, Layout, are_legible, follows, is_in_order, is_legible, is_shown, priority_placed,
   priority_shown,
 }
 import ./old_module { Offer, OldModule, Proposal, without_short_boxes }
 import ./report_spec {
   all_fit, are_as_chosen, are_crowded_out, cannot_take_back_in_labels, count_of_choices,
   count_shortened, does_no_better, has_first_free_box, is_old_layout, is_the_best, is_valid_answer,
-  lists_each_once, none_can_move_over_in_labels, priority_of_choices, priority_taken, score_as,
-  was_offered,
+  lists_each_once, none_can_move_over_in_labels, priority_taken, score_as, was_offered,
 }
 import ./search { Outcome, Progress }
 import ./search_spec {
@@ -171,7 +170,7 @@ fn look_up(offers: [Offer], choices: [Size?]) -> List<Proposal?> {
   }
 
   claim every map: StoreMap {
-    priority_chosen(result, map, offers.size) == priority_of_choices(choices, map, offers.size)
+    priority_placed(result, map, offers.size) == priority_placed(choices, map, offers.size)
   }
 
   List<Proposal?>.filled_by(offers.size, point => offers[point].proposals[try choices[point]])

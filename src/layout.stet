@@ -69,39 +69,39 @@ pub table Fault | text: Str {
 
 pub data BadLabel { point: Size, fault: Fault }
 
-// The same rules, for each point's choice of box.
-pub spec fn are_legible(choices: [Proposal?], map: StoreMap) -> Bool {
-  choices.size == map.points.size and every point, choice in choices {
-    if choice is some(Proposal { box, is_short, .. }) {
+// The same rules, for the proposal that each point gets.
+pub spec fn are_legible(proposals: [Proposal?], map: StoreMap) -> Bool {
+  proposals.size == map.points.size and every point, proposal in proposals {
+    if proposal is some(Proposal { box, is_short, .. }) {
       fits_text(box, map.points[point], is_short)
         and is_on_map(box, map)
         and (every each in map.points { clears_marker(box, each) })
-        and every other, made in choices {
-          if other != point and made is some(taken) { are_apart(box, taken.box) }
+        and every other, given in proposals {
+          if other != point and given is some(taken) { are_apart(box, taken.box) }
         }
     }
   }
 }
 
-// Makes a layout from each point's choice, and fails unless it's legible.
-pub fn Layout.checked(map: StoreMap, choices: [Proposal?]) -> Layout {
-  require choices.size == map.points.size
-  claim succeeds == are_legible(choices, map)
+// Makes a layout from the proposal that each point gets, and fails unless it's legible.
+pub fn Layout.checked(map: StoreMap, proposals: [Proposal?]) -> Layout {
+  require proposals.size == map.points.size
+  claim succeeds == are_legible(proposals, map)
   claim if succeeds {
-    is_legible(result.labels, map) and follows(result, map, choices) and is_in_order(result)
+    is_legible(result.labels, map) and follows(result, map, proposals) and is_in_order(result)
   }
 
   claim if succeeds {
-    result.labels.size == choices.count(choice => choice is not none)
+    result.labels.size == proposals.count(proposal => proposal is not none)
       and result.labels.count(label => label.is_short)
-        == choices.count(choice => choice?.is_short == true)
+        == proposals.count(proposal => proposal?.is_short == true)
   }
 
   claim if succeeds {
-    priority_shown(result.labels, map) == priority_chosen(choices, map, choices.size)
+    priority_shown(result.labels, map) == priority_placed(proposals, map, proposals.size)
   }
 
-  layout = sort_out(map, choices)
+  layout = sort_out(map, proposals)
   check(layout.labels, map)
   layout
 }
@@ -121,45 +121,39 @@ pub spec fn is_in_order(layout: Layout) -> Bool {
 }
 
 // Each point is in one list or the other, just once, and each label is the one that was chosen.
-pub spec fn follows(layout: Layout, map: StoreMap, choices: [Proposal?]) -> Bool {
-  choices.size == map.points.size
-    and layout.labels.size + layout.omitted.size == choices.size
-    and (every point, choice in choices {
-      layout.labels.count(label => label.point == point) == (if choice is none { 0 } else { 1 })
-        and layout.omitted.count(each => each == point) == (if choice is none { 1 } else { 0 })
+pub spec fn follows(layout: Layout, map: StoreMap, proposals: [Proposal?]) -> Bool {
+  proposals.size == map.points.size
+    and layout.labels.size + layout.omitted.size == proposals.size
+    and (every point, proposal in proposals {
+      layout.labels.count(label => label.point == point) == (if proposal is none { 0 } else { 1 })
+        and layout.omitted.count(each => each == point) == (if proposal is none { 1 } else { 0 })
     })
-    and (every point in layout.omitted { point < choices.size })
+    and (every point in layout.omitted { point < proposals.size })
     and (every label in layout.labels {
-      label.point < choices.size
+      label.point < proposals.size
         and is_named_for(label, map.points[label.point])
-        and choices[label.point] == proposal_of(label)
+        and proposals[label.point] == proposal_of(label)
     })
 }
 
-// The total priority of the first `count` points' choices.
-pub spec fn priority_chosen(choices: [Proposal?], map: StoreMap, count: Int) -> Int {
-  range_list(0, count)
-    .sum(point => if choices.get(point) is some(some(_)) { priority_of(point, map) } else { 0 })
-}
-
-fn sort_out(map: StoreMap, choices: [Proposal?]) -> Layout {
-  require choices.size == map.points.size
-  claim follows(result, map, choices) and is_in_order(result)
-  claim result.labels.size == choices.count(choice => choice is not none)
+fn sort_out(map: StoreMap, proposals: [Proposal?]) -> Layout {
+  require proposals.size == map.points.size
+  claim follows(result, map, proposals) and is_in_order(result)
+  claim result.labels.size == proposals.count(proposal => proposal is not none)
   claim result.labels.count(label => label.is_short)
-    == choices.count(choice => choice?.is_short == true)
-  claim priority_shown(result.labels, map) == priority_chosen(choices, map, choices.size)
+    == proposals.count(proposal => proposal?.is_short == true)
+  claim priority_shown(result.labels, map) == priority_placed(proposals, map, proposals.size)
 
   var labels = List<Label>(), omitted = List<Size>()
-  for point, choice in choices {
-    invariant every other, made in choices {
+  for point, proposal in proposals {
+    invariant every other, given in proposals {
       labels.count(label => label.point == other)
-          == (if other < point and made is not none { 1 } else { 0 })
+          == (if other < point and given is not none { 1 } else { 0 })
         and omitted.count(each => each == other)
-          == (if other < point and made is none { 1 } else { 0 })
+          == (if other < point and given is none { 1 } else { 0 })
     }
 
-    if choice is some(Proposal { position, box, is_short }) {
+    if proposal is some(Proposal { position, box, is_short }) {
       name = map.points[point].name_shown(is_short)
       labels.push(Label { point, name, position, box, is_short })
     } else {
@@ -189,6 +183,13 @@ fn check(labels: [Label], map: StoreMap) {
 
 pub spec fn priority_of(point: Int, map: StoreMap) -> Int {
   if 0 <= point < map.points.size { map.points[point].priority } else { 0 }
+}
+
+// The total priority of the first `count` points, less those that `placed` omits. It may hold each
+// point's proposal, or that proposal's index.
+pub spec fn priority_placed<T>(placed: [T?], map: StoreMap, count: Int) -> Int {
+  range_list(0, count)
+    .sum(point => if placed.get(point) is some(some(_)) { priority_of(point, map) } else { 0 })
 }
 
 pub spec fn priority_shown(labels: [Label], map: StoreMap) -> Int {

@@ -26,32 +26,32 @@ test "labels may touch each other, a marker and the edge" {
 }
 
 test "a label that's one unit over any edge is refused" {
-  choice = each(at(-1, 0), at(0, -1), at(161, 0), at(0, 91))
-  expect Layout.checked(two_branches(), [none, choice]) fails BadLabel {
+  proposal = each(at(-1, 0), at(0, -1), at(161, 0), at(0, 91))
+  expect Layout.checked(two_branches(), [none, proposal]) fails BadLabel {
     point: 1,
     fault: :crosses_edge,
   }
 }
 
 test "a label can't cover its own marker, or that of an omitted label" {
-  choice = each(at(53, 45), at(107, 45))
-  expect Layout.checked(two_branches(), [choice, none]) fails BadLabel {
+  proposal = each(at(53, 45), at(107, 45))
+  expect Layout.checked(two_branches(), [proposal, none]) fails BadLabel {
     point: 0,
     fault: :covers_marker,
   }
 }
 
 test "a label can't cover another" {
-  choice = each(at(0, 0), at(39, 9))
-  expect Layout.checked(two_branches(), [at(0, 0), choice]) fails BadLabel {
+  proposal = each(at(0, 0), at(39, 9))
+  expect Layout.checked(two_branches(), [at(0, 0), proposal]) fails BadLabel {
     point: 0,
     fault: :covers_label,
   }
 }
 
 test "a label can't be squeezed to make it fit" {
-  choice = Proposal { position: :top, box: each(rect(0, 0, 39, 10), rect(0, 0, 40, 9)) }
-  expect Layout.checked(two_branches(), [choice, none]) fails BadLabel {
+  proposal = Proposal { position: :top, box: each(rect(0, 0, 39, 10), rect(0, 0, 40, 9)) }
+  expect Layout.checked(two_branches(), [proposal, none]) fails BadLabel {
     point: 0,
     fault: :too_small,
   }
@@ -76,8 +76,8 @@ test "a shortened label has the short name, at its whole priority" {
 }
 
 test "a shortened label's box has to fit the short name, and not the full one" {
-  choice = each(short_label(19, 20), short_label(20, 19), short_label(40, 10))
-  expect Layout.checked(one_short_name(), [choice, none]) fails BadLabel {
+  proposal = each(short_label(19, 20), short_label(20, 19), short_label(40, 10))
+  expect Layout.checked(one_short_name(), [proposal, none]) fails BadLabel {
     point: 0,
     fault: :too_small,
   }

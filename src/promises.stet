@@ -23,8 +23,8 @@ pub proof fn short_names_never_worsen_totals(
     (best, in_full) =
       (search.choose(map, offers).choices, search.choose(full_map, full_offers).choices)
     search.keeps_up_without_short_names(best, in_full, map, offers, full_map, full_offers)
-    prove priority_of_choices(in_full, full_map, offers.size)
-      == priority_of_choices(in_full, map, offers.size)
+    prove priority_placed(in_full, full_map, offers.size)
+      == priority_placed(in_full, map, offers.size)
     worth_in_parts(best, map, offers, offers.size)
     worth_in_parts(in_full, full_map, full_offers, offers.size)
   }
@@ -49,8 +49,8 @@ pub proof fn preferences_never_worsen_totals(
   } by {
     (outcome, before) = (search.choose(map, offers), search.choose(indifferent_map, offers).choices)
     search.keeps_up_without_preferences(outcome, before, map, offers, indifferent_map)
-    prove priority_of_choices(before, indifferent_map, offers.size)
-      == priority_of_choices(before, map, offers.size)
+    prove priority_placed(before, indifferent_map, offers.size)
+      == priority_placed(before, map, offers.size)
     priority_outweighs_count(outcome.choices, before, map, offers)
   }
 }

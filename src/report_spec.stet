@@ -1,8 +1,8 @@
 // The terms that the claims on `compare` and `Report.of` are stated in. They speak of labels, where
 // those in search_spec.stet speak of choices and spots. None of this is built.
 import ./layout {
-  Label, Layout, are_apart, fits_text, is_named_for, is_shown, priority_of, priority_shown,
-  proposal_of,
+  Label, Layout, are_apart, fits_text, is_named_for, is_shown, priority_of, priority_placed,
+  priority_shown, proposal_of,
 }
 import ./old_module { Offer }
 import ./rect { Rect }
@@ -185,11 +185,6 @@ pub spec fn cannot_take_back_in_labels(
 
 // How good a layout is.
 
-pub spec fn priority_of_choices(choices: [Size?], map: StoreMap, count: Int) -> Int {
-  range_list(0, count)
-    .sum(point => if choices.get(point) is some(some(_)) { priority_of(point, map) } else { 0 })
-}
-
 pub spec fn count_of_choices(choices: [Size?], count: Int) -> Int {
   range_list(0, count).count(point => choices.get(point) is some(some(_)))
 }
@@ -200,7 +195,7 @@ pub spec fn count_shortened(choices: [Size?], offers: [Offer], count: Int) -> In
 
 // The labels have just the priority, the count and the number shortened that these choices do.
 pub spec fn score_as(labels: [Label], choices: [Size?], map: StoreMap, offers: [Offer]) -> Bool {
-  priority_shown(labels, map) == priority_of_choices(choices, map, offers.size)
+  priority_shown(labels, map) == priority_placed(choices, map, offers.size)
     and labels.size == count_of_choices(choices, offers.size)
     and labels.count(label => label.is_short) == count_shortened(choices, offers, offers.size)
 }
@@ -212,7 +207,7 @@ pub spec fn does_no_better(
   labels: [Label],
   map: StoreMap,
 ) -> Bool {
-  priority = priority_of_choices(choices, map, choices.size)
+  priority = priority_placed(choices, map, choices.size)
   count = count_of_choices(choices, choices.size)
   if priority != priority_shown(labels, map) { return priority < priority_shown(labels, map) }
   if count != labels.size { return count < labels.size }

@@ -7,10 +7,8 @@ proof fn priority_outweighs_count(better: [Size?], worse: [Size?], map: StoreMap
   require offers.size < 1 << 32
   require worth_of_choices(better, map, offers, offers.size)
     >= worth_of_choices(worse, map, offers, offers.size)
-  claim priority_of_choices(better, map, offers.size)
-    >= priority_of_choices(worse, map, offers.size)
-  claim if priority_of_choices(better, map, offers.size)
-      == priority_of_choices(worse, map, offers.size) {
+  claim priority_placed(better, map, offers.size) >= priority_placed(worse, map, offers.size)
+  claim if priority_placed(better, map, offers.size) == priority_placed(worse, map, offers.size) {
     count_of_choices(better, offers.size) > count_of_choices(worse, offers.size)
       or (count_of_choices(better, offers.size) == count_of_choices(worse, offers.size)
         and count_shortened(better, offers, offers.size)
@@ -24,7 +22,7 @@ proof fn priority_outweighs_count(better: [Size?], worse: [Size?], map: StoreMap
 proof fn worth_in_parts(choices: [Size?], map: StoreMap, offers: [Offer], count: Int) {
   require count >= 0
   claim worth_of_choices(choices, map, offers, count)
-    == priority_of_choices(choices, map, count) * (1 << 64)
+    == priority_placed(choices, map, count) * (1 << 64)
       + count_of_choices(choices, count) * (1 << 32)
       - count_shortened(choices, offers, count)
   claim count_shortened(choices, offers, count) <= count_of_choices(choices, count)
