@@ -13,13 +13,31 @@ import ./sheet { Sheet }
 
 part proofs/tidy
 
+// A point's name goes to the spot `to`. Here and in `Kind`, each number is the id of a spot.
+data Move { to: Size, kind: Kind }
+
+type Kind =
+  | show                                 // The name is omitted, and the spot is free.
+  | move_over(label: Size, aside: Size)  // It's omitted, and the label in its way goes to `aside`.
+  | take_back(label: Size)               // It's omitted but owed, and that label is dropped.
+  | switch(label: Size)                  // It's shown at `label`, and would rather be here.
+
 // What a move is for, most urgent first. Omitted labels lead, so that none loses its room to a
 // label that only wants a nicer spot.
 type Aim = show | take_back | follow_preference | improve_rank
 
-// A label goes to the spot `to`, once the one at `lifted` has gone. That one goes to `aside`,
-// if it's moving over.
-data Move { aim: Aim, to: Size, lifted: Size? = none, aside: Size? = none }
+// When a move is made. Turns compare field by field, and the lowest goes first.
+data Turn {
+  aim: Int,                // the position of its `Aim`
+  negated_worth: Worth,    // so the more important name leads, and its full text before its short
+  needs_move_over: Bool,   // so no label moves over for a text that has room as it is
+  is_not_preferred: Bool,  // so a preferred position leads
+  to: Size,                // so ties go by the order of the points, and then of their proposals
+}
+
+Turn is Ordered
+
+data Planned { turn: Turn, move: Move }
 
 // `spots` is every usable spot, and `choices` has the proposal that each point gets. A point whose
 // name `is_owed` may take the room of one label that isn't, and that's worth no more.
@@ -101,19 +119,18 @@ fn move_to(id: Size, sheet: Sheet, is_owed: [Bool]) -> Move? {
   spot = sheet.spots[id]
   if sheet.placed[spot.point] is some(current) {
     if not sheet.is_free(id) or sheet.spots[current].rank() <= spot.rank() { return none }
-    aim: Aim = if spot.is_preferred { :follow_preference } else { :improve_rank }
-    return Move { aim, to: id, lifted: current }
+    return Move { to: id, kind: :switch(current) }
   }
 
-  if sheet.is_free(id) { return Move { aim: :show, to: id } }
+  if sheet.is_free(id) { return Move { to: id, kind: :show } }
   blocker = try sheet.only_blocker(id)
   if room_beside(spot, blocker, sheet) is some(aside) {
-    return Move { aim: :show, to: id, lifted: blocker, aside }
+    return Move { to: id, kind: :move_over(blocker, aside) }
   }
 
   Spot { point, worth, .. } = sheet.spots[blocker]
   if is_owed[spot.point] and not is_owed[point] and worth <= spot.worth {
-    return Move { aim: :take_back, to: id, lifted: blocker }
+    return Move { to: id, kind: :take_back(blocker) }
   }
 
   none
@@ -133,15 +150,19 @@ fn room_beside(wanted: Spot, label: Size, sheet: Sheet) -> Size? {
     }
   }
 
-  Spot { point, worth, .. } = sheet.spots[label]
-  sheet.spots_of(point)
+  current = sheet.spots[label]
+  sheet.spots_of(current.point)
     .filter(
       id => sheet.is_free(id)
-        and sheet.spots[id].worth >= worth
+        and not would_shorten(current, sheet.spots[id])
         and not sheet.spots[id].box.overlaps(wanted.box)
     )
     .min_by(id => sheet.spots[id].rank())
 }
+
+// Both spots are one point's, and so have the same priority. By `worth_of`, the only other thing
+// that can lower a spot's worth is that it's for the short name.
+fn would_shorten(from: Spot, to: Spot) -> Bool { to.worth < from.worth }
 
 // Makes the moves that still apply when their turn comes, and those that they open up. Each adds
 // worth, or else shows one more owed name, or else takes a label to a lower rank, so this ends.
@@ -149,14 +170,14 @@ fn follow_through(moves: [Move], is_owed: [Bool], edit sheet: Sheet) {
   require is_owed.size == sheet.placed.size
   claim is_progress(old sheet, sheet, is_owed)
 
-  var queue = Heap<Move>()
-  for move in moves { queue.push(move, (a, b) => a.turn(sheet) < b.turn(sheet)) }
+  var queue = Heap<Planned>()
+  for move in moves { queue.push(plan(move, sheet), is_sooner) }
 
-  while queue.pop((a, b) => a.turn(sheet) < b.turn(sheet)) is some(planned) {
+  while queue.pop(is_sooner) is some(planned) {
     invariant is_progress(old sheet, sheet, is_owed)
 
-    move = move_to(planned.to, sheet, is_owed) else continue
-    to_try: List<Size> = if move == planned {
+    move = move_to(planned.move.to, sheet, is_owed) else continue
+    to_try: List<Size> = if move == planned.move {
       make(move, proof_only(is_owed), edit sheet)
     } else {
       [move.to]
@@ -164,15 +185,30 @@ fn follow_through(moves: [Move], is_owed: [Bool], edit sheet: Sheet) {
 
     for id in to_try {
       next = move_to(id, sheet, is_owed) else continue
-      queue.push(next, (a, b) => a.turn(sheet) < b.turn(sheet))
+      queue.push(plan(next, sheet), is_sooner)
     }
   }
 }
 
-// The lowest goes first. So no label moves over for a text that has room as it is.
-fn Move.turn(self, sheet: Sheet) -> (Int, Worth, Bool, Bool, Size) {
-  spot = sheet.spots[@to]
-  (Int(@aim), -spot.worth, @aside is not none, not spot.is_preferred, @to)
+fn is_sooner(a: Planned, b: Planned) -> Bool { a.turn < b.turn }
+
+fn plan(move: Move, sheet: Sheet) -> Planned {
+  spot = sheet.spots[move.to]
+  aim: Aim = match move.kind {
+    :show | :move_over(_, _) => :show
+    :take_back(_) => :take_back
+    :switch(_) => if spot.is_preferred { :follow_preference } else { :improve_rank }
+  }
+
+  turn = Turn {
+    aim: Int(aim),
+    negated_worth: -spot.worth,
+    needs_move_over: move.kind is :move_over(_, _),
+    is_not_preferred: not spot.is_preferred,
+    to: move.to,
+  }
+
+  Planned { turn, move }
 }
 
 // Returns the spots that may now have a move to them.
@@ -180,11 +216,23 @@ fn make(move: Move, is_owed: ProofOnly<List<Bool>>, edit sheet: Sheet) -> List<S
   proved require is_sound(move, sheet, is_owed)
   claim is_progress(old sheet, sheet, is_owed)
 
-  if move.lifted is some(id) { sheet.lift(id) }
-  sheet.put(move.to)
-  if move.aside is some(id) { sheet.put(id) }
-
-  opened_by(move.lifted else return [], sheet)
+  match move.kind {
+    :show => {
+      sheet.put(move.to)
+      []
+    }
+    :move_over(label, aside) => {
+      sheet.lift(label)
+      sheet.put(move.to)
+      sheet.put(aside)
+      opened_by(label, sheet)
+    }
+    :take_back(label) | :switch(label) => {
+      sheet.lift(label)
+      sheet.put(move.to)
+      opened_by(label, sheet)
+    }
+  }
 }
 
 // When a label leaves a spot, its point may want another, and others may want the room. A label

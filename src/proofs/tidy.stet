@@ -24,6 +24,7 @@ spec fn is_progress(before: Sheet, after: Sheet, is_owed: [Bool]) -> Bool {
 }
 
 // The label could move to `aside` without being shortened, and would then be clear of `wanted`.
+// Of one point's spots, those that are worth less are the ones for its short name.
 spec fn can_move_over_in_sheet(aside: Spot, label: Spot, wanted: Spot, sheet: Sheet) -> Bool {
   aside.point == label.point
     and aside.worth >= label.worth
@@ -38,19 +39,28 @@ spec fn can_take_back_in_sheet(label: Spot, wanted: Spot, is_owed: [Bool]) -> Bo
     and label.worth <= wanted.worth
 }
 
+// The label is on the sheet, and no other is in the way of `wanted`.
+spec fn is_only_obstacle(label: Int, wanted: Spot, sheet: Sheet) -> Bool {
+  sheet.has_placed(label) and sheet.is_clear_without(sheet.spots[label].point, wanted)
+}
+
 // The move covers nothing, and costs no worth.
 spec fn is_sound(move: Move, sheet: Sheet, is_owed: [Bool]) -> Bool {
-  wanted = sheet.spots.get(move.to) else return false
+  spots = sheet.spots
+  wanted = spots.get(move.to) else return false
   is_omitted = sheet.placed.get(wanted.point) is some(none)
-  lifted = move.lifted else return is_omitted and sheet.is_clear(wanted) and move.aside is none
-  if not sheet.has_placed(lifted) { return false }
-  label = sheet.spots[lifted]
-  if not sheet.is_clear_without(label.point, wanted) { return false }
-  if label.point == wanted.point { return move.aside is none and label.worth <= wanted.worth }
-  is_omitted and match move.aside {
-    some(id) =>
-      id < sheet.spots.size and can_move_over_in_sheet(sheet.spots[id], label, wanted, sheet)
-    none => can_take_back_in_sheet(label, wanted, is_owed)
+  match move.kind {
+    :show => is_omitted and sheet.is_clear(wanted)
+    :move_over(label, aside) => is_omitted
+      and is_only_obstacle(label, wanted, sheet)
+      and aside < spots.size
+      and can_move_over_in_sheet(spots[aside], spots[label], wanted, sheet)
+    :take_back(label) => is_omitted
+      and is_only_obstacle(label, wanted, sheet)
+      and can_take_back_in_sheet(spots[label], wanted, is_owed)
+    :switch(label) => is_only_obstacle(label, wanted, sheet)
+      and spots[label].point == wanted.point
+      and spots[label].worth <= wanted.worth
   }
 }
 
