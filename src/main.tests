@@ -1,16 +1,41 @@
 // These tests run the real main on a simulated machine, with the real Python.
 import server/scenarios { CommandResult, run_command }
-import ./old_module { Offer, OldModule, Proposal }
-import ./samples { rect }
+import ./old_module { Offer, OldModule, Position, Proposal }
+import ./samples { branch, rect, with_short }
+import ./store_map { Point }
 
-const soho = `
-  {"width": 200, "height": 100, "points": [
-    {"name": "Soho", "x": 100, "y": 50, "text_width": 40, "text_height": 10}
-  ]}
-  `
+// A map of one point, with any more fields that are given. They're text, so they can be invalid.
+fn soho_with(fields: [Str], text_width: Str = "40") -> Text {
+  more = fields.map(field => "{field}, ").join("")
+  """
+    \{"width": 200, "height": 100, "points": [
+      \{"name": "Soho", {more}"x": 100, "y": 50, "text_width": {text_width}, "text_height": 10}
+    ]}
+    """
+}
 
+// The machine has one file, soho.json.
 fn with_tool(scene: fn()) {
-  scenarios.run(main, autostart: false, files: [("soho.json", soho)], scene)
+  scenarios.run(main, autostart: false, files: [("soho.json", soho_with([]))], scene)
+}
+
+// Joins the lines of some JSON that's been laid out for reading.
+fn json_output(text: Str) -> CommandResult {
+  CommandResult { stdout: text.lines().map(line => line.trim()).join("") + "\n" }
+}
+
+fn expect_json(map: Str, expected: Str) {
+  with_tool(() => { expect run_command("", input: map) == json_output(expected) })
+}
+
+fn expect_summary(map: Str, summary: Str) {
+  with_tool(() => {
+    expect run_command("--summary", input: map) == CommandResult { stdout: summary }
+  })
+}
+
+fn refusal(message: Str) -> CommandResult {
+  CommandResult { exit_code: 2, stderr: "more-labels: {message}\n" }
 }
 
 test "a map is read from a file or from standard input" with scenarios {
@@ -18,13 +43,13 @@ test "a map is read from a file or from standard input" with scenarios {
     from_file = run_command("soho.json")
     expect from_file.exit_code == 0
       and from_file.stdout.contains(`"name":"Soho","position":"top_right"`)
-    expect run_command("", input: soho) == from_file
+    expect run_command("", input: soho_with([])) == from_file
   })
 }
 
 test "priority defaults to 1, and marker_radius to 4" with scenarios {
   with_tool(() => {
-    spelled_out = soho.replace(`"x"`, `"priority": 1, "marker_radius": 4, "x"`)
+    spelled_out = soho_with([`"priority": 1`, `"marker_radius": 4`])
     expect run_command("soho.json") == run_command("", input: spelled_out)
   })
 }
@@ -38,27 +63,24 @@ test "the JSON has each field that the README lists" with scenarios {
     ]}
     `
   expected = `
-    {"old": {"labels_shown": 1, "total_priority": 5},
-     "new": {"labels_shown": 1, "total_priority": 5},
-     "search": {"safe_choices": 1, "tangles": 0, "solved_tangles": 0, "is_best_possible": true},
-     "gained": [],
-     "lost": [],
-     "labels": [{"point": 1, "name": "Mall", "position": "left",
-                 "box": {"left": 19, "top": 0, "right": 59, "bottom": 10}}],
-     "omitted": [{"point": 0, "name": "Kiosk", "blocked": [
-       {"position": "top_right", "by": {"kind": "edge"}},
-       {"position": "top_left", "by": {"kind": "edge"}},
-       {"position": "bottom_right", "by": {"kind": "edge"}},
-       {"position": "bottom_left", "by": {"kind": "edge"}},
-       {"position": "right", "by": {"kind": "label", "point": 1, "name": "Mall"}},
-       {"position": "left", "by": {"kind": "edge"}},
-       {"position": "top", "by": {"kind": "edge"}},
-       {"position": "bottom", "by": {"kind": "edge"}}]}]}
+    {"old":{"labels_shown":1,"total_priority":5},
+     "new":{"labels_shown":1,"total_priority":5},
+     "search":{"safe_choices":1,"tangles":0,"solved_tangles":0,"is_best_possible":true},
+     "gained":[],
+     "lost":[],
+     "labels":[{"point":1,"name":"Mall","position":"left",
+                 "box":{"left":19,"top":0,"right":59,"bottom":10}}],
+     "omitted":[{"point":0,"name":"Kiosk","blocked":[
+       {"position":"top_right","by":{"kind":"edge"}},
+       {"position":"top_left","by":{"kind":"edge"}},
+       {"position":"bottom_right","by":{"kind":"edge"}},
+       {"position":"bottom_left","by":{"kind":"edge"}},
+       {"position":"right","by":{"kind":"label","point":1,"name":"Mall"}},
+       {"position":"left","by":{"kind":"edge"}},
+       {"position":"top","by":{"kind":"edge"}},
+       {"position":"bottom","by":{"kind":"edge"}}]}]}
     `
-  with_tool(() => {
-    expect run_command("", input: map)
-      == CommandResult { stdout: expected.replace(" ", "").replace("\n", "") + "\n" }
-  })
+  expect_json(map, expected)
 }
 
 test "--summary prints text in place of JSON" with scenarios {
@@ -67,41 +89,47 @@ test "--summary prints text in place of JSON" with scenarios {
   })
 }
 
-fn refusal(message: Str) -> CommandResult {
-  CommandResult { exit_code: 2, stderr: "more-labels: {message}\n" }
-}
-
 test "bad input is refused, with where and why" with scenarios {
   with_tool(() => {
     expect run_command("x") == refusal(`"x": no such file or folder`)
-    expect run_command("", input: soho.replace("40", "0"))
+    expect run_command("", input: soho_with([], text_width: "0"))
       == refusal(`"points[0].text_width": must be 1 to 1000000000`)
-    expect run_command("", input: soho.replace(`"x"`, `"priority": -1, "x"`))
+    expect run_command("", input: soho_with([`"priority": -1`]))
       == refusal(`"points[0].priority": must be 0 to 1000000000`)
-    expect run_command("", input: soho.replace("40", "40.5"))
+    expect run_command("", input: soho_with([], text_width: "40.5"))
       == refusal(`"points[0].text_width": must be a whole number`)
-    expect run_command("", input: soho.replace(`"x"`, `"priorty": 2, "x"`))
+    expect run_command("", input: soho_with([`"priorty": 2`]))
       == refusal(`"points[0]": line 2: priorty isn't allowed here. Did you mean priority?`)
   })
 }
 
-fn soho_with_short(short: Str) -> Text { soho.replace(`"x"`, `"short": ` + short + `, "x"`) }
-
 test "a short name needs all three fields, within their limits, and no others" with scenarios {
-  short = `{"name": "So", "text_width": 12, "text_height": 20}`
   with_tool(() => {
-    expect run_command("", input: soho_with_short(short)).exit_code == 0
-    for (from, to, message) in [
-      (`"name": "So", `, "", `"points[0].short.name": is needed`),
-      (`"text_width": 12, `, "", `"points[0].short.text_width": is needed`),
-      (`, "text_height": 20`, "", `"points[0].short.text_height": is needed`),
-      ("12", "0", `"points[0].short.text_width": must be 1 to 1000000000`),
-      ("20", "1000000001", `"points[0].short.text_height": must be 1 to 1000000000`),
-      ("12", "12.5", `"points[0].short.text_width": must be a whole number`),
-      ("12", `12, "priority": 2`, `"points[0].short": line 2: the name at column 62 isn't allowed`),
-      (short, `"So"`, "points[0].short"),
+    valid = `"short": {"name": "So", "text_width": 12, "text_height": 20}`
+    expect run_command("", input: soho_with([valid])).exit_code == 0
+    for (short, message) in [
+      (`{"text_width": 12, "text_height": 20}`, `"points[0].short.name": is needed`),
+      (`{"name": "So", "text_height": 20}`, `"points[0].short.text_width": is needed`),
+      (`{"name": "So", "text_width": 12}`, `"points[0].short.text_height": is needed`),
+      (
+        `{"name": "So", "text_width": 0, "text_height": 20}`,
+        `"points[0].short.text_width": must be 1 to 1000000000`,
+      ),
+      (
+        `{"name": "So", "text_width": 12, "text_height": 1000000001}`,
+        `"points[0].short.text_height": must be 1 to 1000000000`,
+      ),
+      (
+        `{"name": "So", "text_width": 12.5, "text_height": 20}`,
+        `"points[0].short.text_width": must be a whole number`,
+      ),
+      (
+        `{"name": "So", "text_width": 12, "priority": 2, "text_height": 20}`,
+        `"points[0].short": line 2: the name at column 62 isn't allowed`,
+      ),
+      (`"So"`, "points[0].short"),
     ] {
-      result = run_command("", input: soho_with_short(short.replace(from, to)))
+      result = run_command("", input: soho_with([`"short": ` + short]))
       expect result.exit_code == 2 and result.stdout == "" and result.stderr.contains(message)
     }
   })
@@ -109,17 +137,14 @@ test "a short name needs all three fields, within their limits, and no others" w
 
 test "a short name that's null is the same as none" with scenarios {
   with_tool(() => {
-    expect run_command("", input: soho_with_short("null")) == run_command("soho.json")
+    expect run_command("", input: soho_with([`"short": null`])) == run_command("soho.json")
   })
-}
-
-fn soho_preferring(value: Str) -> Text {
-  soho.replace(`"x"`, `"preferred_position": ` + value + `, "x"`)
 }
 
 test "a preferred position that's null is the same as none" with scenarios {
   with_tool(() => {
-    expect run_command("", input: soho_preferring("null")) == run_command("soho.json")
+    expect run_command("", input: soho_with([`"preferred_position": null`]))
+      == run_command("soho.json")
   })
 }
 
@@ -136,7 +161,7 @@ test "a preferred position has to be one of the eight, spelled as in the output"
       `["left"]`,
       `{"left": {}}`,
     ] {
-      expect run_command("", input: soho_preferring(value))
+      expect run_command("", input: soho_with([`"preferred_position": ` + value]))
         == refusal(`"points[0].preferred_position": must be ` + positions)
     }
   })
@@ -151,11 +176,6 @@ test "if the old module's layout fails its check, none is printed" with scenario
       stderr: "more-labels: the old module's label for points[0] covers a marker\n",
     }
   })
-}
-
-// Joins the lines of some JSON that's been laid out for reading.
-fn json_output(text: Str) -> CommandResult {
-  CommandResult { stdout: text.lines().map(line => line.trim()).join("") + "\n" }
 }
 
 test "a name on two lines is shown where the full one won't fit, and the JSON says why"
@@ -204,7 +224,7 @@ test "a name on two lines is shown where the full one won't fit, and the JSON sa
        {"position":"top","by":{"kind":"edge"}},
        {"position":"bottom","by":{"kind":"edge"}}]}]}
     `
-  with_tool(() => { expect run_command("", input: map) == json_output(expected) })
+  expect_json(map, expected)
 }
 
 test "`shortened` is there, though empty, if a short name wasn't needed" with scenarios {
@@ -224,13 +244,7 @@ test "`shortened` is there, though empty, if a short name wasn't needed" with sc
      "omitted":[],
      "shortened":[]}
     `
-  with_tool(() => { expect run_command("", input: map) == json_output(expected) })
-}
-
-fn expect_summary(map: Str, summary: Str) {
-  with_tool(() => {
-    expect run_command("--summary", input: map) == CommandResult { stdout: summary }
-  })
+  expect_json(map, expected)
 }
 
 test "a short name fills the last gap in the old town" with scenarios {
@@ -363,10 +377,6 @@ test "a shortened label counts at its whole priority, and is listed before the o
       Market Hall: crowded out by the label of Central Station, the map's edge, the marker of Central Station
 
     """)
-}
-
-fn expect_json(map: Str, expected: Str) {
-  with_tool(() => { expect run_command("", input: map) == json_output(expected) })
 }
 
 test "a label goes to its preferred position" with scenarios {
@@ -559,7 +569,7 @@ test "a label gives up its preferred position so that a neighbor is shown" with 
 
 test "the summary says nothing about preferences" with scenarios {
   with_tool(() => {
-    expect run_command("--summary", input: soho_preferring(`"left"`))
+    expect run_command("--summary", input: soho_with([`"preferred_position": "left"`]))
       == run_command("--summary soho.json")
   })
 }
@@ -628,11 +638,21 @@ test "a name is still lost where that buys a more important one" with scenarios 
     """)
 }
 
-// Adds 100 stalls at the right edge of a strip, where they're never shown.
-fn strip_with_stalls(width: Int, points: Str) -> Text {
-  stall = `{"name": "Stall", "x": X, "y": 16, "text_width": 80, "text_height": 10, "priority": 6}`
-  stalls = ", {stall.replace("X", "{width}")}".repeat(100)
-  `{"width": ` + "{width}" + `, "height": 20, "points": [` + points + stalls + "]}"
+// A point on a strip that only has room above the markers.
+fn on_strip(
+  name: Str,
+  x: Int,
+  text_width: Int,
+  priority: Int,
+  preferred_position: Position? = none,
+) -> Point {
+  Point { ..branch(name, x, 16, priority), text_width, preferred_position }
+}
+
+// Adds 100 stalls at the strip's right edge, where they're never shown.
+fn strip_with_stalls(width: Int, points: [Point]) -> Text {
+  stalls = List.filled(100, on_strip("Stall", x: width, text_width: 80, priority: 6))
+  json.encode(StoreMap { width, height: 20, points: points + stalls })
 }
 
 fn omitted_stalls() -> Text {
@@ -641,14 +661,15 @@ fn omitted_stalls() -> Text {
 
 test "neither hidden branches at one address nor a preference cost a neighbor its name"
     with scenarios {
-  points = `
-    {"name": "Bank", "x": 160, "y": 16, "text_width": 40, "text_height": 10, "priority": 8 WISH},
-    {"name": "ATM", "x": 238, "y": 16, "text_width": 10, "text_height": 10, "priority": 9 WISH},
-    {"name": "Cafe", "x": 250, "y": 16, "text_width": 40, "text_height": 10, "priority": 5},
-    {"name": "Flagship", "x": 300, "y": 16, "text_width": 40, "text_height": 10, "priority": 10}
-    `
-  wish = each("", `, "preferred_position": "top_left"`)
-  expect_summary(strip_with_stalls(300, points.replace("WISH", wish)), """
+  preferred_position: Position? = each(none, some(:top_left))
+  points = [
+    on_strip("Bank", x: 160, text_width: 40, priority: 8, preferred_position),
+    on_strip("ATM", x: 238, text_width: 10, priority: 9, preferred_position),
+    on_strip("Cafe", x: 250, text_width: 40, priority: 5),
+    on_strip("Flagship", x: 300, text_width: 40, priority: 10),
+  ]
+
+  expect_summary(strip_with_stalls(300, points), """
                    Labels  Priority
     Old module   3 of 104        27
     This search  4 of 104        32
@@ -660,15 +681,14 @@ test "neither hidden branches at one address nor a preference cost a neighbor it
 }
 
 test "a preference doesn't drop a name at the other end of the map" with scenarios {
-  points = `
-    {"name": "Shop", "x": 150, "y": 16, "text_width": 110, "text_height": 10, "priority": 5},
-    {"name": "Kiosk", "x": 200, "y": 16, "text_width": 1100, "text_height": 10, "priority": 4,
-     "short": {"name": "K", "text_width": 30, "text_height": 10}},
-    {"name": "Bank", "x": 860, "y": 16, "text_width": 40, "text_height": 10, "priority": 9,
-     "preferred_position": "top_left"},
-    {"name": "Cafe", "x": 950, "y": 16, "text_width": 40, "text_height": 10, "priority": 5},
-    {"name": "Flagship", "x": 1000, "y": 16, "text_width": 40, "text_height": 10, "priority": 10}
-    `
+  points = [
+    on_strip("Shop", x: 150, text_width: 110, priority: 5),
+    with_short(on_strip("Kiosk", x: 200, text_width: 1100, priority: 4), 30),
+    on_strip("Bank", x: 860, text_width: 40, priority: 9, preferred_position: :top_left),
+    on_strip("Cafe", x: 950, text_width: 40, priority: 5),
+    on_strip("Flagship", x: 1000, text_width: 40, priority: 10),
+  ]
+
   expect_summary(strip_with_stalls(1000, points), """
                    Labels  Priority
     Old module   3 of 105        24
@@ -706,15 +726,13 @@ test "a name is never shortened just to get its preferred position" with scenari
 }
 
 test "a map with no points gets an empty report" with scenarios {
-  expect_json(
-    `{"width": 200, "height": 100, "points": []}`,
+  expected = `
+    {"old":{"labels_shown":0,"total_priority":0},
+     "new":{"labels_shown":0,"total_priority":0},
+     "search":{"safe_choices":0,"tangles":0,"solved_tangles":0,"is_best_possible":true},
+     "gained":[],"lost":[],"labels":[],"omitted":[]}
     `
-      {"old":{"labels_shown":0,"total_priority":0},
-       "new":{"labels_shown":0,"total_priority":0},
-       "search":{"safe_choices":0,"tangles":0,"solved_tangles":0,"is_best_possible":true},
-       "gained":[],"lost":[],"labels":[],"omitted":[]}
-      `,
-  )
+  expect_json(`{"width": 200, "height": 100, "points": []}`, expected)
 }
 
 test "a box keeps clear of a marker of any size, and an odd width is centered to the right"
