@@ -29,8 +29,8 @@ test "a short name's boxes follow the full ones, and are those of a point with i
 }
 
 test "preferences make no difference to the old module's answer" (sketches: List<Sketch>) {
-  plain = sketches.map(sketch => Sketch { ..sketch, preferred_position: none })
-  expect OldModule.place(sketched_map(sketches)) == OldModule.place(sketched_map(plain))
+  indifferent = sketches.map(sketch => Sketch { ..sketch, preferred_position: none })
+  expect OldModule.place(sketched_map(sketches)) == OldModule.place(sketched_map(indifferent))
 }
 
 // First fit with no grid, and with full names only.

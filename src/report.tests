@@ -137,13 +137,13 @@ test "preferences leave a solved map's report as it was, but for where the label
   sketches: List<Sketch>,
 ) {
   map = sketched_map(sketches)
-  (report, plain) = (Report.of(map), Report.of(map.without_preferences()))
-  expect report.old_score == plain.old_score and report.search == plain.search
-  if plain.search.is_best_possible {
-    expect report.new_score == plain.new_score
-      and report.gained == plain.gained
-      and report.lost == plain.lost
-      and report.shortened?.size == plain.shortened?.size
+  (report, before) = (Report.of(map), Report.of(map.without_preferences()))
+  expect report.old_score == before.old_score and report.search == before.search
+  if before.search.is_best_possible {
+    expect report.new_score == before.new_score
+      and report.gained == before.gained
+      and report.lost == before.lost
+      and report.shortened?.size == before.shortened?.size
   }
 }
 
@@ -160,10 +160,10 @@ fn able_to_take_back(map: StoreMap, report: Report) -> List<Size> {
 
 test "no name is lost for nothing, and preferences don't change that" {
   map = town(each(0..45), count: each(8, 60))
-  plain = map.without_preferences()
-  plain_report = Report.of(plain)
-  expect able_to_take_back(plain, plain_report) == []
-  expect able_to_take_back(map, Report.of(map)).all(point => plain_report.lost.has(point))
+  indifferent_map = map.without_preferences()
+  before = Report.of(indifferent_map)
+  expect able_to_take_back(indifferent_map, before) == []
+  expect able_to_take_back(map, Report.of(map)).all(point => before.lost.has(point))
 }
 
 // The omitted points that would have room once one label moved to another box for the same text.

@@ -88,15 +88,15 @@ test "one unsolved tangle is enough for doubt, however many others are solved" {
 test "short names never make a crowd worse, though it's too large to solve" {
   var rng = random.new(u64(each(0..10)))
   points = List.filled_by(150, _ => branch("Street", rng.below(600), 50, rng.below(10)))
-  plain = StoreMap { width: 600, height: 100, points }
-  map = StoreMap { ..plain, points: points.map(point => with_short(point, 40, 10)) }
-  (plain_offers, offers) = (OldModule.place(plain), OldModule.place(map))
-  expect map.without_short_names() == plain and without_short_boxes(offers) == plain_offers
+  full_map = StoreMap { width: 600, height: 100, points }
+  map = StoreMap { ..full_map, points: points.map(point => with_short(point, 40, 10)) }
+  (full_offers, offers) = (OldModule.place(full_map), OldModule.place(map))
+  expect map.without_short_names() == full_map and without_short_boxes(offers) == full_offers
 
   Outcome { choices, progress } = choose(map, offers)
   expect not progress.is_best_possible
   expect score_of(choices, map, offers)
-    >= score_of(choose(plain, plain_offers).choices, plain, plain_offers)
+    >= score_of(choose(full_map, full_offers).choices, full_map, full_offers)
 }
 
 test "short names make room along a packed street, where all have the same priority" {
@@ -126,70 +126,83 @@ test "preferences never make a crowd worse, nor do short names once there are pr
   }
 }
 
+// A point of a map that's one unit high, with what the old module offers it.
+data Entry { point: Point, offer: Offer }
+
 // A point whose marker is off the map, and whose text fits any box.
 fn speck(name: Str, priority: Int) -> Point {
   Point { name, x: -9, y: -9, text_width: 1, text_height: 1, priority }
 }
 
-fn across(left: Int, right: Int) -> Proposal {
-  Proposal { position: :top, box: Rect { left, top: 0, right, bottom: 1 } }
+fn across(left: Int, right: Int, position: Position = :top) -> Proposal {
+  Proposal { position, box: Rect { left, top: 0, right, bottom: 1 } }
 }
 
-// The old module took the first box. The second is further along, in the position `right`.
-fn first_of_two(left: Int, right: Int, shift: Int) -> Offer {
-  second = Proposal { ..across(left + shift, right + shift), position: :right }
-  Offer { proposals: [across(left, right), second], taken: 0 }
+// The old module took the first of the boxes.
+fn shown(point: Point, proposals: [Proposal]) -> Entry {
+  Entry { point, offer: Offer { proposals, taken: 0 } }
+}
+
+fn omitted(point: Point, proposal: Proposal) -> Entry {
+  Entry { point, offer: Offer { proposals: [proposal], taken: none } }
+}
+
+// Kiosk only has a box for its short name.
+fn kiosk(left: Int, right: Int) -> Entry {
+  omitted(with_short(speck("Kiosk", 1), 1, 1), Proposal { ..across(left, right), is_short: true })
+}
+
+fn preferring_right(point: Point) -> Point { Point { ..point, preferred_position: :right } }
+
+// The stalls keep Cafe's box out of the search. It's only free once both Post and Bank have gone to
+// the right, as they prefer.
+fn crowded_cafe(width: Int, others: [Entry]) -> (StoreMap, List<Offer>) {
+  entries = [
+    shown(preferring_right(speck("Bank", 9)), [across(20, 30), across(40, 50, :right)]),
+    shown(preferring_right(speck("Post", 9)), [across(16, 20), across(32, 36, :right)]),
+    omitted(speck("Cafe", 5), across(12, 25)),
+  ]
+    + others
+    + [shown(speck("Flagship", 1000), [across(0, 10)])]
+    + List.filled(max_better_rivals, omitted(speck("Stall", 6), across(5, 15)))
+
+  points = entries.map(entry => entry.point)
+  (StoreMap { width, height: 1, points }, entries.map(entry => entry.offer))
+}
+
+// The name and position of each label that's chosen.
+fn labels_chosen(map: StoreMap, offers: [Offer]) -> Text {
+  var labels = List<Text>()
+  for point, choice in choose(map, offers).choices {
+    index = choice else continue
+    labels.push("{map.points[point].name} {offers[point].proposals[index].position.name}")
+  }
+
+  labels.join(", ")
 }
 
 test "a short name doesn't take the place of a better label that preferences made room for" {
-  // The stalls keep Cafe's box out of the search. It's only free once both Post and Bank have moved
-  // to the right, which is where Kiosk's short name would go.
-  points = [
-    Point { ..speck("Bank", 9), preferred_position: :right },
-    Point { ..speck("Post", 9), preferred_position: :right },
-    speck("Cafe", 5),
-    with_short(speck("Kiosk", 1), 1, 1),
-    speck("Flagship", 1000),
-  ] + List.filled(max_better_rivals, speck("Stall", 6))
+  // Kiosk's short name would go where Bank prefers to be.
+  (map, offers) = crowded_cafe(width: 50, others: [kiosk(40, 50)])
+  expect labels_chosen(map.without_preferences(), offers)
+    == "Bank top, Post top, Kiosk top, Flagship top"
 
-  offers = [
-    first_of_two(20, 30, shift: 20),
-    first_of_two(16, 20, shift: 16),
-    Offer { proposals: [across(12, 25)], taken: none },
-    Offer { proposals: [Proposal { ..across(40, 50), is_short: true }], taken: none },
-    Offer { proposals: [across(0, 10)], taken: 0 },
-  ] + List.filled(max_better_rivals, Offer { proposals: [across(5, 15)], taken: none })
-
-  map = StoreMap { width: 50, height: 1, points }
-  expect choose(map.without_preferences(), offers).choices[..5] == [0, 0, none, 0, 0]
-  expect choose(map.without_short_names(), without_short_boxes(offers)).choices[..5]
-    == [1, 1, 0, none, 0]
-  expect choose(map, offers).choices[..5] == [1, 1, 0, none, 0]
+  with_cafe = "Bank right, Post right, Cafe top, Flagship top"
+  expect labels_chosen(map.without_short_names(), without_short_boxes(offers)) == with_cafe
+  expect labels_chosen(map, offers) == with_cafe
 }
 
 test "a name that preferences make room for doesn't cost a short one at the other end of the map" {
-  // As above, Cafe needs both Post and Bank to move. Far away, Kiosk needs Shop and Deli to.
-  points = [
-    Point { ..speck("Bank", 9), preferred_position: :right },
-    Point { ..speck("Post", 9), preferred_position: :right },
-    speck("Cafe", 5),
-    with_short(speck("Kiosk", 1), 1, 1),
-    speck("Shop", 9),
-    speck("Deli", 9),
-    speck("Flagship", 1000),
-  ] + List.filled(max_better_rivals, speck("Stall", 6))
+  // Far from Cafe, Kiosk needs both Shop and Deli to move.
+  others = [
+    kiosk(100, 120),
+    shown(speck("Shop", 9), [across(100, 110), across(120, 130, :right)]),
+    shown(speck("Deli", 9), [across(110, 120), across(130, 140, :right)]),
+  ]
 
-  offers = [
-    first_of_two(20, 30, shift: 20),
-    first_of_two(16, 20, shift: 16),
-    Offer { proposals: [across(12, 25)], taken: none },
-    Offer { proposals: [Proposal { ..across(100, 120), is_short: true }], taken: none },
-    first_of_two(100, 110, shift: 20),
-    first_of_two(110, 120, shift: 20),
-    Offer { proposals: [across(0, 10)], taken: 0 },
-  ] + List.filled(max_better_rivals, Offer { proposals: [across(5, 15)], taken: none })
-
-  map = StoreMap { width: 140, height: 1, points }
-  expect choose(map.without_preferences(), offers).choices[..6] == [0, 0, none, 0, 1, 1]
-  expect choose(map, offers).choices[..6] == [1, 1, 0, 0, 1, 1]
+  (map, offers) = crowded_cafe(width: 140, others)
+  expect labels_chosen(map.without_preferences(), offers)
+    == "Bank top, Post top, Kiosk top, Shop right, Deli right, Flagship top"
+  expect labels_chosen(map, offers)
+    == "Bank right, Post right, Cafe top, Kiosk top, Shop right, Deli right, Flagship top"
 }
