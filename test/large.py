@@ -8,14 +8,18 @@ import subprocess
 import time
 from collections import defaultdict
 
-rng = random.Random(1)
+rng = random.Random()  # It's seeded for each test.
 LIMIT = 1_000_000_000
 POSITIONS = ["top_right", "top_left", "bottom_right", "bottom_left", "right", "left", "top", "bottom"]
 
 
-def branch(x, y, **fields):
-    sizes = dict(text_width=rng.randint(30, 80), text_height=12, marker_radius=3)
-    return dict(name="Branch", x=int(x), y=int(y), priority=rng.randint(1, 10), **sizes) | fields
+def branch(x, y, unit=1, **fields):
+    """`unit` is how many of the map's units make a pixel. `x` and `y` are in pixels."""
+    sizes = dict(text_width=rng.randint(30, 80) * unit, text_height=12 * unit, marker_radius=3 * unit)
+    return dict(name="Branch", x=int(x * unit), y=int(y * unit), priority=rng.randint(1, 10), **sizes) | fields
+
+
+# Each kind of map is a function that returns its width, its height and its points.
 
 
 def country(width=19_000, height=13_000, count=50_000):
@@ -24,22 +28,21 @@ def country(width=19_000, height=13_000, count=50_000):
     return width, height, [branch(rng.gauss(x, spread), rng.gauss(y, spread)) for x, y, spread in homes]
 
 
+def region():
+    return country(4600, 3200, count=3000)
+
+
+def city():
+    return 1500, 1500, [branch(rng.uniform(0, 1500), rng.uniform(0, 1500)) for _ in range(1500)]
+
+
 def one_address():
     return 400, 400, [branch(200, 200) for _ in range(5000)]
 
 
-def one_street():
-    return 1200, 400, [branch(rng.uniform(0, 1200), 200) for _ in range(5000)]
-
-
-def long_street(unit):
-    """Every length is in parts of a pixel, and so is each x."""
-    points = [
-        branch(rng.uniform(0, 1200) * unit, 200 * unit, text_width=rng.randint(30, 80) * unit,
-               text_height=12 * unit, marker_radius=3 * unit)
-        for _ in range(60_000)
-    ]
-    return 1200 * unit, 400 * unit, points
+def crowded_street(count=5000, unit=1):
+    """It's 1,200 pixels long, however many branches it has."""
+    return 1200 * unit, 400 * unit, [branch(rng.uniform(0, 1200), 200, unit) for _ in range(count)]
 
 
 def icons_and_titles():
@@ -55,6 +58,13 @@ def extremes():
         for x in places for y in places for size in sizes for priority in (0, LIMIT)
     ]
     return LIMIT, LIMIT, points + [branch(-LIMIT, -LIMIT, marker_radius=LIMIT)]
+
+
+def with_short_name(point):
+    """One in four is on two lines."""
+    lines = rng.choice([1, 1, 1, 2])
+    width, height = max(point["text_width"] // rng.randint(2, 3), 1), min(point["text_height"] * lines, LIMIT)
+    return point | dict(short=dict(name="Br.", text_width=width, text_height=height))
 
 
 def assert_labels_cover_nothing(labels, markers, cell_size):
@@ -74,7 +84,14 @@ def output_for(width, height, points):
     return subprocess.run([os.environ["PROGRAM"]], input=source, stdout=subprocess.PIPE, check=True, timeout=120).stdout
 
 
+def seconds_for(width, height, points):
+    start = time.monotonic()
+    output_for(width, height, points)
+    return time.monotonic() - start
+
+
 def checked_report(width, height, points):
+    """Returns the program's report, once it's been checked against the rules of any map."""
     report = json.loads(output_for(width, height, points))
 
     assert sorted(entry["point"] for entry in report["labels"] + report["omitted"]) == list(range(len(points)))
@@ -101,73 +118,88 @@ def checked_report(width, height, points):
     return report
 
 
-def check(width, height, points):
-    """Returns how many more labels are shown, as a ratio."""
-    report = checked_report(width, height, points)
-    return len(report["labels"]) / report["old"]["labels_shown"]
+def assert_is_no_worse(after, before):
+    def score(report):
+        return report["new"]["total_priority"], len(report["labels"]), -len(report.get("shortened", []))
+
+    assert score(after) >= score(before), (score(after), score(before))
+    assert after["old"] == before["old"]
 
 
-def with_short_name(point):
-    """One in four is on two lines."""
-    lines = rng.choice([1, 1, 1, 2])
-    width, height = max(point["text_width"] // rng.randint(2, 3), 1), min(point["text_height"] * lines, LIMIT)
-    return point | dict(short=dict(name="Br.", text_width=width, text_height=height))
-
-
-def score(report):
-    return report["new"]["total_priority"], len(report["labels"]), -len(report.get("shortened", []))
-
-
-def check_short_names(width, height, points):
-    """Returns how many more labels are shown once each point has a short name, as a ratio."""
+def reports_around_short_names(width, height, points):
+    """Returns the checked reports from before and after each point gets a short name."""
     before = checked_report(width, height, points)
     after = checked_report(width, height, [with_short_name(point) for point in points])
-    assert score(after) >= score(before) and after["old"] == before["old"]
-    return len(after["labels"]) / len(before["labels"])
+    assert_is_no_worse(after, before)
+    return before, after
 
 
-def check_preferences(width, height, points):
-    """Returns the share of labels that are in their preferred positions, once each point has one."""
-    wanted = rng.choices(POSITIONS, k=len(points))
-    before = checked_report(width, height, points)
-    after = checked_report(width, height, [p | dict(preferred_position=w) for p, w in zip(points, wanted)])
-    assert score(after) >= score(before) and after["old"] == before["old"]
-    for entry in after["omitted"] + after.get("shortened", []):
+def report_with_preferences(width, height, points, wanted):
+    """Returns the checked report, once each point prefers its position in `wanted`."""
+    preferring = [point | dict(preferred_position=position) for point, position in zip(points, wanted)]
+    report = checked_report(width, height, preferring)
+    assert_is_no_worse(report, checked_report(width, height, points))
+    for entry in report["omitted"] + report.get("shortened", []):
         assert [blocked["position"] for blocked in entry["blocked"]] in (POSITIONS, POSITIONS * 2)
-    return sum(label["position"] == wanted[label["point"]] for label in after["labels"]) / len(after["labels"])
+    return report
 
 
-assert check(*country()) > 1.1
-assert check(*one_street()) > 1.1
-check(*one_address())
-check(*extremes())
-check(*icons_and_titles())
-
-# The search draws random numbers and uses several cores, but the same map gets the same output.
-city = 1500, 1500, [branch(rng.uniform(0, 1500), rng.uniform(0, 1500)) for _ in range(1500)]
-assert output_for(*city) == output_for(*city)
-
-# This takes about a second, for both runs and their checks.
-start = time.monotonic()
-assert check_short_names(*country(4600, 3200, count=3000)) > 1.1
-assert time.monotonic() - start < 15
-
-assert check_short_names(*one_street()) > 1.1
-check_short_names(*one_address())
-check_short_names(*extremes())
-
-# By chance alone, one label in eight would be in its preferred position.
-assert check_preferences(*country(4600, 3200, count=3000)) > 0.3
-for width, height, points in [country(4600, 3200, count=3000), one_address(), extremes()]:
-    check_preferences(width, height, [with_short_name(point) for point in points])
+def test_crowds_show_a_tenth_more_names_than_the_old_module():
+    for kind in country, crowded_street:
+        report = checked_report(*kind())
+        assert len(report["labels"]) / report["old"]["labels_shown"] > 1.1, kind.__name__
 
 
-def seconds_for(width, height, points):
+def test_awkward_maps_keep_the_rules():
+    for kind in one_address, extremes, icons_and_titles:
+        checked_report(*kind())
+
+
+def test_the_same_map_gets_the_same_output():
+    """The search draws random numbers and uses several cores."""
+    one_city = city()
+    assert output_for(*one_city) == output_for(*one_city)
+
+
+def test_short_names_show_a_tenth_more_names_in_towns_within_seconds():
+    """This takes about a second, for both runs and their checks."""
     start = time.monotonic()
-    output_for(width, height, points)
-    return time.monotonic() - start
+    before, after = reports_around_short_names(*region())
+    assert len(after["labels"]) / len(before["labels"]) > 1.1
+    assert time.monotonic() - start < 15
 
 
-# A crowded street takes about as long in hundredths of a pixel as in whole ones.
-whole, fine = seconds_for(*long_street(unit=1)), seconds_for(*long_street(unit=100))
-assert fine < 3 * whole, (whole, fine)
+def test_short_names_show_a_tenth_more_names_on_a_street():
+    before, after = reports_around_short_names(*crowded_street())
+    assert len(after["labels"]) / len(before["labels"]) > 1.1
+
+
+def test_short_names_never_make_an_awkward_map_worse():
+    for kind in one_address, extremes:
+        reports_around_short_names(*kind())
+
+
+def test_many_labels_get_their_preferred_positions():
+    """By chance alone, one in eight would."""
+    width, height, points = region()
+    wanted = rng.choices(POSITIONS, k=len(points))
+    labels = report_with_preferences(width, height, points, wanted)["labels"]
+    assert sum(label["position"] == wanted[label["point"]] for label in labels) / len(labels) > 0.3
+
+
+def test_preferences_never_make_a_map_with_short_names_worse():
+    for kind in region, one_address, extremes:
+        width, height, points = kind()
+        wanted = rng.choices(POSITIONS, k=len(points))
+        report_with_preferences(width, height, [with_short_name(point) for point in points], wanted)
+
+
+def test_a_crowded_street_is_about_as_fast_in_hundredths_of_a_pixel():
+    whole, fine = [seconds_for(*crowded_street(count=60_000, unit=unit)) for unit in (1, 100)]
+    assert fine < 3 * whole, (whole, fine)
+
+
+for name, test in list(globals().items()):
+    if name.startswith("test_"):
+        rng.seed(1)
+        test()
