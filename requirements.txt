@@ -1,2 +1,2 @@
 # The old module needs only Python's standard library.
-# files: legacy/first_fit.py
+# files: legacy/first_fit.py legacy/box_index.py
