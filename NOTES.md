@@ -19,10 +19,8 @@ One layout is better than another if it has more total priority, then more label
 ## Other rules
 - A lost name also takes a short box back from a single gained label, where that makes the layout no worse.
 - A shortened label counts as shown for `gained` and `lost`.
-- `"short": null` is the same as no short name.
 - A marker takes up the square around it, `marker_radius` from its point on each side, even if it's drawn round.
-- A label may touch another label, a marker or the edge.
-- A point may be off the map. Its marker still counts, and its label is shown if a proposed box is on the map.
-- Names needn't be unique, and a label with priority 0 is shown if it costs no priority.
+- The marker of a point that's off the map still counts, and its label is shown if a proposed box is on the map.
+- A label with priority 0 is shown if it costs no priority.
 - If the old module proposes no box for a name, it's omitted or shortened with nothing to blame, and the summary says so.
 - A box that overlaps 100 better ones, as where many branches share an address, is left out of the search. It's used only if it's free at the end, or by rule 5 or 6, and `is_best_possible` is then false.
